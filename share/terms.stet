@@ -1,0 +1,10 @@
+// The values that the server saves and the page's forms read. A form shows the message that follows
+// each `where`.
+
+pub type Title = Text
+  where not it.is_blank() and it.char_count() <= 160, "Ask a question of up to 160 characters."
+
+pub type Criteria = Text where it.char_count() <= 1_000, "Keep this to 1,000 characters."
+
+// What a question asks. `criteria` says what counts as a yes.
+pub data Wording { title: Title, criteria: Criteria }

@@ -1,0 +1,38 @@
+// Where a shift lead poses a question.
+import router
+import ../../src/account
+import ../../src/questions
+import ./layout { Field, Office }
+
+view AskScreen() at "/ask" in Office {
+  live me = await Server.account.me()
+
+  <title>"Pose a question"</title>
+  <h1>"Pose a question"</h1>
+  if @me.is_lead {
+    <AskForm/>
+  } else {
+    <p class="empty">"Only a shift lead can pose a question."</p>
+  }
+}
+
+view AskForm() {
+  <form
+    class="card"
+    on.submit={
+      _ = await Server.questions.ask(form)
+      router.push("/")
+    }
+  >
+    <Field
+      label="Question"
+      name="title"
+      placeholder="Will snow reach the valley floor by Friday?"
+      required
+      autofocus
+    />
+    <label>"What counts as a yes" <textarea name="criteria"></textarea></label>
+    <Field label="Cutoff" name="cutoff" type="datetime-local" required/>
+    <footer><button class="primary">"Put it on the board"</button></footer>
+  </form>
+}

@@ -1,0 +1,27 @@
+// The people and the steps that the scenes share.
+import server/scenarios { TestClient }
+import ../share/terms { Title, Wording }
+import ./people { invited }
+import ./questions
+
+// Lee is the shift lead, and the others are forecasters.
+pub data Office { lee: TestClient, ann: TestClient, bo: TestClient, cy: TestClient }
+
+pub fn staffed() -> Office {
+  Office {
+    lee: invited("Lee", :lead).0,
+    ann: invited("Ann").0,
+    bo: invited("Bo").0,
+    cy: invited("Cy").0,
+  }
+}
+
+pub const snow = Wording { title: "Snow by Friday?", criteria: "Any cover at the valley gauge." }
+
+// A scene starts on a Monday, just after 09:00 UTC. This is that many hours after 09:00.
+pub fn hour(count: Int) -> Moment { Moment.from_seconds(1_803_891_600) + 1h * count }
+
+// Returns the question's id.
+pub fn ask(lead: TestClient, title: Title = snow.title, cutoff: Moment = hour(3)) -> Text {
+  lead.send(Server.questions.ask(Wording { ..snow, title }, cutoff))
+}
