@@ -8,3 +8,5 @@ pub type Criteria = Text where it.char_count() <= 1_000, "Keep this to 1,000 cha
 
 // What a question asks. `criteria` says what counts as a yes.
 pub data Wording { title: Title, criteria: Criteria }
+
+pub type Percent = Int where 0 <= it <= 100, "Enter a whole number from 0 to 100."

@@ -1,0 +1,66 @@
+// One forecaster's numbers on one question, and the points that each change of mind is worth.
+import ../share/terms { Percent }
+
+// A revision has room for just one post, which goes by its number in the thread.
+pub data Revision { percent: Percent, post_number: Int, at: Moment }
+
+pub data Path {
+  forecaster_id: Text,
+  first: Percent,
+  began_at: Moment,
+  revisions: List<Revision> = [],
+}
+
+// A revision, with the number that it replaced. That's never saved, so it can't be out of step.
+pub data Move { forecaster_id: Text, post_number: Int, from: Percent, to: Percent, at: Moment }
+
+// How many points closer to the truth `to` is than `from`, which is negative if it's further away.
+// The truth is 100 for something that happened, and 0 for something that didn't.
+pub fn points(from: Percent, to: Percent, truth: Percent) -> Int {
+  claim if truth == 100 { result == to - from }
+  claim if truth == 0 { result == from - to }
+
+  (from - truth).abs() - (to - truth).abs()
+}
+
+pub fn Move.points(self, truth: Percent) -> Int { points(@from, @to, truth) }
+
+pub fn Path.last(self) -> Percent { @revisions.last()?.percent else @first }
+
+// Their number at that time, or none if they hadn't given one yet.
+pub fn Path.percent_at(self, time: Moment) -> Percent? {
+  if time < @began_at { return none }
+  @revisions.last_where(revision => revision.at <= time)?.percent else @first
+}
+
+pub fn Path.moves(self) -> List<Move> {
+  // Each revision is one move, which is credited to the post that the revision named.
+  claim result.size == @revisions.size
+  claim every i, move in result {
+    move.forecaster_id == @forecaster_id
+      and move.post_number == @revisions[i].post_number
+      and move.from == (if i == 0 { @first } else { @revisions[i - 1].percent })
+      and move.to == @revisions[i].percent
+  }
+
+  // Whatever happens, the credits add up to the net distance from the first number to the last.
+  claim result.sum(move => move.points(100)) == @last() - @first
+  claim result.sum(move => move.points(0)) == @first - @last()
+
+  var moves = List<Move>(), from = @first
+  for Revision { percent, post_number, at } in @revisions {
+    moves.push(Move { forecaster_id: @forecaster_id, post_number, from, to: percent, at })
+    from = percent
+  }
+
+  moves
+}
+
+// The middle of the forecasters' numbers. Halfway between two of them is rounded up.
+pub fn median(numbers: [Percent]) -> Int? {
+  claim (result is none) == numbers.is_empty()
+
+  if numbers.is_empty() { return none }
+  sorted = numbers.sorted()
+  (sorted[(sorted.size - 1) / 2] + sorted[sorted.size / 2] + 1) / 2
+}

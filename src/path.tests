@@ -1,0 +1,31 @@
+import ./office { hour }
+
+// Builds a path from a first number, and each revision's number and post. They're an hour apart.
+pub fn path_of(forecaster_id: Str, first: Percent, steps: [(Percent, Int)]) -> Path {
+  var path = Path { forecaster_id, first, began_at: hour(0) }
+  for i, (percent, post_number) in steps {
+    path.revisions.push(Revision { percent, post_number, at: hour(i + 1) })
+  }
+
+  path
+}
+
+test "a forecaster who overshoots and comes back credits each post with its own move" {
+  moves = path_of("ann", 30, [(80, 2), (55, 1)]).moves()
+  expect moves.map(move => (move.post_number, move.points(100))) == [(2, 50), (1, -25)]
+  expect moves.map(move => move.points(0)) == [-50, 25]
+}
+
+test "someone who never revises has no moves, and ends where they began" {
+  path = path_of("ann", 30, [])
+  expect path.moves().is_empty() and path.last() == 30
+}
+
+test "a path has no number before its first, and then the latest one so far" {
+  path = path_of("ann", 30, [(80, 2), (55, 1)])
+  expect [-1, 0, 1, 2, 9].map(count => path.percent_at(hour(count)) else -1) == [-1, 30, 80, 55, 55]
+}
+
+expect median([]) is none
+expect median([90, 10, 20]) == 20
+expect median([90, 10, 45, 20]) == 33
