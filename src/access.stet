@@ -1,6 +1,9 @@
 // Who may see and do what. Queries and mutations get their rows from these functions, and don't
 // test the user themselves. Only leads can call an export that takes `Staff`.
+import calls
 import server/backend { User }
+import server/private_rows { Reader }
+import ./path { Path }
 import ./question { Question }
 import ./roles { Role }
 import ./state { State }
@@ -10,3 +13,20 @@ pub fn is_admin(user: User) -> Bool { user.role >= Role.admin.rank() }
 
 // Everyone in the office sees every question. They come with their ids, oldest first.
 pub fn questions(db: State) -> List<(Text, Question)> { db.questions.all().to_list() }
+
+pub fn question(db: State, id: Str) -> Question {
+  db.questions.get(id) else fail calls.not_found("There's no such question.")
+}
+
+// Someone who may read one question's numbers and posts.
+pub check Viewer { reader: Reader, pub readonly user_id: Text }
+
+pub fn viewer_for(user_id: Str, question_id: Str) -> Viewer {
+  Viewer { reader: private_rows.read_as(question_id), user_id }
+}
+
+// Everyone's path, in the order that they began.
+pub fn Viewer.paths(self, db: State) -> List<Path> {
+  rows = db.paths.all().under(@reader.owner).values()
+  rows.filter_map(row => copy row.read(@reader)).sorted_by(path => path.began_at)
+}

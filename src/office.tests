@@ -1,8 +1,10 @@
 // The people and the steps that the scenes share.
 import server/scenarios { TestClient }
-import ../share/terms { Title, Wording }
+import ../share/terms { Percent, Title, Wording }
+import ./forecasts
 import ./people { invited }
 import ./questions
+import ./room { Room }
 
 // Lee is the shift lead, and the others are forecasters.
 pub data Office { lee: TestClient, ann: TestClient, bo: TestClient, cy: TestClient }
@@ -25,3 +27,9 @@ pub fn hour(count: Int) -> Moment { Moment.from_seconds(1_803_891_600) + 1h * co
 pub fn ask(lead: TestClient, title: Title = snow.title, cutoff: Moment = hour(3)) -> Text {
   lead.send(Server.questions.ask(Wording { ..snow, title }, cutoff))
 }
+
+pub fn say(forecaster: TestClient, id: Str, percent: Percent) {
+  forecaster.send(Server.forecasts.begin(id, percent))
+}
+
+pub fn room_of(reader: TestClient, id: Str) -> Room { reader.send(Server.room.get(id)).room }

@@ -1,10 +1,13 @@
 // What the server saves, and the rules that it follows. Rows are held in memory, and each change is
 // synced to a log on disk before the reply is sent.
 import server/members
+import server/private_rows { Private }
 import server/saved_state
 import server/store
+import ./path { Path }
 import ./question { Question }
 import ./roles { Role }
+import ./rules
 
 // A form shows the message that follows each `where`.
 pub type UserName = Text
@@ -14,6 +17,10 @@ pub type State {
   // By user id. Show these to others, and not email addresses.
   pub names: store.Table<Text, UserName> = store.Table(),
   pub questions: store.Table<Text, Question> = store.Table(),  // by id
+
+  // By question and forecaster. A row's owner is its question, and access.stet says who may read
+  // it.
+  pub paths: store.Table<(Text, Text), Private<Path>> = store.Table(),
 }
 
 pub State is store.Tables
@@ -37,38 +44,20 @@ pub State is saved_state.Stored {
   staff_role = Role.lead.rank()  // The lowest rank for an export that takes `Staff`.
 
   // This runs after every change, whichever mutation, job or sign-up made it. If a rule is broken,
-  // nothing is saved. state.tests breaks each rule on purpose.
+  // nothing is saved. rules.stet spells each one out, and state.tests breaks each on purpose.
   fn rules(before: State, after: State, edit tx: saved_state.Tx) {
-    // A new table won't compile until it's listed here. Give it a rule, or write `name: _`.
-    State { names, questions } = after
+    // A new table won't compile until it's listed here, which is a reminder to give it a rule.
+    State { names: _, questions: _, paths: _ } = after
+    change = rules.Change { before, after, user_id: tx.user_id, role: tx.role, now: tx.now }
 
-    only_own_name = names.all_changes(before.names, (member_id, _, _) => member_id == tx.user_id)
-    tx.guard_rule(
-      "only a lead can set someone else's name",
-      only_own_name or tx.role >= Role.lead.rank(),
-    )
+    tx.guard_rule("only a lead can set someone else's name", change.names_are_own())
 
-    is_lead = tx.role >= Role.lead.rank()
-    only_leads = questions.all_changes(before.questions, (_, _, question) => {
-      is_lead and question is not none
-    })
+    tx.guard_rule("only a lead poses or changes a question", change.questions_are_leads())
+    tx.guard_rule("nobody poses a question in someone else's name", change.askers_are_own())
+    tx.guard_rule("a cutoff never moves once it has passed", change.cutoffs_hold())
 
-    tx.guard_rule("only a lead poses or changes a question, and none is removed", only_leads)
-
-    in_own_name = questions.all_new_values(
-      before.questions,
-      question => question.asker_id,
-      id => id == tx.user_id,
-    )
-    tx.guard_rule("nobody poses a question in someone else's name", in_own_name)
-
-    cutoffs_hold = questions.all_changes(before.questions, (_, was, question) => {
-      cutoff = question?.cutoff else return true
-      was?.cutoff == cutoff
-        or (cutoff >= tx.now
-          and (was is none or (was is some(old_one) and old_one.is_open(tx.now))))
-    })
-
-    tx.guard_rule("a cutoff that has passed never moves, and none is set in the past", cutoffs_hold)
+    tx.guard_rule("nobody gives or changes a number for someone else", change.paths_are_own())
+    tx.guard_rule("nobody gives or changes a number after the cutoff", change.paths_are_in_time())
+    tx.guard_rule("a number stays on the record", change.paths_only_grow())
   }
 }

@@ -1,6 +1,7 @@
 // These tests break each rule in `State.rules` on purpose. The mutations never do, so nothing else
 // would notice if a rule were weakened or removed.
 import ./office { hour, snow }
+import ./path { path_of }
 
 const snow_question = Question {
   wording: snow,
@@ -9,11 +10,20 @@ const snow_question = Question {
   cutoff: hour(3),
 }
 
-// Lee, who is the only lead, has asked about snow.
+// Lee, who is the only lead, has asked about snow, and Ann has said 30%.
 fn sample_state() -> State {
   var sample = State {}
   sample.questions.insert("snow", snow_question)
+  put_path(edit sample, path_of("ann", 30, []))
   sample
+}
+
+fn put_path(edit db: State, path: Path) {
+  db.paths.put(("snow", path.forecaster_id), Private("snow", path))
+}
+
+fn begin(edit db: State, forecaster_id: Str, at: Moment) {
+  put_path(edit db, Path { forecaster_id, first: 50, began_at: at })
 }
 
 // Returns whether the rules let `user_id` make this edit to the sample at that time.
@@ -53,4 +63,23 @@ test "a cutoff that has passed never moves, and none is set in the past" {
   expect not is_allowed("lee", db => move_cutoff(edit db, hour(0)))
   expect not is_allowed("lee", now: hour(3), db => move_cutoff(edit db, hour(9)))
   expect not is_allowed("lee", now: hour(4), db => db.questions.put("fog", snow_question))
+}
+
+test "nobody gives or changes a number for someone else" {
+  expect is_allowed("bo", db => begin(edit db, "bo", hour(1)))
+  expect not is_allowed(each("ann", "lee"), db => begin(edit db, "bo", hour(1)))
+
+  cys = Private("snow", Path { forecaster_id: "cy", first: 50, began_at: hour(1) })
+  expect not is_allowed("bo", db => db.paths.put(("snow", each("bo", "cy")), cys))
+}
+
+test "nobody gives a number after the cutoff" {
+  expect is_allowed("bo", now: hour(3) - 1ms, db => begin(edit db, "bo", hour(3) - 1ms))
+  expect not is_allowed("bo", now: hour(3), db => begin(edit db, "bo", hour(3)))
+}
+
+test "a number stays on the record, with the time at which it was given" {
+  expect not is_allowed("ann", db => db.paths.remove(("snow", "ann")))
+  expect not is_allowed("ann", db => put_path(edit db, path_of("ann", 90, [])))
+  expect not is_allowed("bo", db => begin(edit db, "bo", hour(0)))
 }

@@ -20,8 +20,8 @@ view AskForm() {
   <form
     class="card"
     on.submit={
-      _ = await Server.questions.ask(form)
-      router.push("/")
+      id = await Server.questions.ask(form)
+      router.push("/questions/{id}")
     }
   >
     <Field

@@ -18,7 +18,10 @@ view BoardScreen() at "/" in Office {
   if @cards.is_empty() { <p class="empty">"No question is open right now."</p> }
   <ul class="list">
     for card in @cards {
-      <li><h3>{card.title}</h3><small>{locale.date_time(card.cutoff)}</small></li>
+      <li>
+        <h3><a href="/questions/{card.id}">{card.title}</a></h3>
+        <small>{locale.date_time(card.cutoff)}</small>
+      </li>
     }
   </ul>
 }

@@ -1,0 +1,53 @@
+// One question: where everyone stands, how they got there, and the argument.
+import widgets/relative_time { RelativeTime }
+import ../../src/room { QuestionPage, Room }
+import ./clock { RefreshAt, day_and_time }
+import ./layout { Office }
+import ./my_number { FirstNumberForm }
+
+view QuestionScreen(id: Text) at "/questions/{id}" in Office {
+  live question = await Server.room.get(id)
+  live mine = @question.room.forecasters.first_where(it => it.is_me)
+
+  <title>{@question.wording.title}</title>
+  if @question.is_open { <RefreshAt cutoff={@question.cutoff}/> }
+  <Heading question={@question}/>
+  <Figures room={@question.room}/>
+  if @question.is_open and @mine is none { <FirstNumberForm question_id={id}/> }
+}
+
+view Heading(question: QuestionPage) {
+  <header class="question-heading">
+    <hgroup>
+      <p class="timing">
+        if question.is_open {
+          <span class="badge success">"Open"</span>
+          <span>
+            "Closes "
+            <RelativeTime at={question.cutoff}/>
+            " · {day_and_time(question.cutoff)}"
+          </span>
+        } else {
+          <span class="badge warning">"Waiting for the weather"</span>
+          <span>"Closed {day_and_time(question.cutoff)}"</span>
+        }
+      </p>
+      <h1>{question.wording.title}</h1>
+      if not question.wording.criteria.is_blank() {
+        <p class="prose">{question.wording.criteria}</p>
+      }
+      <p><small>"Posed by {question.asker} on {day_and_time(question.asked_at)}"</small></p>
+    </hgroup>
+  </header>
+}
+
+view Figures(room: Room) {
+  <dl class="stats">
+    if room.median is some(median) {
+      <div><dt>"Office median"</dt><dd>"{median}%"</dd></div>
+    }
+    if room.forecasters.first_where(it => it.is_me) is some(mine) {
+      <div><dt>"Your number"</dt><dd>"{mine.last}%"</dd></div>
+    }
+  </dl>
+}

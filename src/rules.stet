@@ -1,0 +1,65 @@
+// The rules that every change to the saved data has to follow, which `State.rules` enforces. They
+// look only at the rows that changed.
+import server/private_rows { Private }
+import ./roles { Role }
+import ./state { State }
+
+pub data Change { before: read State, after: read State, user_id: Text, role: Int, now: Moment }
+
+fn Change.is_by_lead(self) -> Bool { @role >= Role.lead.rank() }
+
+// The rules may read every row, since they show none of it.
+fn inside<T: Copy + Owned>(row: Private<T>?) -> T? {
+  stored = try row
+  copy stored.read(private_rows.read_as(stored.owner))
+}
+
+pub fn Change.names_are_own(self) -> Bool {
+  @is_by_lead() or @after.names.all_changes(@before.names, (id, _, _) => id == @user_id)
+}
+
+// ## Questions
+
+// Not even a lead can remove one.
+pub fn Change.questions_are_leads(self) -> Bool {
+  @after.questions.all_changes(@before.questions, (_, _, new) => @is_by_lead() and new is not none)
+}
+
+pub fn Change.askers_are_own(self) -> Bool {
+  @after.questions.all_new_values(@before.questions, it => it.asker_id, id => id == @user_id)
+}
+
+// Nor is one set in the past, where it would make late numbers of those that were in time.
+pub fn Change.cutoffs_hold(self) -> Bool {
+  @after.questions.all_changes(
+    @before.questions,
+    (_, was, new) => match (was?.cutoff, new?.cutoff) {
+      (_, none) => true
+      (none, some(cutoff)) => @now <= cutoff
+      (some(earlier), some(cutoff)) => cutoff == earlier or (@now < earlier and @now <= cutoff)
+    },
+  )
+}
+
+// ## Numbers
+
+pub fn Change.paths_are_own(self) -> Bool {
+  @after.paths.all_changes(@before.paths, ((question_id, forecaster_id), _, row) => {
+    forecaster_id == @user_id
+      and (row is none or (row?.owner == question_id and inside(row)?.forecaster_id == @user_id))
+  })
+}
+
+pub fn Change.paths_are_in_time(self) -> Bool {
+  @after.paths.all_changes(@before.paths, ((question_id, _), _, _) => {
+    @before.questions.get(question_id) is some(question) and @now < question.cutoff
+  })
+}
+
+// A path begins with one number, which has the time of the change.
+pub fn Change.paths_only_grow(self) -> Bool {
+  @after.paths.all_changes(@before.paths, (_, was, new) => match (inside(was), inside(new)) {
+    (none, some(path)) => path.began_at == @now and path.revisions.is_empty()
+    else => false
+  })
+}
