@@ -10,3 +10,6 @@ pub type Criteria = Text where it.char_count() <= 1_000, "Keep this to 1,000 cha
 pub data Wording { title: Title, criteria: Criteria }
 
 pub type Percent = Int where 0 <= it <= 100, "Enter a whole number from 0 to 100."
+
+pub type PostText = Text
+  where not it.is_blank() and it.char_count() <= 4_000, "Make your case in up to 4,000 characters."

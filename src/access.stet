@@ -6,7 +6,7 @@ import server/private_rows { Reader }
 import ./path { Path }
 import ./question { Question }
 import ./roles { Role }
-import ./state { State }
+import ./state { Post, State }
 
 pub fn is_lead(user: User) -> Bool { user.role >= Role.lead.rank() }
 pub fn is_admin(user: User) -> Bool { user.role >= Role.admin.rank() }
@@ -30,3 +30,15 @@ pub fn Viewer.paths(self, db: State) -> List<Path> {
   rows = db.paths.all().under(@reader.owner).values()
   rows.filter_map(row => copy row.read(@reader)).sorted_by(path => path.began_at)
 }
+
+// The thread, oldest first.
+pub fn Viewer.posts(self, db: State) -> List<Post> {
+  db.posts.all().under(@reader.owner).values().filter_map(row => copy row.read(@reader))
+}
+
+pub fn Viewer.post(self, db: State, number: Int) -> Post {
+  row = db.posts.get((@reader.owner, number)) else fail no_such_post()
+  copy (row.read(@reader) else fail no_such_post())
+}
+
+fn no_such_post() -> calls.CallError { calls.not_found("There's no such post in this thread.") }

@@ -14,6 +14,7 @@ test "each route keeps users apart" with scenarios {
     :shared("/_calls/reset/*"),
     :shared("/_calls/board/*"),
     :shared("/_calls/forecasts/*"),
+    :shared("/_calls/posts/*"),
     :shared("/_calls/room/*"),
   ])
 }

@@ -1,8 +1,9 @@
 // The people and the steps that the scenes share.
 import server/scenarios { TestClient }
-import ../share/terms { Percent, Title, Wording }
+import ../share/terms { Percent, PostText, Title, Wording }
 import ./forecasts
 import ./people { invited }
+import ./posts
 import ./questions
 import ./room { Room }
 
@@ -30,6 +31,11 @@ pub fn ask(lead: TestClient, title: Title = snow.title, cutoff: Moment = hour(3)
 
 pub fn say(forecaster: TestClient, id: Str, percent: Percent) {
   forecaster.send(Server.forecasts.begin(id, percent))
+}
+
+// Returns the post's number.
+pub fn post(author: TestClient, id: Str, text: PostText) -> Int {
+  author.send(Server.posts.add(id, none, text))
 }
 
 pub fn room_of(reader: TestClient, id: Str) -> Room { reader.send(Server.room.get(id)).room }

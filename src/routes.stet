@@ -6,6 +6,7 @@ import ./account_mail
 import ./board
 import ./forecasts
 import ./people
+import ./posts
 import ./questions
 import ./reset
 import ./room
@@ -24,6 +25,7 @@ pub fn add(edit router: backend.Router) {
   board.add_routes(edit router)
   forecasts.add_routes(edit router)
   people.add_routes(edit router)
+  posts.add_routes(edit router)
   questions.add_routes(edit router)
   reset.add_routes(edit router)
   room.add_routes(edit router)

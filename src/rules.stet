@@ -41,6 +41,21 @@ pub fn Change.cutoffs_hold(self) -> Bool {
   )
 }
 
+// ## Posts
+
+// A post also has the time of the change, and is filed under its own question and number.
+pub fn Change.posts_are_own(self) -> Bool {
+  @after.posts.all_changes(@before.posts, ((question_id, number), _, row) => {
+    post = inside(row) else return true
+    post.author_id == @user_id
+      and post.at == @now
+      and post.number == number
+      and row?.owner == question_id
+  })
+}
+
+pub fn Change.posts_are_fixed(self) -> Bool { @after.posts.all_old_rows(@before.posts, _ => false) }
+
 // ## Numbers
 
 pub fn Change.paths_are_own(self) -> Bool {

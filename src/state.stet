@@ -4,6 +4,7 @@ import server/members
 import server/private_rows { Private }
 import server/saved_state
 import server/store
+import ../share/terms { PostText }
 import ./path { Path }
 import ./question { Question }
 import ./roles { Role }
@@ -13,6 +14,9 @@ import ./rules
 pub type UserName = Text
   where not it.is_blank() and it.char_count() <= 100, "Enter a name of up to 100 characters."
 
+// A thread's posts are numbered from 1. `reply_to` is the number of an earlier one.
+pub data Post { number: Int, author_id: Text, text: PostText, reply_to: Int?, at: Moment }
+
 pub type State {
   // By user id. Show these to others, and not email addresses.
   pub names: store.Table<Text, UserName> = store.Table(),
@@ -21,6 +25,9 @@ pub type State {
   // By question and forecaster. A row's owner is its question, and access.stet says who may read
   // it.
   pub paths: store.Table<(Text, Text), Private<Path>> = store.Table(),
+
+  // By question and number, and private in the same way.
+  pub posts: store.Table<(Text, Int), Private<Post>> = store.Table(),
 }
 
 pub State is store.Tables
@@ -47,7 +54,7 @@ pub State is saved_state.Stored {
   // nothing is saved. rules.stet spells each one out, and state.tests breaks each on purpose.
   fn rules(before: State, after: State, edit tx: saved_state.Tx) {
     // A new table won't compile until it's listed here, which is a reminder to give it a rule.
-    State { names: _, questions: _, paths: _ } = after
+    State { names: _, questions: _, paths: _, posts: _ } = after
     change = rules.Change { before, after, user_id: tx.user_id, role: tx.role, now: tx.now }
 
     tx.guard_rule("only a lead can set someone else's name", change.names_are_own())
@@ -55,6 +62,9 @@ pub State is saved_state.Stored {
     tx.guard_rule("only a lead poses or changes a question", change.questions_are_leads())
     tx.guard_rule("nobody poses a question in someone else's name", change.askers_are_own())
     tx.guard_rule("a cutoff never moves once it has passed", change.cutoffs_hold())
+
+    tx.guard_rule("nobody posts in someone else's name", change.posts_are_own())
+    tx.guard_rule("a post is never edited or removed", change.posts_are_fixed())
 
     tx.guard_rule("nobody gives or changes a number for someone else", change.paths_are_own())
     tx.guard_rule("nobody gives or changes a number after the cutoff", change.paths_are_in_time())

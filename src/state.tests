@@ -10,12 +10,20 @@ const snow_question = Question {
   cutoff: hour(3),
 }
 
-// Lee, who is the only lead, has asked about snow, and Ann has said 30%.
+// Lee, who is the only lead, has asked about snow, Ann has said 30%, and she and Bo have
+// written posts 1 and 2.
 fn sample_state() -> State {
   var sample = State {}
   sample.questions.insert("snow", snow_question)
   put_path(edit sample, path_of("ann", 30, []))
+  put_post(edit sample, 1, "ann", hour(0))
+  put_post(edit sample, 2, "bo", hour(0))
   sample
+}
+
+fn put_post(edit db: State, number: Int, author_id: Str, at: Moment) {
+  post = Post { number, author_id, text: "The front has slowed.", reply_to: none, at }
+  db.posts.put(("snow", number), Private("snow", post))
 }
 
 fn put_path(edit db: State, path: Path) {
@@ -63,6 +71,17 @@ test "a cutoff that has passed never moves, and none is set in the past" {
   expect not is_allowed("lee", db => move_cutoff(edit db, hour(0)))
   expect not is_allowed("lee", now: hour(3), db => move_cutoff(edit db, hour(9)))
   expect not is_allowed("lee", now: hour(4), db => db.questions.put("fog", snow_question))
+}
+
+test "nobody posts in someone else's name, or backdates a post" {
+  expect is_allowed("bo", db => put_post(edit db, 3, "bo", hour(1)))
+  expect not is_allowed(each("ann", "lee"), db => put_post(edit db, 3, "bo", hour(1)))
+  expect not is_allowed("bo", db => put_post(edit db, 3, "bo", hour(0)))
+}
+
+test "a post is never edited or removed" {
+  expect not is_allowed("bo", db => put_post(edit db, 2, "bo", hour(1)))
+  expect not is_allowed(each("bo", "lee"), db => db.posts.remove(("snow", 2)))
 }
 
 test "nobody gives or changes a number for someone else" {

@@ -4,6 +4,7 @@ import ../../src/room { QuestionPage, Room }
 import ./clock { RefreshAt, day_and_time }
 import ./layout { Office }
 import ./my_number { FirstNumberForm }
+import ./thread { Thread }
 
 view QuestionScreen(id: Text) at "/questions/{id}" in Office {
   live question = await Server.room.get(id)
@@ -14,6 +15,7 @@ view QuestionScreen(id: Text) at "/questions/{id}" in Office {
   <Heading question={@question}/>
   <Figures room={@question.room}/>
   if @question.is_open and @mine is none { <FirstNumberForm question_id={id}/> }
+  <Thread question_id={id} room={@question.room} is_open={@question.is_open}/>
 }
 
 view Heading(question: QuestionPage) {

@@ -1,0 +1,102 @@
+// A question's posts, and the form for writing one.
+import avatar { Avatar }
+import icons { Icon }
+import widgets/relative_time { RelativeTime }
+import ../../share/excerpts { excerpt }
+import ../../src/posts
+import ../../src/room { Room, ShownPost }
+
+pub view Thread(question_id: Text, room: Room, is_open: Bool) {
+  var reply_to: Int? = none
+
+  <section class="thread" aria-labelledby="thread-title">
+    <h2 id="thread-title">"The argument"</h2>
+    if room.posts.is_empty() { <p class="empty">"Nobody has made a case yet."</p> }
+    for post in room.posts {
+      <PostCard
+        post={post}
+        parent={find_post(room, post.reply_to)}
+        on.reply={
+          @reply_to = post.number
+          Window.focus("new-post")
+        }
+      />
+    }
+    <PostForm
+      question_id={question_id}
+      parent={find_post(room, @reply_to)}
+      is_open={is_open}
+      on.end_reply={@reply_to = none}
+    />
+  </section>
+}
+
+pub fn find_post(room: Room, number: Int?) -> ShownPost? {
+  room.posts.first_where(post => post.number == number)
+}
+
+view PostCard(post: ShownPost, parent: ShownPost?, on.reply) {
+  <article class="post" id="post-{post.number}" aria-label="Post {post.number}">
+    <header>
+      <Avatar name={post.author}/>
+      <strong>{post.author}</strong>
+      if post.author_percent is some(percent) {
+        <span class="badge" data-tip="Their number when they wrote this">"at {percent}%"</span>
+      }
+      if post.is_late { <span class="badge warning">"After the cutoff"</span> }
+      <small class="muted end">
+        <RelativeTime at={post.at} is_past={true}/>
+        " · "
+        <a href="#post-{post.number}">"#{post.number}"</a>
+      </small>
+    </header>
+    if parent is some(quoted) { <Quote post={quoted}/> }
+    <p class="prose">{post.text}</p>
+    <footer>
+      <button class="ghost small" aria-label="Reply to #{post.number}" on.click={on.reply()}>
+        <Icon name={icons.reply}/>
+        "Reply"
+      </button>
+    </footer>
+  </article>
+}
+
+view Quote(post: ShownPost) {
+  <a class="quote" href="#post-{post.number}">
+    "#{post.number} {post.author}: {excerpt(post.text, 90)}"
+  </a>
+}
+
+view PostForm(question_id: Text, parent: ShownPost?, is_open: Bool, on.end_reply) {
+  <form
+    class="card"
+    on.submit={
+      _ = await Server.posts.add(question_id, parent?.number, form)
+      form.reset()
+      await on.end_reply()
+    }
+  >
+    if parent is some(quoted) {
+      <div class="replying">
+        <Quote post={quoted}/>
+        <button type="button" class="ghost icon" aria-label="Don't reply" on.click={on.end_reply()}>
+          <Icon name={icons.x}/>
+        </button>
+      </div>
+    }
+    <label>
+      if is_open { "Make your case" } else { "Look back on it" }
+      <textarea id="new-post" name="text" rows="3" required></textarea>
+    </label>
+    <footer>
+      <small class="muted">
+        if is_open {
+          "A post can't be edited, since people will stake their numbers on it."
+        } else {
+          "The numbers are final, so a new post can't earn credit."
+        }
+      </small>
+      <button>"Post"</button>
+    </footer>
+  </form>
+}

@@ -1,0 +1,25 @@
+// Arguing a case.
+import server/backend { Tx, User }
+import server/private_rows { Private }
+import ../share/terms { PostText }
+import ./access
+import ./state { Post, State }
+
+// Returns the new post's number. A thread stays open after the cutoff, for looking back.
+export mutation add(
+  _: User,
+  edit db: State,
+  edit tx: Tx,
+  question_id: Text,
+  reply_to: Int?,
+  text: PostText,
+) -> Int {
+  _ = access.question(db, question_id)
+  viewer = access.viewer_for(tx.user_id, question_id)
+  if reply_to is some(earlier) { _ = viewer.post(db, earlier) }
+
+  number = db.posts.count_under(question_id) + 1
+  post = Post { number, author_id: tx.user_id, text, reply_to, at: tx.now }
+  db.posts.insert((question_id, number), Private(question_id, post))
+  number
+}
