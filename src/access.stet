@@ -31,6 +31,11 @@ pub fn Viewer.paths(self, db: State) -> List<Path> {
   rows.filter_map(row => copy row.read(@reader)).sorted_by(path => path.began_at)
 }
 
+pub fn Viewer.own_path(self, db: State) -> Path? {
+  row = try db.paths.get((@reader.owner, @user_id))
+  copy row.read(@reader)
+}
+
 // The thread, oldest first.
 pub fn Viewer.posts(self, db: State) -> List<Post> {
   db.posts.all().under(@reader.owner).values().filter_map(row => copy row.read(@reader))
@@ -40,5 +45,7 @@ pub fn Viewer.post(self, db: State, number: Int) -> Post {
   row = db.posts.get((@reader.owner, number)) else fail no_such_post()
   copy (row.read(@reader) else fail no_such_post())
 }
+
+pub fn Viewer.may_credit(self, saved: Post) -> Bool { saved.author_id != @user_id }
 
 fn no_such_post() -> calls.CallError { calls.not_found("There's no such post in this thread.") }

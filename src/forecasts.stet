@@ -1,10 +1,10 @@
 // Giving a number, and changing it.
-import calls
+import calls { Seen }
 import server/backend { Tx, User }
 import server/private_rows { Private }
 import ../share/terms { Percent }
 import ./access
-import ./path { Path }
+import ./path { Path, Revision }
 import ./state { State }
 
 // Gives a first number, which is the only one that credits no post.
@@ -16,6 +16,37 @@ export mutation begin(_: User, edit db: State, edit tx: Tx, question_id: Text, p
 
   path = Path { forecaster_id: tx.user_id, first: percent, began_at: tx.now }
   db.paths.insert((question_id, tx.user_id), Private(question_id, path))
+}
+
+// `seen` is how many revisions the forecaster had made when they decided. If they've since made
+// another, as on their phone, this post would be credited with a move that they didn't mean.
+export mutation revise(
+  _: User,
+  edit db: State,
+  edit tx: Tx,
+  question_id: Text,
+  seen: Seen<Int>,
+  post_number: Int,
+  percent: Percent,
+) {
+  check_open(db, question_id, tx.now)
+  viewer = access.viewer_for(tx.user_id, question_id)
+  var path =
+    viewer.own_path(db) else fail calls.invalid("Give a first number before you revise it.")
+  seen.check_unchanged(
+    path.revisions.size,
+    "You've changed your number since. Check it, and try again.",
+  )
+  if not viewer.may_credit(viewer.post(db, post_number)) {
+    fail calls.forbidden("You can't credit your own post. Name a colleague's.")
+  }
+
+  if percent == path.last() {
+    fail calls.invalid("You're already at {percent}%. Enter your new number.", field: "percent")
+  }
+
+  path.revisions.push(Revision { percent, post_number, at: tx.now })
+  db.paths.put((question_id, tx.user_id), Private(question_id, path))
 }
 
 fn check_open(db: State, question_id: Str, now: Moment) {

@@ -1,7 +1,7 @@
 import test_tabs { css }
-import server/scenarios { anonymous, wait }
+import server/scenarios { anonymous, becomes_true, wait }
 import ./main { play }
-import ./office { ask, room_of, say, staffed }
+import ./office { Office, ask, post, revise, room_of, say, staffed }
 
 with scenarios
 
@@ -52,5 +52,103 @@ test "an open screen closes by itself at the cutoff, and the server refuses too"
     expect tab.is_visible("Waiting for the weather") and not tab.is_visible("Give my number")
     expect say(office.ann, id, 30) fails e
       and e.message == "The cutoff has passed, so the numbers are final."
+  })
+}
+
+// ## Revising
+
+// Ann says 30% and writes post 1. Bo says 70% and writes posts 2 and 3.
+fn argue(office: Office) -> Text {
+  id = ask(office.lee)
+  say(office.ann, id, 30)
+  say(office.bo, id, 70)
+  _ = post(office.ann, id, "The valley is too warm.")
+  _ = post(office.bo, id, "Not once it starts to fall.")
+  _ = post(office.bo, id, "The noon run is colder.")
+  id
+}
+
+fn anns_moves(office: Office, id: Str) -> List<(Int, Int, Int)> {
+  moves = room_of(office.lee, id).forecasters[0].moves
+  moves.map(move => (move.post_number, Int(move.from), Int(move.to)))
+}
+
+test "a forecaster revises from a colleague's post, which then shows the move" with test_tabs {
+  play(() => {
+    office = staffed()
+    id = argue(office)
+    tab = office.ann.open_tab("/questions/{id}")
+    tab.click("This moved me: #2")
+    tab.click("Move my number")
+    expect tab.is_visible("You're already at 30%. Enter your new number.")
+    tab.type("Your new number", "55")
+    expect tab.has_text(css("dialog"), "Bo's post will be credited with moving you up 25 points.")
+    tab.click("Move my number")
+    expect tab.texts(css("#post-2 .moves li")) == ["Ann 30% → 55%"]
+
+    tab.click("This moved me: #2")
+    tab.type("The post that moved you", "3")
+    tab.type("Your new number", "54")
+    expect tab.has_text(css("dialog"), "moving you down 1 point.")
+    tab.click("Move my number")
+    expect anns_moves(office, id) == [(2, 30, 55), (3, 55, 54)]
+    expect tab.texts(css("#post-1 .badge")) == ["at 30%"]
+  })
+}
+
+test "nobody can credit their own post, or one that isn't in the thread" with test_tabs {
+  play(() => {
+    office = staffed()
+    id = argue(office)
+    tab = office.ann.open_tab("/questions/{id}")
+    expect not tab.is_visible("This moved me: #1")
+    tab.click("This moved me: #2")
+    expect tab.count(css("dialog option")) == 2
+    expect revise(office.ann, id, 10, crediting: 1) fails e
+      and e.message == "You can't credit your own post. Name a colleague's."
+    expect revise(office.ann, id, 10, crediting: each(0, 4)) fails e and e.kind is :not_found
+    expect anns_moves(office, id).is_empty()
+  })
+}
+
+test "someone with no number can't revise" with test_tabs {
+  play(() => {
+    office = staffed()
+    id = argue(office)
+    expect not office.lee.open_tab("/questions/{id}").is_visible("This moved me: #1")
+    expect revise(office.lee, id, 10, crediting: 1) fails e
+      and e.message == "Give a first number before you revise it."
+  })
+}
+
+test "a revision that's begun before the cutoff and sent after it is refused" with test_tabs {
+  play(() => {
+    office = staffed()
+    id = argue(office)
+    wait(2h + 58m)
+    tab = office.ann.open_tab("/questions/{id}")
+    tab.click("This moved me: #2")
+    tab.type("Your new number", "55")
+    wait(2m)
+    tab.click("Move my number")
+    expect tab.is_visible("The cutoff has passed, so the numbers are final.")
+    expect anns_moves(office, id).is_empty()
+  })
+}
+
+test "a revision from a screen that's behind is stopped once" with test_tabs {
+  play(() => {
+    office = staffed()
+    id = argue(office)
+    tab = office.ann.open_tab("/questions/{id}")
+    tab.click("This moved me: #2")
+    tab.type("Your new number", "50")
+    tab.set_network(:late_request(2s))
+    tab.click("Move my number")
+    revise(office.ann, id, 80, crediting: 3)
+    expect becomes_true(9s, () => tab.has_text(css("dialog"), "You've changed your number since."))
+    tab.set_network(:ok)
+    expect tab.has_text(css("dialog"), "moving you down 30 points.")
+    expect anns_moves(office, id) == [(3, 30, 80)]
   })
 }

@@ -1,4 +1,5 @@
 // The people and the steps that the scenes share.
+import calls { Seen }
 import server/scenarios { TestClient }
 import ../share/terms { Percent, PostText, Title, Wording }
 import ./forecasts
@@ -36,6 +37,11 @@ pub fn say(forecaster: TestClient, id: Str, percent: Percent) {
 // Returns the post's number.
 pub fn post(author: TestClient, id: Str, text: PostText) -> Int {
   author.send(Server.posts.add(id, none, text))
+}
+
+pub fn revise(forecaster: TestClient, id: Str, percent: Percent, crediting: Int) {
+  mine = room_of(forecaster, id).forecasters.first_where(it => it.is_me)
+  forecaster.send(Server.forecasts.revise(id, Seen.of(mine?.moves.size else 0), crediting, percent))
 }
 
 pub fn room_of(reader: TestClient, id: Str) -> Room { reader.send(Server.room.get(id)).room }

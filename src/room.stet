@@ -3,7 +3,7 @@ import server/backend { Now, User }
 import ../share/terms { Percent, Wording }
 import ./access { Viewer }
 import ./account
-import ./path { Path }
+import ./path { Move, Path }
 import ./question { Question }
 import ./state { Post, State }
 
@@ -27,7 +27,10 @@ pub data Forecaster {
   began_at: Moment,
   first: Percent,
   last: Percent,
+  moves: List<ShownMove>,
 }
+
+pub data ShownMove { forecaster: Text, post_number: Int, from: Percent, to: Percent, at: Moment }
 
 pub data ShownPost {
   key number: Int,
@@ -38,6 +41,8 @@ pub data ShownPost {
   reply_to: Int?,
   at: Moment,
   is_late: Bool,  // written after the cutoff
+  may_credit: Bool,
+  moves: List<ShownMove>,  // those that were credited to it, oldest first
 }
 
 export query get(user: User, now: Now, db: State, id: Text) -> QuestionPage {
@@ -58,7 +63,7 @@ fn show_room(db: State, question: Question, viewer: Viewer) -> Room {
   Room {
     forecasters: paths.map(it => show_path(db, viewer, it)),
     median: path.median(paths.map(it => it.last())),
-    posts: viewer.posts(db).map(it => show_post(db, question, paths, it)),
+    posts: viewer.posts(db).map(it => show_post(db, viewer, question, paths, it)),
   }
 }
 
@@ -70,11 +75,24 @@ fn show_path(db: State, viewer: Viewer, saved: Path) -> Forecaster {
     began_at: saved.began_at,
     first: saved.first,
     last: saved.last(),
+    moves: saved.moves().map(move => show_move(db, move)),
   }
 }
 
-fn show_post(db: State, question: Question, paths: [Path], saved: Post) -> ShownPost {
+fn show_move(db: State, move: Move) -> ShownMove {
+  Move { forecaster_id, post_number, from, to, at } = move
+  ShownMove { forecaster: account.name_of(db, forecaster_id), post_number, from, to, at }
+}
+
+fn show_post(
+  db: State,
+  viewer: Viewer,
+  question: Question,
+  paths: [Path],
+  saved: Post,
+) -> ShownPost {
   authors_path = paths.first_where(it => it.forecaster_id == saved.author_id)
+  credited = paths.flat_map(it => it.moves()).filter(move => move.post_number == saved.number)
   ShownPost {
     number: saved.number,
     author_id: saved.author_id,
@@ -84,5 +102,7 @@ fn show_post(db: State, question: Question, paths: [Path], saved: Post) -> Shown
     reply_to: saved.reply_to,
     at: saved.at,
     is_late: saved.at >= question.cutoff,
+    may_credit: viewer.may_credit(saved),
+    moves: credited.sorted_by(move => move.at).map(move => show_move(db, move)),
   }
 }

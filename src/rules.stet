@@ -71,10 +71,25 @@ pub fn Change.paths_are_in_time(self) -> Bool {
   })
 }
 
-// A path begins with one number, which has the time of the change.
+// A path begins with one number and gains one revision at a time, each with the time of its change.
 pub fn Change.paths_only_grow(self) -> Bool {
   @after.paths.all_changes(@before.paths, (_, was, new) => match (inside(was), inside(new)) {
     (none, some(path)) => path.began_at == @now and path.revisions.is_empty()
-    else => false
+    (some(earlier), some(path)) => path.first == earlier.first
+      and path.began_at == earlier.began_at
+      and path.revisions.last() is some(newest)
+      and newest.at == @now
+      and path.revisions == earlier.revisions + [copy newest]
+    (_, none) => false
+  })
+}
+
+// Only the newest revision needs looking at, since the earlier ones can't change.
+pub fn Change.revisions_credit_colleagues(self) -> Bool {
+  @after.paths.all_changes(@before.paths, ((question_id, forecaster_id), _, row) => {
+    path = inside(row) else return true
+    newest = path.revisions.last() else return true
+    post = inside(@before.posts.get((question_id, newest.post_number))) else return false
+    post.author_id != forecaster_id
   })
 }

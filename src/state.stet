@@ -69,5 +69,6 @@ pub State is saved_state.Stored {
     tx.guard_rule("nobody gives or changes a number for someone else", change.paths_are_own())
     tx.guard_rule("nobody gives or changes a number after the cutoff", change.paths_are_in_time())
     tx.guard_rule("a number stays on the record", change.paths_only_grow())
+    tx.guard_rule("a revision credits a colleague's post", change.revisions_credit_colleagues())
   }
 }

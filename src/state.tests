@@ -1,7 +1,7 @@
 // These tests break each rule in `State.rules` on purpose. The mutations never do, so nothing else
 // would notice if a rule were weakened or removed.
 import ./office { hour, snow }
-import ./path { path_of }
+import ./path { Revision, path_of }
 
 const snow_question = Question {
   wording: snow,
@@ -10,12 +10,12 @@ const snow_question = Question {
   cutoff: hour(3),
 }
 
-// Lee, who is the only lead, has asked about snow, Ann has said 30%, and she and Bo have
-// written posts 1 and 2.
+// Lee, who is the only lead, has asked about snow, and Ann and Bo have written posts 1 and 2.
+// Ann said 30%, and then Bo's post moved her to 40%.
 fn sample_state() -> State {
   var sample = State {}
   sample.questions.insert("snow", snow_question)
-  put_path(edit sample, path_of("ann", 30, []))
+  put_path(edit sample, path_of("ann", 30, [(40, 2)]))
   put_post(edit sample, 1, "ann", hour(0))
   put_post(edit sample, 2, "bo", hour(0))
   sample
@@ -43,6 +43,16 @@ fn is_allowed(user_id: Str, now: Moment = hour(1), make_edit: fn(edit State)) ->
   saved_state.run_rules(before, after, edit tx)
   tx.broken_rule is none
 }
+
+// Gives Ann's path another revision, after making any other change to it.
+fn revise(edit db: State, post_number: Int, at: Moment, tamper: fn(edit Path) = leave_alone) {
+  var path = path_of("ann", 30, [(40, 2)])
+  tamper(edit path)
+  path.revisions.push(Revision { percent: 60, post_number, at })
+  put_path(edit db, path)
+}
+
+fn leave_alone(edit _path: Path) {}
 
 fn move_cutoff(edit db: State, cutoff: Moment) {
   db.questions.put("snow", Question { ..snow_question, cutoff })
@@ -88,17 +98,39 @@ test "nobody gives or changes a number for someone else" {
   expect is_allowed("bo", db => begin(edit db, "bo", hour(1)))
   expect not is_allowed(each("ann", "lee"), db => begin(edit db, "bo", hour(1)))
 
+  expect not is_allowed(each("bo", "lee"), db => revise(edit db, 2, hour(1)))
+
   cys = Private("snow", Path { forecaster_id: "cy", first: 50, began_at: hour(1) })
   expect not is_allowed("bo", db => db.paths.put(("snow", each("bo", "cy")), cys))
 }
 
-test "nobody gives a number after the cutoff" {
+test "nobody gives or changes a number after the cutoff" {
+  expect is_allowed("ann", now: hour(3) - 1ms, db => revise(edit db, 2, hour(3) - 1ms))
+  expect not is_allowed("ann", now: hour(3), db => revise(edit db, 2, hour(3)))
   expect is_allowed("bo", now: hour(3) - 1ms, db => begin(edit db, "bo", hour(3) - 1ms))
   expect not is_allowed("bo", now: hour(3), db => begin(edit db, "bo", hour(3)))
 }
 
 test "a number stays on the record, with the time at which it was given" {
   expect not is_allowed("ann", db => db.paths.remove(("snow", "ann")))
-  expect not is_allowed("ann", db => put_path(edit db, path_of("ann", 90, [])))
+  expect not is_allowed("ann", db => put_path(edit db, path_of("ann", each(30, 90), [])))
   expect not is_allowed("bo", db => begin(edit db, "bo", hour(0)))
+}
+
+test "a revision can't be backdated, or rewrite the numbers before it" {
+  expect not is_allowed("ann", db => revise(edit db, 2, hour(0)))
+  expect not is_allowed("ann", db => revise(edit db, 2, hour(1), tamper: path => path.first = 5))
+  expect not is_allowed(
+    "ann",
+    db => revise(edit db, 2, hour(1), tamper: path => path.revisions.clear()),
+  )
+  expect not is_allowed(
+    "ann",
+    db => revise(edit db, 2, hour(1), tamper: path => path.revisions[0].post_number = 1),
+  )
+}
+
+test "a revision credits a colleague's post" {
+  expect is_allowed("ann", db => revise(edit db, 2, hour(1)))
+  expect not is_allowed("ann", db => revise(edit db, each(1, 3), hour(1)))
 }

@@ -15,7 +15,7 @@ pub view FirstNumberForm(question_id: Text) {
 }
 
 // A box for an exact number, and a slider that follows it. A form reads the box as `percent`.
-pub view PercentField(label: Str, edit percent: Percent?) {
+pub view PercentField(label: Str, edit percent: Percent?, autofocus: Bool = false) {
   <fieldset name="percent" class="percent-field">
     <div class="input">
       <input
@@ -24,6 +24,7 @@ pub view PercentField(label: Str, edit percent: Percent?) {
         inputmode="numeric"
         autocomplete="off"
         required
+        autofocus={autofocus}
         value={edit @percent}
       />
       <span>"%"</span>

@@ -4,18 +4,39 @@ import ../../src/room { QuestionPage, Room }
 import ./clock { RefreshAt, day_and_time }
 import ./layout { Office }
 import ./my_number { FirstNumberForm }
+import ./revising { ReviseDialog }
 import ./thread { Thread }
 
 view QuestionScreen(id: Text) at "/questions/{id}" in Office {
   live question = await Server.room.get(id)
   live mine = @question.room.forecasters.first_where(it => it.is_me)
+  live may_revise = @question.is_open and @mine is not none
+
+  // The post that the dialog for revising starts with, while it's open.
+  var crediting: Int? = none
 
   <title>{@question.wording.title}</title>
   if @question.is_open { <RefreshAt cutoff={@question.cutoff}/> }
   <Heading question={@question}/>
   <Figures room={@question.room}/>
   if @question.is_open and @mine is none { <FirstNumberForm question_id={id}/> }
-  <Thread question_id={id} room={@question.room} is_open={@question.is_open}/>
+  <Thread
+    question_id={id}
+    room={@question.room}
+    is_open={@question.is_open}
+    may_revise={@may_revise}
+    on.credit={@crediting = value}
+  />
+  if @crediting is some(post_number) and @mine is some(mine) {
+    <ReviseDialog
+      key={post_number}
+      question_id={id}
+      room={@question.room}
+      mine={mine}
+      post_number={post_number}
+      on.close={@crediting = none}
+    />
+  }
 }
 
 view Heading(question: QuestionPage) {

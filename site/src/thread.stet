@@ -4,9 +4,9 @@ import icons { Icon }
 import widgets/relative_time { RelativeTime }
 import ../../share/excerpts { excerpt }
 import ../../src/posts
-import ../../src/room { Room, ShownPost }
+import ../../src/room { Room, ShownMove, ShownPost }
 
-pub view Thread(question_id: Text, room: Room, is_open: Bool) {
+pub view Thread(question_id: Text, room: Room, is_open: Bool, may_revise: Bool, on.credit: Int) {
   var reply_to: Int? = none
 
   <section class="thread" aria-labelledby="thread-title">
@@ -16,6 +16,8 @@ pub view Thread(question_id: Text, room: Room, is_open: Bool) {
       <PostCard
         post={post}
         parent={find_post(room, post.reply_to)}
+        may_credit={may_revise and post.may_credit}
+        on.credit={on.credit(post.number)}
         on.reply={
           @reply_to = post.number
           Window.focus("new-post")
@@ -35,7 +37,7 @@ pub fn find_post(room: Room, number: Int?) -> ShownPost? {
   room.posts.first_where(post => post.number == number)
 }
 
-view PostCard(post: ShownPost, parent: ShownPost?, on.reply) {
+view PostCard(post: ShownPost, parent: ShownPost?, may_credit: Bool, on.credit, on.reply) {
   <article class="post" id="post-{post.number}" aria-label="Post {post.number}">
     <header>
       <Avatar name={post.author}/>
@@ -52,13 +54,31 @@ view PostCard(post: ShownPost, parent: ShownPost?, on.reply) {
     </header>
     if parent is some(quoted) { <Quote post={quoted}/> }
     <p class="prose">{post.text}</p>
+    if not post.moves.is_empty() {
+      <ul class="moves" aria-label="Whom it moved">
+        for i, move in post.moves key i { <MoveChip move={move}/> }
+      </ul>
+    }
     <footer>
+      if may_credit {
+        <button class="small" aria-label="This moved me: #{post.number}" on.click={on.credit()}>
+          <Icon name={icons.arrow_up_down}/>
+          "This moved me"
+        </button>
+      }
       <button class="ghost small" aria-label="Reply to #{post.number}" on.click={on.reply()}>
         <Icon name={icons.reply}/>
         "Reply"
       </button>
     </footer>
   </article>
+}
+
+view MoveChip(move: ShownMove) {
+  <li>
+    <Icon name={if move.to > move.from { icons.trending_up } else { icons.trending_down }}/>
+    "{move.forecaster} {move.from}% → {move.to}%"
+  </li>
 }
 
 view Quote(post: ShownPost) {
