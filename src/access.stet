@@ -18,10 +18,32 @@ pub fn question(db: State, id: Str) -> Question {
   db.questions.get(id) else fail calls.not_found("There's no such question.")
 }
 
+// How many people have given a number, which a blind start doesn't hide.
+pub fn headcount(db: State, question_id: Str) -> Int { db.paths.count_under(question_id) }
+
 // Someone who may read one question's numbers and posts.
 pub check Viewer { reader: Reader, pub readonly user_id: Text }
 
-pub fn viewer_for(user_id: Str, question_id: Str) -> Viewer {
+// Returns none for someone who still has to give their blind first number.
+pub fn viewer_for(db: State, user_id: Str, now: Moment, question_id: Str) -> Viewer? {
+  claim if succeeds and result is some(viewer) {
+    viewer.reader.owner == question_id and viewer.user_id == user_id
+  }
+
+  claim if succeeds and db.questions.row(question_id) is some(asked) {
+    (result is none)
+      == (asked.is_blind
+        and asked.is_open(now)
+        and asked.asker_id != user_id
+        and db.paths.row((question_id, user_id)) is none)
+  }
+
+  saved = question(db, question_id)
+  has_begun = db.paths.has((question_id, user_id))
+  if saved.is_blind and saved.is_open(now) and saved.asker_id != user_id and not has_begun {
+    return none
+  }
+
   Viewer { reader: private_rows.read_as(question_id), user_id }
 }
 

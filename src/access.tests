@@ -1,9 +1,13 @@
+import test_tabs
 import server/access_test { Customer }
 import server/scenarios { anonymous }
 import server/two_worlds
 import ./account { joined, signed_in }
 import ./main { play }
+import ./office { ask, post, revise, say, staffed }
 import ./people { invited }
+import ./posts
+import ./room
 
 // This fails if a user can see or change what's another's, or use what's only for staff. It finds
 // each export by itself, and what the whole office is meant to share is listed here.
@@ -20,8 +24,7 @@ test "each route keeps users apart" with scenarios {
 }
 
 // The test above lets a `:shared` route send anything. This one plays a scene twice, changing only
-// a secret, and fails if any route then sends an outsider something different. Copy it for each
-// thing that your app hides, such as a private title or a bid.
+// a secret, and fails if any route then sends an outsider something different.
 test "only staff can tell what a member's email address is" with scenarios {
   set_time_limit(5m)
   two_worlds.run(play, worlds => {
@@ -33,6 +36,36 @@ test "only staff can tell what a member's email address is" with scenarios {
       () => admin.post_call(Server.people.invite("Ann", "amy@example.com", :forecaster)),
     )
   })
+}
+
+test "until you've given a blind first number, nothing tells you the others' numbers or posts"
+    with scenarios {
+  set_time_limit(5m)
+  two_worlds.run(
+    play,
+    worlds => {
+      office = staffed()
+      (id, other_lead) = (ask(office.lee, is_blind: true), invited("Di", :lead).0)
+      say(office.bo, id, 50)
+      _ = post(office.bo, id, "It's a toss-up.")
+      _ = worlds.secretly_either(
+        owner: office.ann,
+        outsiders: [copy office.cy, other_lead, anonymous()],
+        () => {
+          say(office.ann, id, 10)
+          revise(office.ann, id, 20, crediting: 1)
+          office.ann.post_call(Server.posts.add(id, 1, "Too warm."))
+        },
+        () => {
+          say(office.ann, id, 95)
+          revise(office.ann, id, 70, crediting: 1)
+          office.ann.post_call(Server.posts.add(id, none, "Plenty cold."))
+        },
+      )
+    },
+    // Giving a number is how someone gets in.
+    except: ["POST /_calls/forecasts/begin"],
+  )
 }
 
 // List what a lower role may use after `except`, so that a route that's added later is refused too.
@@ -55,4 +88,31 @@ fn set_up_users(name: Str) -> Customer {
     refused: [(signed_out, "/_calls/account/me"), (clerk, only_for_admins)],
     leavers: [(leaver, admin.new_call(Server.people.set_disabled(leaver_id, true)))],
   }
+}
+
+test "a blind start opens the thread with your first number" with scenarios, test_tabs {
+  play(() => {
+    office = staffed()
+    id = ask(office.lee, is_blind: true)
+    say(office.bo, id, 70)
+    _ = post(office.bo, id, "Plenty cold.")
+    tab = office.ann.open_tab("/questions/{id}")
+    expect tab.is_visible("1 forecaster is in so far.") and not tab.is_visible("Plenty cold.")
+    expect post(office.ann, id, "Hello?") fails e
+      and e.message == "Give your first number before you join the argument."
+    tab.type("Your first number", "30")
+    tab.click("Give my number")
+    expect tab.is_visible("Plenty cold.")
+  })
+}
+
+test "a blind start hides nothing from the lead who posed it, or after the cutoff" with scenarios {
+  play(() => {
+    office = staffed()
+    id = ask(office.lee, is_blind: true)
+    expect office.lee.send(Server.room.get(id)).room is not none
+    expect office.cy.send(Server.room.get(id)).room is none
+    scenarios.wait(3h)
+    expect office.cy.send(Server.room.get(id)).room is not none
+  })
 }

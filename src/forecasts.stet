@@ -30,9 +30,8 @@ export mutation revise(
   percent: Percent,
 ) {
   check_open(db, question_id, tx.now)
-  viewer = access.viewer_for(tx.user_id, question_id)
-  var path =
-    viewer.own_path(db) else fail calls.invalid("Give a first number before you revise it.")
+  viewer = access.viewer_for(db, tx.user_id, tx.now, question_id) else fail no_number_yet()
+  var path = viewer.own_path(db) else fail no_number_yet()
   seen.check_unchanged(
     path.revisions.size,
     "You've changed your number since. Check it, and try again.",
@@ -54,3 +53,5 @@ fn check_open(db: State, question_id: Str, now: Moment) {
     fail calls.invalid("The cutoff has passed, so the numbers are final.")
   }
 }
+
+fn no_number_yet() -> calls.CallError { calls.invalid("Give a first number before you revise it.") }

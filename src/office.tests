@@ -26,8 +26,13 @@ pub const snow = Wording { title: "Snow by Friday?", criteria: "Any cover at the
 pub fn hour(count: Int) -> Moment { Moment.from_seconds(1_803_891_600) + 1h * count }
 
 // Returns the question's id.
-pub fn ask(lead: TestClient, title: Title = snow.title, cutoff: Moment = hour(3)) -> Text {
-  lead.send(Server.questions.ask(Wording { ..snow, title }, cutoff))
+pub fn ask(
+  lead: TestClient,
+  title: Title = snow.title,
+  cutoff: Moment = hour(3),
+  is_blind: Bool = false,
+) -> Text {
+  lead.send(Server.questions.ask(Wording { ..snow, title }, cutoff, is_blind))
 }
 
 pub fn say(forecaster: TestClient, id: Str, percent: Percent) {
@@ -44,4 +49,6 @@ pub fn revise(forecaster: TestClient, id: Str, percent: Percent, crediting: Int)
   forecaster.send(Server.forecasts.revise(id, Seen.of(mine?.moves.size else 0), crediting, percent))
 }
 
-pub fn room_of(reader: TestClient, id: Str) -> Room { reader.send(Server.room.get(id)).room }
+pub fn room_of(reader: TestClient, id: Str) -> Room {
+  reader.send(Server.room.get(id)).room else panic("they may read it")
+}

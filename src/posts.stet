@@ -1,4 +1,5 @@
 // Arguing a case.
+import calls
 import server/backend { Tx, User }
 import server/private_rows { Private }
 import ../share/terms { PostText }
@@ -14,8 +15,8 @@ export mutation add(
   reply_to: Int?,
   text: PostText,
 ) -> Int {
-  _ = access.question(db, question_id)
-  viewer = access.viewer_for(tx.user_id, question_id)
+  viewer = access.viewer_for(db, tx.user_id, tx.now, question_id)
+    else fail calls.forbidden("Give your first number before you join the argument.")
   if reply_to is some(earlier) { _ = viewer.post(db, earlier) }
 
   number = db.posts.count_under(question_id) + 1

@@ -12,10 +12,12 @@ export mutation ask(
   edit tx: Tx,
   wording: Wording,
   cutoff: Moment,
+  is_blind: Bool,
 ) -> Text {
   check_cutoff(cutoff, tx.now)
   id = tx.new_id()
-  db.questions.insert(id, Question { wording, asker_id: tx.user_id, asked_at: tx.now, cutoff })
+  question = Question { wording, asker_id: tx.user_id, asked_at: tx.now, cutoff, is_blind }
+  db.questions.insert(id, question)
   id
 }
 

@@ -24,7 +24,7 @@ test "a lead poses a question, and it appears on a forecaster's board" with test
 test "only a lead can pose a question" with test_tabs {
   play(() => {
     office = staffed()
-    asking = Server.questions.ask(snow, hour(3))
+    asking = Server.questions.ask(snow, hour(3), true)
     expect office.ann.send(asking) fails e and e.kind is :forbidden
     expect anonymous().send(asking) fails e and e.kind is :signed_out
     expect not office.ann.open_tab("/").is_visible("Pose a question")

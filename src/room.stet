@@ -14,7 +14,8 @@ pub data QuestionPage {
   asked_at: Moment,
   cutoff: Moment,
   is_open: Bool,
-  room: Room,
+  headcount: Int,
+  room: Room?,  // none until the user has given their blind first number
 }
 
 // The numbers and the argument.
@@ -54,7 +55,8 @@ export query get(user: User, now: Now, db: State, id: Text) -> QuestionPage {
     asked_at: question.asked_at,
     cutoff: question.cutoff,
     is_open: question.is_open(now),
-    room: show_room(db, question, access.viewer_for(user.id, id)),
+    headcount: access.headcount(db, id),
+    room: access.viewer_for(db, user.id, now, id).map(viewer => show_room(db, question, viewer)),
   }
 }
 

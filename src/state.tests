@@ -8,6 +8,7 @@ const snow_question = Question {
   asker_id: "lee",
   asked_at: hour(0),
   cutoff: hour(3),
+  is_blind: false,
 }
 
 // Lee, who is the only lead, has asked about snow, and Ann and Bo have written posts 1 and 2.

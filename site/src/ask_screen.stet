@@ -33,6 +33,13 @@ view AskForm() {
     />
     <label>"What counts as a yes" <textarea name="criteria"></textarea></label>
     <Field label="Cutoff" name="cutoff" type="datetime-local" required/>
+    <label>
+      <input name="is_blind" type="checkbox" checked/>
+      "Blind start"
+      <small>
+        "People give their first number before they see anyone else's, or the thread. Then every post that sways them gets its credit."
+      </small>
+    </label>
     <footer><button class="primary">"Put it on the board"</button></footer>
   </form>
 }

@@ -1,4 +1,5 @@
 // One question: where everyone stands, how they got there, and the argument.
+import icons { Icon }
 import widgets/relative_time { RelativeTime }
 import ../../src/room { QuestionPage, Room }
 import ./clock { RefreshAt, day_and_time }
@@ -9,29 +10,49 @@ import ./thread { Thread }
 
 view QuestionScreen(id: Text) at "/questions/{id}" in Office {
   live question = await Server.room.get(id)
-  live mine = @question.room.forecasters.first_where(it => it.is_me)
-  live may_revise = @question.is_open and @mine is not none
-
-  // The post that the dialog for revising starts with, while it's open.
-  var crediting: Int? = none
 
   <title>{@question.wording.title}</title>
   if @question.is_open { <RefreshAt cutoff={@question.cutoff}/> }
   <Heading question={@question}/>
-  <Figures room={@question.room}/>
-  if @question.is_open and @mine is none { <FirstNumberForm question_id={id}/> }
+  if @question.room is some(room) {
+    <OpenRoom question={@question} room={room}/>
+  } else {
+    <BlindStart question={@question}/>
+  }
+}
+
+view BlindStart(question: QuestionPage) {
+  <div class="blind-start">
+    <FirstNumberForm question_id={question.id}/>
+    <div class="empty">
+      <Icon name={icons.eye_off}/>
+      <strong>"This question has a blind start"</strong>
+      <p>"Give your own number first. Then you'll see everyone else's, and the argument."</p>
+      <p>"{question.headcount.with_noun("forecaster is", "forecasters are")} in so far."</p>
+    </div>
+  </div>
+}
+
+view OpenRoom(question: QuestionPage, room: Room) {
+  live mine = room.forecasters.first_where(it => it.is_me)
+
+  // The post that the dialog for revising starts with, while it's open.
+  var crediting: Int? = none
+
+  <Figures room={room}/>
+  if question.is_open and @mine is none { <FirstNumberForm question_id={question.id}/> }
   <Thread
-    question_id={id}
-    room={@question.room}
-    is_open={@question.is_open}
-    may_revise={@may_revise}
+    question_id={question.id}
+    room={room}
+    is_open={question.is_open}
+    may_revise={question.is_open and @mine is not none}
     on.credit={@crediting = value}
   />
   if @crediting is some(post_number) and @mine is some(mine) {
     <ReviseDialog
       key={post_number}
-      question_id={id}
-      room={@question.room}
+      question_id={question.id}
+      room={room}
       mine={mine}
       post_number={post_number}
       on.close={@crediting = none}
