@@ -13,3 +13,15 @@ pub type Percent = Int where 0 <= it <= 100, "Enter a whole number from 0 to 100
 
 pub type PostText = Text
   where not it.is_blank() and it.char_count() <= 4_000, "Make your case in up to 4,000 characters."
+
+// What a lead records. A question is called off if it can't be judged, and then nothing is scored.
+pub table Outcome | label: Str         | truth: Percent? {
+  yes             | "It happened"      | 100
+  no              | "It didn't happen" | 0
+  called_off      | "Called off"       | none
+}
+
+pub type Observation = Text where it.char_count() <= 500, "Keep this to 500 characters."
+
+// Where a question has got to. It's `waiting` from its cutoff until an outcome is recorded.
+pub type Phase = open | waiting | settled(Outcome)

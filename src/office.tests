@@ -1,7 +1,7 @@
 // The people and the steps that the scenes share.
 import calls { Seen }
 import server/scenarios { TestClient }
-import ../share/terms { Percent, PostText, Title, Wording }
+import ../share/terms { Outcome, Percent, PostText, Title, Wording }
 import ./forecasts
 import ./people { invited }
 import ./posts
@@ -47,6 +47,11 @@ pub fn post(author: TestClient, id: Str, text: PostText) -> Int {
 pub fn revise(forecaster: TestClient, id: Str, percent: Percent, crediting: Int) {
   mine = room_of(forecaster, id).forecasters.first_where(it => it.is_me)
   forecaster.send(Server.forecasts.revise(id, Seen.of(mine?.moves.size else 0), crediting, percent))
+}
+
+pub fn settle(lead: TestClient, id: Str, outcome: Outcome) {
+  seen = Seen.of(Int(lead.send(Server.room.get(id)).verdicts.size))
+  lead.send(Server.questions.settle(id, seen, outcome, ""))
 }
 
 pub fn room_of(reader: TestClient, id: Str) -> Room {

@@ -1,5 +1,7 @@
 // A question as it's saved.
-import ../share/terms { Wording }
+import ../share/terms { Observation, Outcome, Phase, Wording }
+
+pub data Verdict { outcome: Outcome, observation: Observation, lead_id: Text, at: Moment }
 
 pub data Question {
   wording: Wording,
@@ -10,11 +12,22 @@ pub data Question {
   // A post that shapes someone's first number gets no credit for it. So with a blind start, people
   // give that number before they read anything.
   is_blind: Bool,
+
+  // The last one stands, and any before it have been corrected.
+  verdicts: List<Verdict> = [],
 }
 
 // Whether numbers can still be given and revised. The cutoff itself is already too late.
 pub fn Question.is_open(self, now: Moment) -> Bool {
-  claim result == (now < @cutoff)
+  // Not even a clock that's set back reopens a question whose outcome is known.
+  claim if result { now < @cutoff and @outcome() is none }
 
-  now < @cutoff
+  now < @cutoff and @verdicts.is_empty()
+}
+
+pub fn Question.outcome(self) -> Outcome? { @verdicts.last()?.outcome }
+
+pub fn Question.phase(self, now: Moment) -> Phase {
+  if @outcome() is some(outcome) { return :settled(outcome) }
+  if @is_open(now) { :open } else { :waiting }
 }

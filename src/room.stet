@@ -1,10 +1,10 @@
 // All that a question's screen shows.
 import server/backend { Now, User }
-import ../share/terms { Percent, Wording }
+import ../share/terms { Observation, Outcome, Percent, Phase, Wording }
 import ./access { Viewer }
 import ./account
 import ./path { Move, Path }
-import ./question { Question }
+import ./question { Question, Verdict }
 import ./state { Post, State }
 
 pub data QuestionPage {
@@ -13,10 +13,13 @@ pub data QuestionPage {
   asker: Text,
   asked_at: Moment,
   cutoff: Moment,
-  is_open: Bool,
+  phase: Phase,
+  verdicts: List<ShownVerdict>,  // The last one stands.
   headcount: Int,
   room: Room?,  // none until the user has given their blind first number
 }
+
+pub data ShownVerdict { outcome: Outcome, observation: Observation, lead: Text, at: Moment }
 
 // The numbers and the argument.
 pub data Room { forecasters: List<Forecaster>, median: Int?, posts: List<ShownPost> }
@@ -54,10 +57,16 @@ export query get(user: User, now: Now, db: State, id: Text) -> QuestionPage {
     asker: account.name_of(db, question.asker_id),
     asked_at: question.asked_at,
     cutoff: question.cutoff,
-    is_open: question.is_open(now),
+    phase: question.phase(now),
+    verdicts: question.verdicts.map(it => show_verdict(db, it)),
     headcount: access.headcount(db, id),
     room: access.viewer_for(db, user.id, now, id).map(viewer => show_room(db, question, viewer)),
   }
+}
+
+fn show_verdict(db: State, saved: Verdict) -> ShownVerdict {
+  Verdict { outcome, observation, lead_id, at } = saved
+  ShownVerdict { outcome, observation, lead: account.name_of(db, lead_id), at }
 }
 
 fn show_room(db: State, question: Question, viewer: Viewer) -> Room {

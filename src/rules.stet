@@ -41,6 +41,19 @@ pub fn Change.cutoffs_hold(self) -> Bool {
   )
 }
 
+// A correction is a further verdict, which has the lead's name and the time of the change.
+pub fn Change.verdicts_only_grow(self) -> Bool {
+  @after.questions.all_changes(@before.questions, (_, was, new) => {
+    question = new else return true
+    earlier = was else return question.verdicts.is_empty()
+    question.verdicts == earlier.verdicts
+      or (question.verdicts.last() is some(newest)
+        and newest.lead_id == @user_id
+        and newest.at == @now
+        and question.verdicts == earlier.verdicts + [copy newest])
+  })
+}
+
 // ## Posts
 
 // A post also has the time of the change, and is filed under its own question and number.
@@ -67,7 +80,8 @@ pub fn Change.paths_are_own(self) -> Bool {
 
 pub fn Change.paths_are_in_time(self) -> Bool {
   @after.paths.all_changes(@before.paths, ((question_id, _), _, _) => {
-    @before.questions.get(question_id) is some(question) and @now < question.cutoff
+    question = @after.questions.get(question_id) else return false
+    @now < question.cutoff and question.verdicts.is_empty()
   })
 }
 

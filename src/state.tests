@@ -1,6 +1,7 @@
 // These tests break each rule in `State.rules` on purpose. The mutations never do, so nothing else
 // would notice if a rule were weakened or removed.
 import ./office { hour, snow }
+import ./question { Verdict }
 import ./path { Revision, path_of }
 
 const snow_question = Question {
@@ -36,9 +37,13 @@ fn begin(edit db: State, forecaster_id: Str, at: Moment) {
 }
 
 // Returns whether the rules let `user_id` make this edit to the sample at that time.
-fn is_allowed(user_id: Str, now: Moment = hour(1), make_edit: fn(edit State)) -> Bool {
+fn is_allowed(
+  user_id: Str,
+  now: Moment = hour(1),
+  before: State = sample_state(),
+  make_edit: fn(edit State),
+) -> Bool {
   role = if user_id == "lee" { Role.lead } else { Role.forecaster }
-  before = sample_state()
   var after = copy before, tx = saved_state.fake_tx(user_id, now, role.rank())
   make_edit(edit after)
   saved_state.run_rules(before, after, edit tx)
@@ -57,6 +62,12 @@ fn leave_alone(edit _path: Path) {}
 
 fn move_cutoff(edit db: State, cutoff: Moment) {
   db.questions.put("snow", Question { ..snow_question, cutoff })
+}
+
+const it_snowed = Verdict { outcome: :yes, observation: "", lead_id: "lee", at: hour(1) }
+
+fn record(edit db: State, verdicts: List<Verdict>) {
+  db.questions.put("snow", Question { ..snow_question, verdicts })
 }
 
 test "only a lead can set someone else's name" {
@@ -82,6 +93,19 @@ test "a cutoff that has passed never moves, and none is set in the past" {
   expect not is_allowed("lee", db => move_cutoff(edit db, hour(0)))
   expect not is_allowed("lee", now: hour(3), db => move_cutoff(edit db, hour(9)))
   expect not is_allowed("lee", now: hour(4), db => db.questions.put("fog", snow_question))
+}
+
+test "an outcome stays on the record, and no number changes after it" {
+  expect is_allowed("lee", db => record(edit db, [it_snowed]))
+  expect not is_allowed("lee", db => record(edit db, [Verdict { ..it_snowed, lead_id: "di" }]))
+
+  var settled = sample_state()
+  record(edit settled, [it_snowed])
+  correction = Verdict { ..it_snowed, outcome: :no }
+  expect is_allowed("lee", before: settled, db => record(edit db, [it_snowed, correction]))
+  expect not is_allowed("lee", before: settled, db => record(edit db, [correction]))
+  expect not is_allowed("lee", before: settled, db => record(edit db, []))
+  expect not is_allowed("ann", before: settled, db => revise(edit db, 2, hour(1)))
 }
 
 test "nobody posts in someone else's name, or backdates a post" {

@@ -1,19 +1,21 @@
 // One question: where everyone stands, how they got there, and the argument.
 import icons { Icon }
-import widgets/relative_time { RelativeTime }
+import ../../src/account
 import ../../src/room { QuestionPage, Room }
 import ./clock { RefreshAt, day_and_time }
+import ./heading { Heading }
 import ./layout { Office }
 import ./my_number { FirstNumberForm }
 import ./revising { ReviseDialog }
 import ./thread { Thread }
 
 view QuestionScreen(id: Text) at "/questions/{id}" in Office {
+  live me = await Server.account.me()
   live question = await Server.room.get(id)
 
   <title>{@question.wording.title}</title>
-  if @question.is_open { <RefreshAt cutoff={@question.cutoff}/> }
-  <Heading question={@question}/>
+  if @question.phase is :open { <RefreshAt cutoff={@question.cutoff}/> }
+  <Heading question={@question} is_lead={@me.is_lead}/>
   if @question.room is some(room) {
     <OpenRoom question={@question} room={room}/>
   } else {
@@ -35,17 +37,18 @@ view BlindStart(question: QuestionPage) {
 
 view OpenRoom(question: QuestionPage, room: Room) {
   live mine = room.forecasters.first_where(it => it.is_me)
+  live is_open = question.phase is :open
 
   // The post that the dialog for revising starts with, while it's open.
   var crediting: Int? = none
 
   <Figures room={room}/>
-  if question.is_open and @mine is none { <FirstNumberForm question_id={question.id}/> }
+  if @is_open and @mine is none { <FirstNumberForm question_id={question.id}/> }
   <Thread
     question_id={question.id}
     room={room}
-    is_open={question.is_open}
-    may_revise={question.is_open and @mine is not none}
+    is_open={@is_open}
+    may_revise={@is_open and @mine is not none}
     on.credit={@crediting = value}
   />
   if @crediting is some(post_number) and @mine is some(mine) {
@@ -58,31 +61,6 @@ view OpenRoom(question: QuestionPage, room: Room) {
       on.close={@crediting = none}
     />
   }
-}
-
-view Heading(question: QuestionPage) {
-  <header class="question-heading">
-    <hgroup>
-      <p class="timing">
-        if question.is_open {
-          <span class="badge success">"Open"</span>
-          <span>
-            "Closes "
-            <RelativeTime at={question.cutoff}/>
-            " · {day_and_time(question.cutoff)}"
-          </span>
-        } else {
-          <span class="badge warning">"Waiting for the weather"</span>
-          <span>"Closed {day_and_time(question.cutoff)}"</span>
-        }
-      </p>
-      <h1>{question.wording.title}</h1>
-      if not question.wording.criteria.is_blank() {
-        <p class="prose">{question.wording.criteria}</p>
-      }
-      <p><small>"Posed by {question.asker} on {day_and_time(question.asked_at)}"</small></p>
-    </hgroup>
-  </header>
 }
 
 view Figures(room: Room) {

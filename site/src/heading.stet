@@ -1,0 +1,54 @@
+// The top of a question's screen: what's asked, where it has got to, and what happened.
+import widgets/relative_time { RelativeTime }
+import ../../share/terms { Phase }
+import ../../src/room { QuestionPage, ShownVerdict }
+import ./clock { day_and_time }
+import ./lead_tools { LeadTools }
+
+pub view Heading(question: QuestionPage, is_lead: Bool) {
+  <header class="question-heading">
+    <hgroup>
+      <Timing phase={question.phase} cutoff={question.cutoff}/>
+      <h1>{question.wording.title}</h1>
+      if not question.wording.criteria.is_blank() {
+        <p class="prose">{question.wording.criteria}</p>
+      }
+      <p><small>"Posed by {question.asker} on {day_and_time(question.asked_at)}"</small></p>
+    </hgroup>
+    if is_lead { <LeadTools question={question}/> }
+  </header>
+  <Verdicts verdicts={question.verdicts}/>
+}
+
+pub view Timing(phase: Phase, cutoff: Moment) {
+  <p class="timing">
+    match phase {
+      :open => <span class="badge success">"Open"</span>
+      :waiting => <span class="badge warning">"Waiting for the weather"</span>
+      :settled(outcome) => <span class="badge" class.primary={outcome is not :called_off}>
+        {outcome.label}
+      </span>
+    }
+    if phase is :open {
+      <span>"Closes " <RelativeTime at={cutoff}/> " · {day_and_time(cutoff)}"</span>
+    } else {
+      <span>"Closed {day_and_time(cutoff)}"</span>
+    }
+  </p>
+}
+
+view Verdicts(verdicts: [ShownVerdict]) {
+  standing = verdicts.last() else return
+
+  <div class="verdict">
+    <strong>{standing.outcome.label}</strong>
+    if not standing.observation.is_blank() { <p class="prose">{standing.observation}</p> }
+    <small>"Recorded by {standing.lead} on {day_and_time(standing.at)}"</small>
+    for i, earlier in verdicts[..verdicts.size - 1] key i {
+      <small>
+        "This corrects what {earlier.lead} recorded on {day_and_time(earlier.at)}: "
+        <del>"{earlier.outcome.label}. {earlier.observation}"</del>
+      </small>
+    }
+  </div>
+}
