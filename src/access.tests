@@ -8,6 +8,7 @@ import ./office { ask, post, revise, say, staffed }
 import ./people { invited }
 import ./posts
 import ./room
+import ./forecasts
 
 // This fails if a user can see or change what's another's, or use what's only for staff. It finds
 // each export by itself, and what the whole office is meant to share is listed here.
@@ -62,6 +63,9 @@ test "until you've given a blind first number, nothing tells you the others' num
           office.ann.post_call(Server.posts.add(id, none, "Plenty cold."))
         },
       )
+
+      expect office.cy.send(Server.forecasts.revise(id, calls.Seen.of(0), 2, 20)) fails e
+        and e.kind is :invalid
     },
     // Giving a number is how someone gets in.
     except: ["POST /_calls/forecasts/begin"],

@@ -2,14 +2,27 @@
 import calls { Seen }
 import server/backend { Tx, User }
 import server/private_rows { Private }
-import ../share/terms { Percent }
+import ../share/terms { Percent, Wording }
 import ./access
 import ./path { Path, Revision }
+import ./question { Question }
 import ./state { State }
 
-// Gives a first number, which is the only one that credits no post.
-export mutation begin(_: User, edit db: State, edit tx: Tx, question_id: Text, percent: Percent) {
-  check_open(db, question_id, tx.now)
+// Gives a first number, which is the only one that credits no post. `seen` is the wording that it
+// answers, which a lead can change until the first number is in.
+export mutation begin(
+  _: User,
+  edit db: State,
+  edit tx: Tx,
+  question_id: Text,
+  seen: Seen<Wording>,
+  percent: Percent,
+) {
+  question = open_question(db, question_id, tx.now)
+  seen.check_unchanged(
+    question.wording,
+    "The question has just been reworded. Read it, and try again.",
+  )
   if db.paths.has((question_id, tx.user_id)) {
     fail calls.invalid("You've already given a number. To change it, name the post that moved you.")
   }
@@ -29,7 +42,7 @@ export mutation revise(
   post_number: Int,
   percent: Percent,
 ) {
-  check_open(db, question_id, tx.now)
+  _ = open_question(db, question_id, tx.now)
   viewer = access.viewer_for(db, tx.user_id, tx.now, question_id) else fail no_number_yet()
   var path = viewer.own_path(db) else fail no_number_yet()
   seen.check_unchanged(
@@ -48,10 +61,13 @@ export mutation revise(
   db.paths.put((question_id, tx.user_id), Private(question_id, path))
 }
 
-fn check_open(db: State, question_id: Str, now: Moment) {
-  if not access.question(db, question_id).is_open(now) {
+fn open_question(db: State, id: Str, now: Moment) -> Question {
+  question = access.question(db, id)
+  if not question.is_open(now) {
     fail calls.invalid("The cutoff has passed, so the numbers are final.")
   }
+
+  question
 }
 
 fn no_number_yet() -> calls.CallError { calls.invalid("Give a first number before you revise it.") }

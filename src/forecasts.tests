@@ -1,7 +1,7 @@
 import test_tabs { css }
 import server/scenarios { anonymous, becomes_true, wait }
 import ./main { play }
-import ./office { Office, ask, post, revise, room_of, say, staffed }
+import ./office { Office, ask, post, revise, room_of, say, snow, staffed }
 
 with scenarios
 
@@ -36,8 +36,10 @@ test "a second first number is refused, since it would change one without credit
 test "a number needs an account and a question" {
   play(() => {
     office = staffed()
-    expect say(anonymous(), ask(office.lee), 30) fails e and e.kind is :signed_out
-    expect say(office.ann, "nothing", 30) fails e and e.message == "There's no such question."
+    expect anonymous().send(Server.forecasts.begin(ask(office.lee), Seen.of(snow), 30)) fails e
+      and e.kind is :signed_out
+    expect office.ann.send(Server.forecasts.begin("nothing", Seen.of(snow), 30)) fails e
+      and e.message == "There's no such question."
   })
 }
 

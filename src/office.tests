@@ -36,7 +36,8 @@ pub fn ask(
 }
 
 pub fn say(forecaster: TestClient, id: Str, percent: Percent) {
-  forecaster.send(Server.forecasts.begin(id, percent))
+  wording = forecaster.send(Server.room.get(id)).wording
+  forecaster.send(Server.forecasts.begin(id, Seen.of(wording), percent))
 }
 
 // Returns the post's number.

@@ -4,6 +4,7 @@ import ./main { play }
 import ./office { ask, hour, post, revise, say, settle, snow, staffed }
 import ./people { invited }
 import ./room
+import ./forecasts
 
 with scenarios
 
@@ -38,6 +39,73 @@ test "a cutoff with a mistyped year is refused" {
   play(() => {
     expect ask(staffed().lee, cutoff: hour(24 * 367)) fails e
       and e.message == "Choose a cutoff within the next year."
+  })
+}
+
+// ## Changing an open question
+
+const as_asked = Terms { wording: snow, cutoff: hour(3) }
+const reworded = Terms { wording: Wording { ..snow, title: "No snow by Friday?" }, cutoff: hour(3) }
+
+test "a lead rewords a question until it has a number, and then can only move its cutoff"
+    with test_tabs {
+  play(() => {
+    office = staffed()
+    id = ask(office.lee)
+    lee = office.lee.open_tab("/questions/{id}")
+    lee.click("Edit")
+    lee.type("Question", "No snow by Friday?")
+    lee.click("Save")
+    expect lee.texts(css("h1")) == ["No snow by Friday?"]
+
+    say(office.ann, id, 30)
+    expect office.lee.send(Server.questions.amend(id, Edit.of(reworded, as_asked))) fails e
+      and e.message.contains("Someone has given a number for this wording")
+    lee.reload()
+    lee.click("Edit")
+    expect lee.is_disabled("Question")
+    lee.type("Cutoff", "2027-03-02T06:30")
+    lee.click("Save")
+    expect lee.has_text(css(".timing"), "Tue, Mar 2, 6:30")
+  })
+}
+
+test "a first number isn't saved if the question was reworded on its way" {
+  play(() => {
+    office = staffed()
+    id = ask(office.lee)
+    _ = office.lee.send(Server.questions.amend(id, Edit.of(as_asked, reworded)))
+    expect office.ann.send(Server.forecasts.begin(id, Seen.of(snow), 90)) fails e
+      and e.message.contains("The question has just been reworded.")
+  })
+}
+
+test "a lead closes a question early, and it can't be reopened" with test_tabs {
+  play(() => {
+    office = staffed()
+    id = ask(office.lee)
+    lee = office.lee.open_tab("/questions/{id}")
+    lee.click("Close now")
+    lee.click("End it")
+    expect lee.is_visible("Waiting for the weather") and not lee.is_visible("Edit")
+    expect say(office.ann, id, 30) fails e and e.message.contains("are final")
+
+    closed = Terms { wording: snow, cutoff: office.lee.send(Server.room.get(id)).cutoff }
+    expect office.lee.send(Server.questions.amend(id, Edit.of(closed, as_asked))) fails e
+      and e.message.contains("can't be changed or reopened")
+    expect office.lee.send(Server.questions.close(id)) fails e and e.kind is :invalid
+  })
+}
+
+test "a cutoff can't be moved into the past, and a forecaster can't change or close a question" {
+  play(() => {
+    office = staffed()
+    id = ask(office.lee)
+    backdating =
+      Server.questions.amend(id, Edit.of(as_asked, Terms { ..as_asked, cutoff: hour(0) }))
+    expect office.lee.send(backdating) fails e and e.message.contains("has already passed")
+    expect office.ann.send(backdating) fails e and e.kind is :forbidden
+    expect office.ann.send(Server.questions.close(id)) fails e and e.kind is :forbidden
   })
 }
 

@@ -41,6 +41,12 @@ pub fn Change.cutoffs_hold(self) -> Bool {
   )
 }
 
+pub fn Change.wordings_hold(self) -> Bool {
+  @after.questions.all_changes(@before.questions, (id, was, new) => {
+    was is none or was?.wording == new?.wording or @before.paths.count_under(id) == 0
+  })
+}
+
 // A correction is a further verdict, which has the lead's name and the time of the change.
 pub fn Change.verdicts_only_grow(self) -> Bool {
   @after.questions.all_changes(@before.questions, (_, was, new) => {

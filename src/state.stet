@@ -62,6 +62,7 @@ pub State is saved_state.Stored {
     tx.guard_rule("only a lead poses or changes a question", change.questions_are_leads())
     tx.guard_rule("nobody poses a question in someone else's name", change.askers_are_own())
     tx.guard_rule("a cutoff never moves once it has passed", change.cutoffs_hold())
+    tx.guard_rule("a question isn't reworded once it has a number", change.wordings_hold())
     tx.guard_rule("an outcome stays on the record", change.verdicts_only_grow())
 
     tx.guard_rule("nobody posts in someone else's name", change.posts_are_own())

@@ -95,6 +95,14 @@ test "a cutoff that has passed never moves, and none is set in the past" {
   expect not is_allowed("lee", now: hour(4), db => db.questions.put("fog", snow_question))
 }
 
+test "a question isn't reworded once it has a number" {
+  var reworded = snow_question, unanswered = sample_state()
+  reworded.wording.title = "No snow by Friday?"
+  unanswered.paths.clear()
+  expect is_allowed("lee", before: unanswered, db => db.questions.put("snow", reworded))
+  expect not is_allowed("lee", db => db.questions.put("snow", reworded))
+}
+
 test "an outcome stays on the record, and no number changes after it" {
   expect is_allowed("lee", db => record(edit db, [it_snowed]))
   expect not is_allowed("lee", db => record(edit db, [Verdict { ..it_snowed, lead_id: "di" }]))

@@ -1,12 +1,16 @@
 // Where a forecaster gives their number.
+import calls
 import ../../share/terms { Percent }
 import ../../src/forecasts
+import ../../src/room { QuestionPage }
 
-pub view FirstNumberForm(question_id: Text) {
+pub view FirstNumberForm(question: QuestionPage) {
+  live decision = calls.deciding_on(question.wording)
+
   // It starts blank, since any number that we suggested would anchor theirs.
   var percent: Percent? = none
 
-  <form class="card" on.submit={await Server.forecasts.begin(question_id, form)}>
+  <form class="card" on.submit={await Server.forecasts.begin(question.id, @decision.seen, form)}>
     <h2>"What are your odds?"</h2>
     <PercentField label="Your first number" percent={edit @percent}/>
     <p class="muted">"After this, your number only changes when you name a post that moved you."</p>

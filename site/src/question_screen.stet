@@ -25,7 +25,7 @@ view QuestionScreen(id: Text) at "/questions/{id}" in Office {
 
 view BlindStart(question: QuestionPage) {
   <div class="blind-start">
-    <FirstNumberForm question_id={question.id}/>
+    <FirstNumberForm key={question.id} question={question}/>
     <div class="empty">
       <Icon name={icons.eye_off}/>
       <strong>"This question has a blind start"</strong>
@@ -43,7 +43,7 @@ view OpenRoom(question: QuestionPage, room: Room) {
   var crediting: Int? = none
 
   <Figures room={room}/>
-  if @is_open and @mine is none { <FirstNumberForm question_id={question.id}/> }
+  if @is_open and @mine is none { <FirstNumberForm key={question.id} question={question}/> }
   <Thread
     question_id={question.id}
     room={room}
