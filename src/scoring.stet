@@ -1,0 +1,55 @@
+// Ranks posts by how far they moved people toward the truth, or away from it.
+import ../share/terms { Percent }
+import ./path { Move }
+
+// Points in each direction. Neither is ever negative.
+pub data Tally { toward: Int = 0, away: Int = 0 }
+
+pub fn Tally.net(self) -> Int { @toward - @away }
+
+pub fn Tally.add(edit self, points: Int) {
+  if points > 0 { @toward += points } else { @away -= points }
+}
+
+pub data Score { post_number: Int, tally: Tally }
+
+// Every post that moved someone, best first. Of two that tie, the earlier comes first.
+pub fn rank_posts(moves: [Move], truth: Percent) -> List<Score> {
+  // A post gets the points of just the moves that named it.
+  claim every score in result { is_tally_of(score.tally, score.post_number, moves, truth) }
+
+  // No credited post is left out, and no point is lost or counted twice.
+  claim every move in moves {
+    any score in result { score.post_number == move.post_number }
+  }
+
+  claim result.sum(score => score.tally.net()) == moves.sum(move => move.points(truth))
+
+  claim every i in 1..result.size { result[i - 1].tally.net() >= result[i].tally.net() }
+
+  var tallies = Map<Int, Tally>()
+  for done, move in moves {
+    invariant every number: Int {
+      is_tally_of(tallies.get(number) else Tally {}, number, moves[..done], truth)
+    }
+
+    invariant tallies.values().sum(it => it.net()) == moves[..done].sum(it => it.points(truth))
+
+    tallies.get_or_insert(move.post_number, Tally {}).add(move.points(truth))
+  }
+
+  scores = tallies.map((post_number, tally) => Score { post_number, tally })
+  scores.sorted_by(score => (-score.tally.net(), score.post_number))
+}
+
+spec fn is_tally_of(tally: Tally, post_number: Int, moves: [Move], truth: Percent) -> Bool {
+  tally.toward == moves.sum(move => max(0, points_for(post_number, move, truth)))
+    and tally.away == moves.sum(move => max(0, -points_for(post_number, move, truth)))
+}
+
+spec fn points_for(post_number: Int, move: Move, truth: Percent) -> Int {
+  if move.post_number == post_number { move.points(truth) } else { 0 }
+}
+
+// The place of `net` among all of `nets`, from 1. Those that tie share a place.
+pub fn place(net: Int, nets: [Int]) -> Int { 1 + nets.count(other => other > net) }
