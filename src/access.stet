@@ -3,6 +3,7 @@
 import calls
 import server/backend { User }
 import server/private_rows { Reader }
+import ./debate { Debate }
 import ./path { Path }
 import ./question { Question }
 import ./roles { Role }
@@ -22,7 +23,7 @@ pub fn question(db: State, id: Str) -> Question {
 pub fn headcount(db: State, question_id: Str) -> Int { db.paths.count_under(question_id) }
 
 // Someone who may read one question's numbers and posts.
-pub check Viewer { reader: Reader, pub readonly user_id: Text }
+pub check Viewer { reader: Reader, user_id: Text }
 
 // Returns none for someone who still has to give their blind first number.
 pub fn viewer_for(db: State, user_id: Str, now: Moment, question_id: Str) -> Viewer? {
@@ -47,10 +48,12 @@ pub fn viewer_for(db: State, user_id: Str, now: Moment, question_id: Str) -> Vie
   Viewer { reader: private_rows.read_as(question_id), user_id }
 }
 
-// Everyone's path, in the order that they began.
-pub fn Viewer.paths(self, db: State) -> List<Path> {
-  rows = db.paths.all().under(@reader.owner).values()
-  rows.filter_map(row => copy row.read(@reader)).sorted_by(path => path.began_at)
+// Returns none, as `viewer_for` does, for someone who still has to give their blind first number.
+pub fn read_debate(db: State, user: User, now: Moment, id: Str) -> Debate? {
+  reader = (try viewer_for(db, user.id, now, id)).reader
+  paths = db.paths.all().under(id).values().filter_map(row => copy row.read(reader))
+  posts = db.posts.all().under(id).values().filter_map(row => copy row.read(reader))
+  Debate { id, question: question(db, id), paths: paths.sorted_by(path => path.began_at), posts }
 }
 
 pub fn Viewer.own_path(self, db: State) -> Path? {
@@ -58,16 +61,11 @@ pub fn Viewer.own_path(self, db: State) -> Path? {
   copy row.read(@reader)
 }
 
-// The thread, oldest first.
-pub fn Viewer.posts(self, db: State) -> List<Post> {
-  db.posts.all().under(@reader.owner).values().filter_map(row => copy row.read(@reader))
-}
-
 pub fn Viewer.post(self, db: State, number: Int) -> Post {
   row = db.posts.get((@reader.owner, number)) else fail no_such_post()
   copy (row.read(@reader) else fail no_such_post())
 }
 
-pub fn Viewer.may_credit(self, saved: Post) -> Bool { saved.author_id != @user_id }
+pub fn may_credit(user_id: Str, saved: Post) -> Bool { saved.author_id != user_id }
 
 fn no_such_post() -> calls.CallError { calls.not_found("There's no such post in this thread.") }

@@ -49,7 +49,7 @@ export mutation revise(
     path.revisions.size,
     "You've changed your number since. Check it, and try again.",
   )
-  if not viewer.may_credit(viewer.post(db, post_number)) {
+  if not access.may_credit(tx.user_id, viewer.post(db, post_number)) {
     fail calls.forbidden("You can't credit your own post. Name a colleague's.")
   }
 

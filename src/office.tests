@@ -58,3 +58,29 @@ pub fn settle(lead: TestClient, id: Str, outcome: Outcome) {
 pub fn room_of(reader: TestClient, id: Str) -> Room {
   reader.send(Server.room.get(id)).room else panic("they may read it")
 }
+
+// A question that has been argued for two hours, and is still open. It has these paths:
+//
+//   Ann  30 → 80 (post 2, by Bo) → 55 (post 3, by Cy)
+//   Bo   70 → 60 (post 1, by Ann)
+//   Cy   20 → 35 (post 1, by Ann) → 30 (post 2, by Bo)
+//
+// Lee gives no number, and writes post 4, which moves nobody.
+pub fn debated(office: Office, title: Title = snow.title, cutoff: Moment = hour(3)) -> Text {
+  id = ask(office.lee, title: title, cutoff: cutoff)
+  say(office.ann, id, 30)
+  say(office.bo, id, 70)
+  say(office.cy, id, 20)
+  _ = post(office.ann, id, "The valley is too warm.")
+  _ = post(office.bo, id, "Not once it starts to fall.")
+  _ = post(office.cy, id, "The front is drying out.")
+  _ = post(office.lee, id, "Good points all round.")
+  scenarios.wait(1h)
+  revise(office.ann, id, 80, crediting: 2)
+  revise(office.bo, id, 60, crediting: 1)
+  revise(office.cy, id, 35, crediting: 1)
+  scenarios.wait(1h)
+  revise(office.ann, id, 55, crediting: 3)
+  revise(office.cy, id, 30, crediting: 2)
+  id
+}

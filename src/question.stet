@@ -1,5 +1,5 @@
 // A question as it's saved.
-import ../share/terms { Observation, Outcome, Phase, Wording }
+import ../share/terms { Observation, Outcome, Percent, Phase, Wording }
 
 pub data Verdict { outcome: Outcome, observation: Observation, lead_id: Text, at: Moment }
 
@@ -26,6 +26,9 @@ pub fn Question.is_open(self, now: Moment) -> Bool {
 }
 
 pub fn Question.outcome(self) -> Outcome? { @verdicts.last()?.outcome }
+
+// It's none while there's no outcome, and for a question that was called off.
+pub fn Question.truth(self) -> Percent? { @outcome()?.truth }
 
 pub fn Question.phase(self, now: Moment) -> Phase {
   if @outcome() is some(outcome) { return :settled(outcome) }

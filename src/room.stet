@@ -1,10 +1,12 @@
 // All that a question's screen shows.
 import server/backend { Now, User }
 import ../share/terms { Observation, Outcome, Percent, Phase, Wording }
-import ./access { Viewer }
+import ./access
 import ./account
+import ./debate { Debate }
 import ./path { Move, Path }
-import ./question { Question, Verdict }
+import ./question { Verdict }
+import ./ranking { RankedPost }
 import ./state { Post, State }
 
 pub data QuestionPage {
@@ -22,7 +24,14 @@ pub data QuestionPage {
 pub data ShownVerdict { outcome: Outcome, observation: Observation, lead: Text, at: Moment }
 
 // The numbers and the argument.
-pub data Room { forecasters: List<Forecaster>, median: Int?, posts: List<ShownPost> }
+pub data Room {
+  forecasters: List<Forecaster>,
+  median: Int?,
+  first_median: Int?,
+  posts: List<ShownPost>,
+  truth: Percent?,  // Nothing has points while this is none.
+  ranking: List<RankedPost>,
+}
 
 pub data Forecaster {
   key id: Text,
@@ -32,9 +41,18 @@ pub data Forecaster {
   first: Percent,
   last: Percent,
   moves: List<ShownMove>,
+  net: Int?,  // how much closer to the truth they ended than they began
 }
 
-pub data ShownMove { forecaster: Text, post_number: Int, from: Percent, to: Percent, at: Moment }
+pub data ShownMove {
+  forecaster: Text,
+  post_number: Int,
+  post_author: Text,
+  from: Percent,
+  to: Percent,
+  at: Moment,
+  points: Int?,
+}
 
 pub data ShownPost {
   key number: Int,
@@ -60,7 +78,7 @@ export query get(user: User, now: Now, db: State, id: Text) -> QuestionPage {
     phase: question.phase(now),
     verdicts: question.verdicts.map(it => show_verdict(db, it)),
     headcount: access.headcount(db, id),
-    room: access.viewer_for(db, user.id, now, id).map(viewer => show_room(db, question, viewer)),
+    room: access.read_debate(db, user, now, id).map(debate => show_room(db, user, debate)),
   }
 }
 
@@ -69,51 +87,54 @@ fn show_verdict(db: State, saved: Verdict) -> ShownVerdict {
   ShownVerdict { outcome, observation, lead: account.name_of(db, lead_id), at }
 }
 
-fn show_room(db: State, question: Question, viewer: Viewer) -> Room {
-  paths = viewer.paths(db)
+fn show_room(db: State, user: User, debate: Debate) -> Room {
+  moves = debate.moves().map(move => show_move(db, debate, move))
   Room {
-    forecasters: paths.map(it => show_path(db, viewer, it)),
-    median: path.median(paths.map(it => it.last())),
-    posts: viewer.posts(db).map(it => show_post(db, viewer, question, paths, it)),
+    forecasters: debate.paths.map(it => show_path(db, user, debate, it)),
+    median: debate.median(),
+    first_median: debate.first_median(),
+    posts: debate.posts.map(post => show_post(db, user, debate, moves, post)),
+    truth: debate.question.truth(),
+    ranking: ranking.of_posts(db, debate),
   }
 }
 
-fn show_path(db: State, viewer: Viewer, saved: Path) -> Forecaster {
+fn show_path(db: State, user: User, debate: Debate, saved: Path) -> Forecaster {
   Forecaster {
     id: saved.forecaster_id,
     name: account.name_of(db, saved.forecaster_id),
-    is_me: saved.forecaster_id == viewer.user_id,
+    is_me: saved.forecaster_id == user.id,
     began_at: saved.began_at,
     first: saved.first,
     last: saved.last(),
-    moves: saved.moves().map(move => show_move(db, move)),
+    moves: saved.moves().map(move => show_move(db, debate, move)),
+    net: debate.question.truth().map(truth => path.points(saved.first, saved.last(), truth)),
   }
 }
 
-fn show_move(db: State, move: Move) -> ShownMove {
-  Move { forecaster_id, post_number, from, to, at } = move
-  ShownMove { forecaster: account.name_of(db, forecaster_id), post_number, from, to, at }
+fn show_move(db: State, debate: Debate, move: Move) -> ShownMove {
+  ShownMove {
+    forecaster: account.name_of(db, move.forecaster_id),
+    post_number: move.post_number,
+    post_author: account.name_of(db, debate.post(move.post_number).author_id),
+    from: move.from,
+    to: move.to,
+    at: move.at,
+    points: debate.question.truth().map(truth => move.points(truth)),
+  }
 }
 
-fn show_post(
-  db: State,
-  viewer: Viewer,
-  question: Question,
-  paths: [Path],
-  saved: Post,
-) -> ShownPost {
-  authors_path = paths.first_where(it => it.forecaster_id == saved.author_id)
-  credited = paths.flat_map(it => it.moves()).filter(move => move.post_number == saved.number)
+fn show_post(db: State, user: User, debate: Debate, moves: [ShownMove], saved: Post) -> ShownPost {
   ShownPost {
     number: saved.number,
     author_id: saved.author_id,
     author: account.name_of(db, saved.author_id),
-    author_percent: authors_path?.percent_at(saved.at),
+    author_percent: debate.path_of(saved.author_id)?.percent_at(saved.at),
     text: saved.text,
     reply_to: saved.reply_to,
     at: saved.at,
-    is_late: saved.at >= question.cutoff,
-    may_credit: viewer.may_credit(saved),
-    moves: credited.sorted_by(move => move.at).map(move => show_move(db, move)),
+    is_late: saved.at >= debate.question.cutoff,
+    may_credit: access.may_credit(user.id, saved),
+    moves: moves.filter(move => move.post_number == saved.number),
   }
 }

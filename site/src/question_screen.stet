@@ -6,6 +6,7 @@ import ./clock { RefreshAt, day_and_time }
 import ./heading { Heading }
 import ./layout { Office }
 import ./my_number { FirstNumberForm }
+import ./results { Ledger, Ranking }
 import ./revising { ReviseDialog }
 import ./thread { Thread }
 
@@ -44,6 +45,10 @@ view OpenRoom(question: QuestionPage, room: Room) {
 
   <Figures room={room}/>
   if @is_open and @mine is none { <FirstNumberForm key={question.id} question={question}/> }
+  if room.truth is not none {
+    <Ranking room={room}/>
+    <Ledger forecasters={room.forecasters}/>
+  }
   <Thread
     question_id={question.id}
     room={room}

@@ -5,6 +5,7 @@ import widgets/relative_time { RelativeTime }
 import ../../share/excerpts { excerpt }
 import ../../src/posts
 import ../../src/room { Room, ShownMove, ShownPost }
+import ./figures { Points }
 
 pub view Thread(question_id: Text, room: Room, is_open: Bool, may_revise: Bool, on.credit: Int) {
   var reply_to: Int? = none
@@ -78,6 +79,7 @@ view MoveChip(move: ShownMove) {
   <li>
     <Icon name={if move.to > move.from { icons.trending_up } else { icons.trending_down }}/>
     "{move.forecaster} {move.from}% → {move.to}%"
+    if move.points is some(points) { <Points points={points}/> }
   </li>
 }
 

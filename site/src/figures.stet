@@ -1,0 +1,22 @@
+// How points are written and drawn, wherever they appear.
+
+// With a true minus sign, which is as wide as the plus.
+pub fn signed(points: Int) -> Text {
+  if points > 0 { "+{points}" } else if points < 0 { "−{-points}" } else { "0" }
+}
+
+// Points toward the truth, or away from it if they're negative.
+pub view Points(points: Int) {
+  <span class="points" class.toward={points > 0} class.away={points < 0}>{signed(points)}</span>
+}
+
+// A bar that runs left for the points away from the truth, and right for those toward it. `scale`
+// is the points that fill a side, which bars that are compared have to share.
+pub view PullBar(toward: Int, away: Int, scale: Int) {
+  summary = "{toward} toward the truth, {away} away"
+
+  <div class="pull" role="img" aria-label={summary} data-tip={summary}>
+    <div><span class="away" style.width="{away * 100 / max(scale, 1)}%"></span></div>
+    <div><span class="toward" style.width="{toward * 100 / max(scale, 1)}%"></span></div>
+  </div>
+}

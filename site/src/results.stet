@@ -1,0 +1,110 @@
+// What a question's screen adds once the weather has arrived.
+import fields
+import extra/data_table
+import ../../src/ranking { RankedPost }
+import ../../src/room { Forecaster, Room }
+import ./figures { Points, PullBar }
+
+pub view Ranking(room: Room) {
+  unranked = room.posts.count(post => post.moves.is_empty() and not post.is_late)
+
+  <section aria-labelledby="ranking-title">
+    <hgroup>
+      <h2 id="ranking-title">"The posts that moved us"</h2>
+      <p>"Ranked by the points that they moved people toward the truth, less the points away."</p>
+    </hgroup>
+    if room.ranking.is_empty() {
+      <p class="empty">"Nobody changed their number, so no post has any credit."</p>
+    } else {
+      <RankedPosts posts={room.ranking}/>
+      if unranked > 0 {
+        <p class="muted">"{unranked.with_noun("other post", "other posts")} moved nobody."</p>
+      }
+    }
+  </section>
+}
+
+pub view RankedPosts(posts: [RankedPost]) {
+  scale = posts.map(post => max(post.toward, post.away)).max() else 0
+
+  <ol class="ranking">
+    for post in posts key "{post.question_id} {post.number}" {
+      <li class.winner={post.place == 1 and post.net > 0}>
+        <span class="place">"{post.place}"</span>
+        <a href="/questions/{post.question_id}#post-{post.number}">
+          <span>{post.excerpt}</span>
+          <small>"{post.author} · #{post.number}"</small>
+        </a>
+        <PullBar toward={post.toward} away={post.away} scale={scale}/>
+        <Points points={post.net}/>
+      </li>
+    }
+  </ol>
+}
+
+data LedgerRow { id: Text, name: Text, first: Int, last: Int, net: Int }
+
+LedgerRow is fields.Fields
+
+// Shows how each forecaster's credits add up.
+pub view Ledger(forecasters: [Forecaster]) {
+  live rows = forecasters.map(it => LedgerRow {
+    id: it.id,
+    name: it.name,
+    first: it.first,
+    last: it.last,
+    net: it.net else 0,
+  })
+
+  live columns = [
+    data_table.column("name", "Forecaster"),
+    data_table.column("first", "First"),
+    data_table.column("last", "Last"),
+    data_table.column("credits", "Credits given", cell_class: "wrap", has_data: false),
+    data_table.column("net", "Net"),
+  ]
+
+  live table =
+    data_table.table(@rows, row => row.id, @columns, default_sort: "-net", is_paged: false)
+
+  <section class="ledger" aria-labelledby="ledger-title">
+    <hgroup>
+      <h2 id="ledger-title">"Where the points came from"</h2>
+      <p>
+        "Each forecaster's credits add up to the distance from their first number to their last."
+      </p>
+    </hgroup>
+    <data_table.Table
+      table={@table}
+      label="Each forecaster's credits"
+      empty="Nobody gave a number."
+    >
+      view cell(row, field) {
+        match field {
+          "name" => "{row.name}"
+          "first" => "{row.first}%"
+          "last" => "{row.last}%"
+          "net" => <Points points={row.net}/>
+          else => if forecasters.first_where(it => it.id == row.id) is some(forecaster) {
+            <Credits forecaster={forecaster}/>
+          }
+        }
+      }
+    </data_table.Table>
+  </section>
+}
+
+view Credits(forecaster: Forecaster) {
+  if forecaster.moves.is_empty() {
+    <span class="muted">"Never moved"</span>
+  } else {
+    <ul class="moves">
+      for i, move in forecaster.moves key i {
+        <li>
+          <a href="#post-{move.post_number}">"#{move.post_number} {move.post_author} "</a>
+          if move.points is some(points) { <Points points={points}/> }
+        </li>
+      }
+    </ul>
+  }
+}
