@@ -1,6 +1,16 @@
 // Keeps the page in step with the time.
 import locale
 
+// The device's time, to within half a minute.
+pub var now = Clock.now()
+
+task keep_time {
+  loop {
+    await sleep(30s)
+    @now = Clock.now()
+  }
+}
+
 // The server only sends news when something is saved, and a cutoff passes with no save. So while
 // `cutoff` is still ahead by the server's account, this asks again once it has passed by the
 // device's. It keeps asking, since the device's clock may be fast.

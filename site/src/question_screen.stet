@@ -2,6 +2,7 @@
 import icons { Icon }
 import ../../src/account
 import ../../src/room { QuestionPage, Room }
+import ./chart { PathChart }
 import ./clock { RefreshAt, day_and_time }
 import ./heading { Heading }
 import ./layout { Office }
@@ -45,10 +46,12 @@ view OpenRoom(question: QuestionPage, room: Room) {
 
   <Figures room={room}/>
   if @is_open and @mine is none { <FirstNumberForm key={question.id} question={question}/> }
-  if room.truth is not none {
-    <Ranking room={room}/>
-    <Ledger forecasters={room.forecasters}/>
-  }
+  if room.truth is not none { <Ranking room={room}/> }
+  <PathChart
+    room={room}
+    until={if @is_open { min(clock.now, question.cutoff) } else { question.cutoff }}
+  />
+  if room.truth is not none { <Ledger forecasters={room.forecasters}/> }
   <Thread
     question_id={question.id}
     room={room}

@@ -1,0 +1,121 @@
+// The chart of everyone's path. Only the lines are SVG, which is stretched to fit. The words and
+// the dots are laid over it, so that they keep their size on a phone.
+import locale
+import ../../src/room { Forecaster, Room }
+import ./clock { day_and_time }
+import ./plot { Axis, Spacing }
+
+const color_count = 8
+
+pub view PathChart(room: Room, until: Moment) {
+  var spacing = Spacing.by_time
+
+  <section aria-labelledby="chart-title">
+    <header>
+      <hgroup>
+        <h2 id="chart-title">"Everyone's path"</h2>
+        <p>"Each circle is a revision, and has the number of the post that caused it."</p>
+      </hgroup>
+      <div class="segmented" role="group" aria-label="Spacing">
+        for choice in Spacing.all {
+          <button aria-pressed={choice == @spacing} on.click={@spacing = choice}>
+            {choice.label}
+          </button>
+        }
+      </div>
+    </header>
+    if room.forecasters.is_empty() {
+      <p class="empty">"There are no numbers to chart."</p>
+    } else {
+      <Plot room={room} axis={Axis(room.forecasters, until, @spacing)}/>
+    }
+  </section>
+}
+
+view Plot(room: Room, axis: Axis) {
+  var singled_out: Text? = none
+  live heights = plot.label_heights(room.forecasters.map(it => Int(it.last)), 7.0)
+
+  <div class="chart">
+    <div class="plot">
+      for percent in [0, 25, 50, 75, 100] {
+        <div class="level" class.truth={room.truth == percent} style.bottom="{percent}%">
+          <span>"{percent}%"</span>
+          if room.truth == percent { <strong>"What happened"</strong> }
+        </div>
+      }
+      if axis.spacing is :by_time { <Ticks axis={axis}/> }
+      for i, forecaster in room.forecasters {
+        is_singled_out = @singled_out == forecaster.id
+
+        <div
+          class="series series-{i % color_count + 1}"
+          class.dashed={i >= color_count}
+          class.mine={forecaster.is_me}
+          class.faded={@singled_out is not none and not is_singled_out}
+        >
+          <Line forecaster={forecaster} axis={axis}/>
+          <button
+            class="plain line-label"
+            style.bottom="{@heights[i]}%"
+            aria-pressed={is_singled_out}
+            on.click={@singled_out = if is_singled_out { none } else { forecaster.id }}
+          >
+            <b>"{forecaster.last}%"</b>
+            " {forecaster.name}"
+          </button>
+        </div>
+      }
+    </div>
+  </div>
+}
+
+view Line(forecaster: Forecaster, axis: Axis) {
+  <svg viewBox="0 0 100 100" preserveAspectRatio="none" aria-hidden="true">
+    <polyline points={axis.corners(forecaster)}/>
+  </svg>
+
+  began = "{forecaster.name} began at {forecaster.first}%"
+
+  <span
+    class="start"
+    role="img"
+    aria-label={began}
+    data-tip="{began} on {day_and_time(forecaster.began_at)}"
+    style.left="{axis.x(forecaster.began_at)}%"
+    style.bottom="{forecaster.first}%"
+  ></span>
+  for i, move in forecaster.moves key i {
+    moved = "{move.post_author}'s #{move.post_number} moved {move.forecaster} from {move.from}% to {move.to}%"
+
+    <a
+      class="dot"
+      href="#post-{move.post_number}"
+      aria-label={moved}
+      data-tip="{moved} on {day_and_time(move.at)}"
+      style.left="{axis.x(move.at)}%"
+      style.bottom="{move.to}%"
+    >
+      "{move.post_number}"
+    </a>
+  }
+}
+
+view Ticks(axis: Axis) {
+  offset = locale.utc_offset(axis.start) else 0s
+
+  for tick in axis.ticks(offset) key tick.ms() {
+    <div class="tick" style.left="{axis.x(tick)}%"><span>{tick_label(tick, offset)}</span></div>
+  }
+}
+
+// A tick at midnight names the day that it begins. That's read at noon, since the clocks may have
+// changed by an hour since the chart's start.
+fn tick_label(tick: Moment, offset: Duration) -> Text {
+  is_midnight = (tick + offset).round_down(24h) == tick + offset
+  if is_midnight {
+    locale.moment_date(tick + 12h, :month_and_day)
+  } else {
+    locale.moment_time(tick)
+  }
+}

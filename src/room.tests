@@ -1,0 +1,67 @@
+import test_tabs { BrowserTab, css }
+import server/scenarios { wait }
+import ./main { play }
+import ./office { debated, hour, settle, staffed }
+
+with scenarios, test_tabs
+
+// The corners of the nth forecaster's line, to the nearest whole x, and with y as a percentage.
+fn corners(tab: BrowserTab, nth: Int) -> List<(Int, Int)> {
+  points = tab.attribute(css(".series-{nth} polyline"), "points") else ""
+  points.split(' ').list().map(point => {
+    (x, y) = point.cut(',')
+    ((x.to_float() else -1.0).round().to_int_clamped(-1, 101), 100 - (y?.to_int() else -1))
+  })
+}
+
+test "the chart draws each path in steps, up to the cutoff, with a circle for each revision" {
+  play(() => {
+    office = staffed()
+    id = debated(office, cutoff: hour(4))
+    wait(9h)
+    tab = office.ann.open_tab("/questions/{id}")
+    expect corners(tab, 1) == [(0, 30), (25, 30), (25, 80), (50, 80), (50, 55), (100, 55)]
+    expect corners(tab, 2) == [(0, 70), (25, 70), (25, 60), (100, 60)]
+    expect tab.texts(css(".line-label")) == ["55% Ann", "60% Bo", "30% Cy"]
+    expect tab.texts(css(".dot")) == ["2", "3", "1", "1", "2"]
+    expect tab.texts(css(".tick")).map(label => label.first_bytes(2)) == ["10", "11", "12", "1:"]
+
+    dot = "Cy's #3 moved Ann from 80% to 55%"
+    expect tab.attribute(dot, "style") is some(style) and style.contains("bottom: 55%")
+    tab.click(dot)
+    expect tab.address().ends_with("#post-3")
+  })
+}
+
+test "while a question is open, the chart runs up to now" {
+  play(() => {
+    office = staffed()
+    id = debated(office, cutoff: hour(99))
+    wait(3h)
+    tab = office.ann.open_tab("/questions/{id}")
+    expect corners(tab, 2) == [(0, 70), (20, 70), (20, 60), (100, 60)]
+  })
+}
+
+test "the moves can be spaced evenly, and one forecaster singled out" {
+  play(() => {
+    office = staffed()
+    tab = office.ann.open_tab("/questions/{debated(office)}")
+    tab.click("Move by move")
+    expect corners(tab, 3) == [(0, 20), (50, 20), (50, 35), (83, 35), (83, 30), (100, 30)]
+    tab.click("60% Bo")
+    expect tab.texts(css(".faded .line-label")) == ["55% Ann", "30% Cy"]
+    tab.click("60% Bo")
+    expect tab.count(css(".faded")) == 0
+  })
+}
+
+test "the chart marks the truth, once it's known" {
+  play(() => {
+    office = staffed()
+    id = debated(office)
+    expect not office.ann.open_tab("/questions/{id}").is_visible("What happened")
+    settle(office.lee, id, :no)
+    expect office.ann.open_tab("/questions/{id}").texts(css(".truth span")) == ["0%"]
+  })
+}
