@@ -18,7 +18,8 @@ test "a forecaster gives a first number, and sees it beside the office's median"
     expect tab.is_visible("Enter a whole number from 0 to 100.")
     tab.type("Your first number, on a slider", "90")
     tab.click("Give my number")
-    expect tab.texts(css(".stats dd:first-of-type")) == ["20%", "90%"]
+    expect tab.texts(css(".big-number")) == ["90%", "20%"]
+    expect tab.is_visible("You can revise once a colleague has written a post for you to credit.")
     expect not tab.is_visible("Give my number")
   })
 }
@@ -98,6 +99,21 @@ test "a forecaster revises from a colleague's post, which then shows the move" w
   })
 }
 
+test "a revision isn't sent until a post has been named" with test_tabs {
+  play(() => {
+    office = staffed()
+    id = argue(office)
+    tab = office.ann.open_tab("/questions/{id}")
+    tab.click("Revise my number")
+    tab.type("Your new number", "55")
+    tab.click("Move my number")
+    expect tab.count(css("dialog .field-error")) == 1 and anns_moves(office, id).is_empty()
+    tab.type("The post that moved you", "3")
+    tab.click("Move my number")
+    expect anns_moves(office, id) == [(3, 30, 55)]
+  })
+}
+
 test "nobody can credit their own post, or one that isn't in the thread" with test_tabs {
   play(() => {
     office = staffed()
@@ -105,7 +121,8 @@ test "nobody can credit their own post, or one that isn't in the thread" with te
     tab = office.ann.open_tab("/questions/{id}")
     expect not tab.is_visible("This moved me: #1")
     tab.click("This moved me: #2")
-    expect tab.count(css("dialog option")) == 2
+    expect tab.texts(css("dialog option")).map(it => it.first_bytes(6))
+      == ["Choose", "#2 Bo:", "#3 Bo:"]
     expect revise(office.ann, id, 10, crediting: 1) fails e
       and e.message == "You can't credit your own post. Name a colleague's."
     expect revise(office.ann, id, 10, crediting: each(0, 4)) fails e and e.kind is :not_found

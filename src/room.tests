@@ -14,6 +14,25 @@ fn corners(tab: BrowserTab, nth: Int) -> List<(Int, Int)> {
   })
 }
 
+test "the side shows your own path, and where the office stands" {
+  play(() => {
+    office = staffed()
+    id = debated(office)
+    tab = office.ann.open_tab("/questions/{id}")
+    expect tab.texts(css(".big-number")) == ["55%", "55%"]
+    expect tab.texts(css(".my-number dt")) == ["You began at", "#2 Bo", "#3 Cy"]
+    expect tab.texts(css(".my-number dd")) == ["30%", "→ 80%", "→ 55%"]
+    expect tab.texts(css(".office-numbers dd")) == ["30%", "30–60%", "3", "5"]
+    expect tab.name_of(css(".spread")) == "The numbers are 30%, 55%, 60%"
+
+    settle(office.lee, id, :no)
+    bo = office.bo.open_tab("/questions/{id}")
+    expect bo.texts(css(".big-number")) == ["60%", "55%"]
+    expect bo.texts(css(".my-number dd")) == ["70%", "→ 60%", "+10"]
+    expect not bo.is_visible("Revise my number")
+  })
+}
+
 test "the chart draws each path in steps, up to the cutoff, with a circle for each revision" {
   play(() => {
     office = staffed()

@@ -43,5 +43,9 @@ polyline { fill: none; stroke: var(--line); stroke-width: 2; stroke-linejoin: ro
 
 @media (width < 40rem) {
   .chart { --labels: 5.6rem; padding-left: 2.6rem }
-  .tick:nth-child(odd) > span { display: none }
+  .line-label > b { display: none }
+
+  /* There's only room for the days, or else for every other time. */
+  .plot:has(.midnight) .tick:not(.midnight) > span,
+  .plot:not(:has(.midnight)) .tick:nth-child(odd) > span { display: none }
 }

@@ -105,17 +105,17 @@ view Ticks(axis: Axis) {
   offset = locale.utc_offset(axis.start) else 0s
 
   for tick in axis.ticks(offset) key tick.ms() {
-    <div class="tick" style.left="{axis.x(tick)}%"><span>{tick_label(tick, offset)}</span></div>
-  }
-}
+    is_midnight = (tick + offset).round_down(24h) == tick + offset
 
-// A tick at midnight names the day that it begins. That's read at noon, since the clocks may have
-// changed by an hour since the chart's start.
-fn tick_label(tick: Moment, offset: Duration) -> Text {
-  is_midnight = (tick + offset).round_down(24h) == tick + offset
-  if is_midnight {
-    locale.moment_date(tick + 12h, :month_and_day)
-  } else {
-    locale.moment_time(tick)
+    // A day's name is read at its noon, since the clocks may have changed since the chart's start.
+    <div class="tick" class.midnight={is_midnight} style.left="{axis.x(tick)}%">
+      <span>
+        if is_midnight {
+          "{locale.moment_date(tick + 12h, :month_and_day)}"
+        } else {
+          "{locale.moment_time(tick)}"
+        }
+      </span>
+    </div>
   }
 }

@@ -1,4 +1,5 @@
-// How points are written and drawn, wherever they appear.
+// How points and percentages are written and drawn, wherever they appear.
+import ../../share/terms { Percent }
 
 // With a true minus sign, which is as wide as the plus.
 pub fn signed(points: Int) -> Text {
@@ -18,5 +19,15 @@ pub view PullBar(toward: Int, away: Int, scale: Int) {
   <div class="pull" role="img" aria-label={summary} data-tip={summary}>
     <div><span class="away" style.width="{away * 100 / max(scale, 1)}%"></span></div>
     <div><span class="toward" style.width="{toward * 100 / max(scale, 1)}%"></span></div>
+  </div>
+}
+
+// A scale from 0% to 100%, with a dot for each forecaster's number and a mark at their median.
+pub view Spread(numbers: [Percent], median: Int) {
+  listed = numbers.sorted().map(number => "{number}%").join(", ")
+
+  <div class="spread" role="img" aria-label="The numbers are {listed}">
+    for i, number in numbers key i { <span style.left="{number}%"></span> }
+    <b style.left="{median}%"></b>
   </div>
 }

@@ -1,8 +1,9 @@
-// Where a forecaster gives their number.
+// Where a forecaster gives their number, and sees how it has changed.
 import calls
 import ../../share/terms { Percent }
 import ../../src/forecasts
-import ../../src/room { QuestionPage }
+import ../../src/room { Forecaster, QuestionPage, Room }
+import ./figures { Points }
 
 pub view FirstNumberForm(question: QuestionPage) {
   live decision = calls.deciding_on(question.wording)
@@ -16,6 +17,34 @@ pub view FirstNumberForm(question: QuestionPage) {
     <p class="muted">"After this, your number only changes when you name a post that moved you."</p>
     <button class="primary">"Give my number"</button>
   </form>
+}
+
+pub view MyNumber(room: Room, mine: Forecaster, is_open: Bool, on.revise) {
+  <div class="card my-number">
+    <h2>
+      if is_open { "Your number" } else { "Your final number" }
+    </h2>
+    <p class="big-number">"{mine.last}%"</p>
+    <dl>
+      <div><dt>"You began at"</dt><dd>"{mine.first}%"</dd></div>
+      for i, move in mine.moves key i {
+        <div>
+          <dt><a href="#post-{move.post_number}">"#{move.post_number} {move.post_author}"</a></dt>
+          <dd>"→ {move.to}%"</dd>
+        </div>
+      }
+      if mine.net is some(net) {
+        <div><dt>"Points toward the truth"</dt><dd><Points points={net}/></dd></div>
+      }
+    </dl>
+    if is_open {
+      if room.posts.any(post => post.may_credit) {
+        <button class="primary" on.click={on.revise()}>"Revise my number"</button>
+      } else {
+        <p class="muted">"You can revise once a colleague has written a post for you to credit."</p>
+      }
+    }
+  </div>
 }
 
 // A box for an exact number, and a slider that follows it. A form reads the box as `percent`.

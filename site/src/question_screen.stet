@@ -4,9 +4,10 @@ import ../../src/account
 import ../../src/room { QuestionPage, Room }
 import ./chart { PathChart }
 import ./clock { RefreshAt, day_and_time }
+import ./figures { Spread }
 import ./heading { Heading }
 import ./layout { Office }
-import ./my_number { FirstNumberForm }
+import ./my_number { FirstNumberForm, MyNumber }
 import ./results { Ledger, Ranking }
 import ./revising { ReviseDialog }
 import ./thread { Thread }
@@ -41,43 +42,64 @@ view OpenRoom(question: QuestionPage, room: Room) {
   live mine = room.forecasters.first_where(it => it.is_me)
   live is_open = question.phase is :open
 
-  // The post that the dialog for revising starts with, while it's open.
+  var is_revising = false
   var crediting: Int? = none
 
-  <Figures room={room}/>
-  if @is_open and @mine is none { <FirstNumberForm key={question.id} question={question}/> }
-  if room.truth is not none { <Ranking room={room}/> }
-  <PathChart
-    room={room}
-    until={if @is_open { min(clock.now, question.cutoff) } else { question.cutoff }}
-  />
-  if room.truth is not none { <Ledger forecasters={room.forecasters}/> }
-  <Thread
-    question_id={question.id}
-    room={room}
-    is_open={@is_open}
-    may_revise={@is_open and @mine is not none}
-    on.credit={@crediting = value}
-  />
-  if @crediting is some(post_number) and @mine is some(mine) {
+  fn start_revising(post_number: Int?) {
+    @crediting = post_number
+    @is_revising = true
+  }
+
+  <div class="room">
+    <aside aria-label="The numbers">
+      if @mine is some(mine) {
+        <MyNumber room={room} mine={mine} is_open={@is_open} on.revise={start_revising(none)}/>
+      } else if @is_open {
+        <FirstNumberForm key={question.id} question={question}/>
+      }
+      <OfficeNumbers room={room}/>
+    </aside>
+    <div class="story">
+      if room.truth is not none { <Ranking room={room}/> }
+      <PathChart
+        room={room}
+        until={if @is_open { min(clock.now, question.cutoff) } else { question.cutoff }}
+      />
+      if room.truth is not none { <Ledger forecasters={room.forecasters}/> }
+      <Thread
+        question_id={question.id}
+        room={room}
+        is_open={@is_open}
+        may_revise={@is_open and @mine is not none}
+        on.credit={start_revising(value)}
+      />
+    </div>
+  </div>
+  if @is_revising and @mine is some(mine) {
     <ReviseDialog
-      key={post_number}
+      key={question.id}
       question_id={question.id}
       room={room}
       mine={mine}
-      post_number={post_number}
-      on.close={@crediting = none}
+      post_number={edit @crediting}
+      on.close={@is_revising = false}
     />
   }
 }
 
-view Figures(room: Room) {
-  <dl class="stats">
-    if room.median is some(median) {
-      <div><dt>"Office median"</dt><dd>"{median}%"</dd></div>
-    }
-    if room.forecasters.first_where(it => it.is_me) is some(mine) {
-      <div><dt>"Your number"</dt><dd>"{mine.last}%"</dd></div>
-    }
-  </dl>
+view OfficeNumbers(room: Room) {
+  (some(median), some(first_median)) = (room.median, room.first_median) else return
+  numbers = room.forecasters.map(it => it.last)
+
+  <div class="card office-numbers">
+    <h2>"Office median"</h2>
+    <p class="big-number">"{median}%"</p>
+    <Spread numbers={numbers} median={median}/>
+    <dl>
+      <div><dt>"Median of first numbers"</dt><dd>"{first_median}%"</dd></div>
+      <div><dt>"Range"</dt><dd>"{numbers.min() else median}–{numbers.max() else median}%"</dd></div>
+      <div><dt>"Forecasters"</dt><dd>"{numbers.size}"</dd></div>
+      <div><dt>"Revisions"</dt><dd>"{room.forecasters.sum(it => it.moves.size)}"</dd></div>
+    </dl>
+  </div>
 }

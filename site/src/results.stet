@@ -64,8 +64,7 @@ pub view Ledger(forecasters: [Forecaster]) {
     data_table.column("net", "Net"),
   ]
 
-  live table =
-    data_table.table(@rows, row => row.id, @columns, default_sort: "-net", is_paged: false)
+  live table = data_table.table(@rows, row => row.id, @columns, default_sort: "-net")
 
   <section class="ledger" aria-labelledby="ledger-title">
     <hgroup>
@@ -91,6 +90,7 @@ pub view Ledger(forecasters: [Forecaster]) {
         }
       }
     </data_table.Table>
+    if @table.page_count > 1 { <data_table.Footer table={@table}/> }
   </section>
 }
 

@@ -8,15 +8,22 @@ import ../../src/room { Forecaster, Room }
 import ./my_number { PercentField }
 import ./thread { find_post }
 
-pub view ReviseDialog(question_id: Text, room: Room, mine: Forecaster, post_number: Int, on.close) {
-  var chosen = post_number
+// `post_number` starts as none unless they came from a post, since a default would collect credit
+// that it hadn't earned.
+pub view ReviseDialog(
+  question_id: Text,
+  room: Room,
+  mine: Forecaster,
+  edit post_number: Int?,
+  on.close,
+) {
   var percent: Percent? = mine.last
   live decision = calls.deciding_on(Int(mine.moves.size))
 
   <dialog.Dialog aria-label="Revise your number" class="revising" on.close={on.close()}>
     <form
       on.submit={
-        await Server.forecasts.revise(question_id, @decision.seen, @chosen, form)
+        await Server.forecasts.revise(question_id, @decision.seen, form)
         await on.close()
       }
     >
@@ -24,7 +31,8 @@ pub view ReviseDialog(question_id: Text, room: Room, mine: Forecaster, post_numb
       <PercentField label="Your new number" percent={edit @percent} autofocus/>
       <label>
         "The post that moved you"
-        <select value={edit @chosen}>
+        <select name="post_number" required value={edit @post_number}>
+          <option value="">"Choose a post…"</option>
           for post in room.posts if post.may_credit {
             <option value={post.number}>
               "#{post.number} {post.author}: {excerpt(post.text, 50)}"
@@ -32,7 +40,7 @@ pub view ReviseDialog(question_id: Text, room: Room, mine: Forecaster, post_numb
           }
         </select>
       </label>
-      if find_post(room, @chosen) is some(post) {
+      if find_post(room, @post_number) is some(post) {
         <blockquote class="prose">{post.text}</blockquote>
         <p role="status">{preview(post.author, (@percent else mine.last) - mine.last)}</p>
       }

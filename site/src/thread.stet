@@ -61,16 +61,20 @@ view PostCard(post: ShownPost, parent: ShownPost?, may_credit: Bool, on.credit, 
       </ul>
     }
     <footer>
-      if may_credit {
-        <button class="small" aria-label="This moved me: #{post.number}" on.click={on.credit()}>
-          <Icon name={icons.arrow_up_down}/>
-          "This moved me"
-        </button>
-      }
       <button class="ghost small" aria-label="Reply to #{post.number}" on.click={on.reply()}>
         <Icon name={icons.reply}/>
         "Reply"
       </button>
+      if may_credit {
+        <button
+          class="small credit"
+          aria-label="This moved me: #{post.number}"
+          on.click={on.credit()}
+        >
+          <Icon name={icons.arrow_up_down}/>
+          "This moved me"
+        </button>
+      }
     </footer>
   </article>
 }
