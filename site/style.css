@@ -24,6 +24,27 @@ h1 { font-size: clamp(1.5rem, 3vw, 2.1rem); line-height: 1.15; overflow-wrap: an
 .sign-in-again::backdrop { background: var(--background) }
 fieldset[name=code] { display: contents }
 
+/* The board */
+.cards { display: grid; grid-template-columns: repeat(auto-fill, minmax(min(20rem, 100%), 1fr)); gap: 1rem; padding: 0; list-style: none }
+.cards > li { position: relative; display: flex; flex-direction: column; gap: 0.7rem; margin: 0 }
+.cards > li > * { margin-block: 0 }
+.cards > li:hover, .cards > li:focus-within { border-color: var(--ring) }
+.cards h3 { flex: 1; font: 700 1.2rem/1.25 var(--font-heading); overflow-wrap: anywhere }
+.cards h3 a, .settled h3 a { color: inherit; text-decoration: none }
+.cards h3 a::after { content: ""; position: absolute; inset: 0 }
+.cards dl { display: flex; gap: 2rem }
+.cards dt { font-size: 0.8rem; color: var(--muted-foreground) }
+.cards dd { margin: 0; font: 700 1.7rem/1.2 var(--font-heading) }
+.cards dl > div + div dd { color: var(--primary-text) }
+.cards footer { display: flex; flex-wrap: wrap; align-items: center; justify-content: space-between; gap: 0.4rem; min-height: 1.5rem }
+.sealed { display: flex; align-items: center; gap: 0.6rem; padding: 1.35rem 0.9rem; border-radius: var(--radius); background: var(--muted); color: var(--muted-foreground) }
+.settled > li { display: grid; grid-template-columns: minmax(0, 1fr) minmax(0, 1fr); gap: 0.6rem 2rem; align-items: center; padding-block: 0.9rem }
+.settled > li > div { display: grid; gap: 0.3rem }
+.settled > li > div > * { margin: 0 }
+.settled h3 { font: 700 1.05rem/1.3 var(--font-heading); overflow-wrap: anywhere }
+.settled h3 a:hover { text-decoration: underline }
+.best-post { display: grid; gap: 0.15rem; padding-left: 0.8rem; border-left: 3px solid var(--success-mark); color: inherit; text-decoration: none; overflow-wrap: anywhere }
+
 /* A question's heading */
 .question-heading { align-items: start }
 .question-heading hgroup { flex: 1 1 28rem; display: grid; gap: 0.45rem }
@@ -113,6 +134,7 @@ div.spread { position: relative; height: 0.4rem; margin: 0.5rem 0.35rem; border-
 }
 
 @media (width < 40rem) {
+  .settled > li { grid-template-columns: minmax(0, 1fr) }
   .ranking li { grid-template-columns: 1.4rem minmax(0, 1fr) 3rem; padding-inline: 0.5rem }
   .ranking .pull { grid-area: 2 / 2 }
 }

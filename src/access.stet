@@ -1,6 +1,7 @@
 // Who may see and do what. Queries and mutations get their rows from these functions, and don't
 // test the user themselves. Only leads can call an export that takes `Staff`.
 import calls
+import system
 import server/backend { User }
 import server/private_rows { Reader }
 import ./debate { Debate }
@@ -12,8 +13,8 @@ import ./state { Post, State }
 pub fn is_lead(user: User) -> Bool { user.role >= Role.lead.rank() }
 pub fn is_admin(user: User) -> Bool { user.role >= Role.admin.rank() }
 
-// Everyone in the office sees every question. They come with their ids, oldest first.
-pub fn questions(db: State) -> List<(Text, Question)> { db.questions.all().to_list() }
+// Everyone in the office sees every question. The nearest cutoff comes first.
+pub fn unsettled_ids(db: State) -> List<Text> { db.questions.all_by(it => it.unsettled).keys() }
 
 pub fn question(db: State, id: Str) -> Question {
   db.questions.get(id) else fail calls.not_found("There's no such question.")
@@ -54,6 +55,17 @@ pub fn read_debate(db: State, user: User, now: Moment, id: Str) -> Debate? {
   paths = db.paths.all().under(id).values().filter_map(row => copy row.read(reader))
   posts = db.posts.all().under(id).values().filter_map(row => copy row.read(reader))
   Debate { id, question: question(db, id), paths: paths.sorted_by(path => path.began_at), posts }
+}
+
+// The most recently settled comes first. Nothing about them is hidden.
+pub fn settled_debates(
+  db: State,
+  user: User,
+  now: Moment,
+  limit: Int = system.no_limit,
+) -> List<Debate> {
+  ids = db.questions.all_by(it => it.settled).reversed().limit(limit).keys()
+  ids.filter_map(id => read_debate(db, user, now, id))
 }
 
 pub fn Viewer.own_path(self, db: State) -> Path? {

@@ -51,7 +51,7 @@ test "until you've given a blind first number, nothing tells you the others' num
       _ = post(office.bo, id, "It's a toss-up.")
       _ = worlds.secretly_either(
         owner: office.ann,
-        outsiders: [copy office.cy, other_lead, anonymous()],
+        outsiders: [copy office.cy, copy other_lead, anonymous()],
         () => {
           say(office.ann, id, 10)
           revise(office.ann, id, 20, crediting: 1)
@@ -64,11 +64,17 @@ test "until you've given a blind first number, nothing tells you the others' num
         },
       )
 
-      expect office.cy.send(Server.forecasts.revise(id, calls.Seen.of(0), 2, 20)) fails e
-        and e.kind is :invalid
+      for outsider in [copy office.cy, copy other_lead] {
+        expect outsider.send(Server.forecasts.revise(id, calls.Seen.of(0), 2, 20)) fails e
+          and e.kind is :invalid
+      }
     },
-    // Giving a number is how someone gets in.
-    except: ["POST /_calls/forecasts/begin"],
+    // Giving a number is how someone gets in, and ending the forecasting lets everyone in.
+    except: [
+      "POST /_calls/forecasts/begin",
+      "POST /_calls/questions/close",
+      "POST /_calls/questions/settle",
+    ],
   )
 }
 

@@ -27,6 +27,8 @@ pub fn Move.points(self, truth: Percent) -> Int { points(@from, @to, truth) }
 
 pub fn Path.last(self) -> Percent { @revisions.last()?.percent else @first }
 
+pub fn Path.changed_at(self) -> Moment { @revisions.last()?.at else @began_at }
+
 // Their number at that time, or none if they hadn't given one yet.
 pub fn Path.percent_at(self, time: Moment) -> Percent? {
   if time < @began_at { return none }

@@ -27,6 +27,9 @@ pub fn Question.is_open(self, now: Moment) -> Bool {
 
 pub fn Question.outcome(self) -> Outcome? { @verdicts.last()?.outcome }
 
+// A correction doesn't change this.
+pub fn Question.settled_at(self) -> Moment? { @verdicts.first()?.at }
+
 // It's none while there's no outcome, and for a question that was called off.
 pub fn Question.truth(self) -> Percent? { @outcome()?.truth }
 

@@ -17,10 +17,24 @@ pub type UserName = Text
 // A thread's posts are numbered from 1. `reply_to` is the number of an earlier one.
 pub data Post { number: Int, author_id: Text, text: PostText, reply_to: Int?, at: Moment }
 
+// A question is in one of these: by its cutoff until it's settled, and then by when that was.
+pub data QuestionIndexes { unsettled: store.Index<Moment>, settled: store.Index<Moment> }
+
+pub QuestionIndexes is store.Indexes<Text, Question> {
+  fn add_keys(edit self, _id: Text, question: Question) {
+    if question.settled_at() is some(at) {
+      @settled.add(at)
+    } else {
+      @unsettled.add(question.cutoff)
+    }
+  }
+}
+
 pub type State {
   // By user id. Show these to others, and not email addresses.
   pub names: store.Table<Text, UserName> = store.Table(),
-  pub questions: store.Table<Text, Question> = store.Table(),  // by id
+  // by id
+  pub questions: store.Table<Text, Question, store.InMemory, QuestionIndexes> = store.Table(),
 
   // By question and forecaster. A row's owner is its question, and access.stet says who may read
   // it.

@@ -6,6 +6,10 @@ pub fn signed(points: Int) -> Text {
   if points > 0 { "+{points}" } else if points < 0 { "−{-points}" } else { "0" }
 }
 
+pub fn percent_or_dash(percent: Int?) -> Text {
+  if percent is some(known) { "{known}%" } else { "–" }
+}
+
 // Points toward the truth, or away from it if they're negative.
 pub view Points(points: Int) {
   <span class="points" class.toward={points > 0} class.away={points < 0}>{signed(points)}</span>

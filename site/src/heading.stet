@@ -1,6 +1,6 @@
 // The top of a question's screen: what's asked, where it has got to, and what happened.
 import widgets/relative_time { RelativeTime }
-import ../../share/terms { Phase }
+import ../../share/terms { Outcome, Phase }
 import ../../src/room { QuestionPage, ShownVerdict }
 import ./clock { day_and_time }
 import ./lead_tools { LeadTools }
@@ -20,21 +20,29 @@ pub view Heading(question: QuestionPage, is_lead: Bool) {
   <Verdicts verdicts={question.verdicts}/>
 }
 
-pub view Timing(phase: Phase, cutoff: Moment) {
+pub view Timing(phase: Phase, cutoff: Moment, is_brief: Bool = false) {
   <p class="timing">
     match phase {
       :open => <span class="badge success">"Open"</span>
-      :waiting => <span class="badge warning">"Waiting for the weather"</span>
-      :settled(outcome) => <span class="badge" class.primary={outcome is not :called_off}>
-        {outcome.label}
+      :waiting => <span class="badge warning">
+        if is_brief { "Waiting" } else { "Waiting for the weather" }
       </span>
+      :settled(outcome) => <OutcomeBadge outcome={outcome}/>
     }
     if phase is :open {
-      <span>"Closes " <RelativeTime at={cutoff}/> " · {day_and_time(cutoff)}"</span>
+      <span>
+        "Closes " <RelativeTime at={cutoff}/> if not is_brief { " · {day_and_time(cutoff)}" }
+      </span>
     } else {
       <span>"Closed {day_and_time(cutoff)}"</span>
     }
   </p>
+}
+
+pub view OutcomeBadge(outcome: Outcome) {
+  <span class="badge" class.primary={outcome is :yes} class.hue-5={outcome is :no}>
+    {outcome.label}
+  </span>
 }
 
 view Verdicts(verdicts: [ShownVerdict]) {
