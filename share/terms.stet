@@ -25,3 +25,10 @@ pub type Observation = Text where it.char_count() <= 500, "Keep this to 500 char
 
 // Where a question has got to. It's `waiting` from its cutoff until an outcome is recorded.
 pub type Phase = open | waiting | settled(Outcome)
+
+// How far back the standings look.
+pub table Period | label: Str  | length: Duration? {
+  month          | "30 days"   | 24h * 30
+  year           | "12 months" | 24h * 365
+  all_time       | "All time"  | none
+}

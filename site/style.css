@@ -127,6 +127,12 @@ div.spread { position: relative; height: 0.4rem; margin: 0.5rem 0.35rem; border-
 .ranking .winner .place { color: var(--success) }
 .ranking .points { font-size: 1.15rem; text-align: end }
 
+/* The standings */
+.person { display: inline-flex; align-items: center; gap: 0.6rem; min-width: 0 }
+.standings .pull { width: 10rem }
+.influences > li { display: grid; grid-template-columns: minmax(0, 1fr) minmax(5rem, 30%) 3rem; gap: 0.75rem; align-items: center }
+.influences .points { text-align: end }
+
 @media (width < 60rem) {
   .room { grid-template-columns: minmax(0, 1fr); gap: 1.75rem }
   .room > aside { order: 0; position: static; max-height: none; grid-template-columns: repeat(auto-fit, minmax(10rem, 1fr)); gap: 0.75rem }

@@ -62,9 +62,10 @@ pub fn settled_debates(
   db: State,
   user: User,
   now: Moment,
+  since: Moment = Moment.epoch(),
   limit: Int = system.no_limit,
 ) -> List<Debate> {
-  ids = db.questions.all_by(it => it.settled).reversed().limit(limit).keys()
+  ids = db.questions.all_by(it => it.settled).from(since).reversed().limit(limit).keys()
   ids.filter_map(id => read_debate(db, user, now, id))
 }
 

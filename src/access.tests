@@ -3,12 +3,12 @@ import server/access_test { Customer }
 import server/scenarios { anonymous }
 import server/two_worlds
 import ./account { joined, signed_in }
+import ./forecasts
 import ./main { play }
 import ./office { ask, post, revise, say, staffed }
 import ./people { invited }
 import ./posts
 import ./room
-import ./forecasts
 
 // This fails if a user can see or change what's another's, or use what's only for staff. It finds
 // each export by itself, and what the whole office is meant to share is listed here.
@@ -21,6 +21,7 @@ test "each route keeps users apart" with scenarios {
     :shared("/_calls/forecasts/*"),
     :shared("/_calls/posts/*"),
     :shared("/_calls/room/*"),
+    :shared("/_calls/standings/*"),
   ])
 }
 
@@ -30,6 +31,11 @@ test "only staff can tell what a member's email address is" with scenarios {
   set_time_limit(5m)
   two_worlds.run(play, worlds => {
     (admin, (bo, _)) = (signed_in("admin"), invited("bo"))
+
+    // The test can't make up a revision by itself, so this gives it one to copy.
+    id = ask(admin)
+    say(bo, id, 30)
+    revise(bo, id, 40, crediting: post(admin, id, "Colder."))
     _ = worlds.secretly_either(
       owner: admin,
       outsiders: [bo, anonymous()],

@@ -27,6 +27,9 @@ pub fn Move.points(self, truth: Percent) -> Int { points(@from, @to, truth) }
 
 pub fn Path.last(self) -> Percent { @revisions.last()?.percent else @first }
 
+// How much closer to the truth they ended than they began.
+pub fn Path.net(self, truth: Percent) -> Int { points(@first, @last(), truth) }
+
 pub fn Path.changed_at(self) -> Moment { @revisions.last()?.at else @began_at }
 
 // Their number at that time, or none if they hadn't given one yet.

@@ -108,7 +108,7 @@ fn show_path(db: State, user: User, debate: Debate, saved: Path) -> Forecaster {
     first: saved.first,
     last: saved.last(),
     moves: saved.moves().map(move => show_move(db, debate, move)),
-    net: debate.question.truth().map(truth => path.points(saved.first, saved.last(), truth)),
+    net: debate.question.truth().map(truth => saved.net(truth)),
   }
 }
 

@@ -53,3 +53,10 @@ spec fn points_for(post_number: Int, move: Move, truth: Percent) -> Int {
 
 // The place of `net` among all of `nets`, from 1. Those that tie share a place.
 pub fn place(net: Int, nets: [Int]) -> Int { 1 + nets.count(other => other > net) }
+
+// The Brier score of forecasts that missed the truth by these many points: 0 is perfect, and 1 is
+// as wrong as can be.
+pub fn brier(misses: [Int]) -> F64? {
+  if misses.is_empty() { return none }
+  F64(misses.sum(miss => miss * miss)) / (10_000.0 * F64(misses.size))
+}

@@ -16,6 +16,8 @@ test "of two posts that tie, the earlier comes first" {
 }
 
 expect ranked([], 100).is_empty()
+expect brier([]) is none
+expect brier([50, -100]) == 0.625
 expect [9, 4, 4, -2].map(net => place(net, [9, 4, 4, -2])) == [1, 2, 2, 4]
 
 test "the posts' points add up to how far everyone came" (

@@ -35,6 +35,9 @@ pub view Office(children: view()) in Layout {
       <a class="brand" href="/"><Icon name={icons.cloud_sun_rain}/>"The Post That Moved Us"</a>
       <nav>
         <a href="/" aria-current={current_if_under("")}><Icon name={icons.radar}/>"Board"</a>
+        <a href="/standings" aria-current={current_if_under("standings")}>
+          <Icon name={icons.trophy}/>"Standings"
+        </a>
         <a href="/archive" aria-current={current_if_under("archive")}>
           <Icon name={icons.archive}/>"Archive"
         </a>

@@ -24,7 +24,7 @@ pub view Ranking(room: Room) {
   </section>
 }
 
-pub view RankedPosts(posts: [RankedPost]) {
+pub view RankedPosts(posts: [RankedPost], names_question: Bool = false) {
   scale = posts.map(post => max(post.toward, post.away)).max() else 0
 
   <ol class="ranking">
@@ -33,7 +33,9 @@ pub view RankedPosts(posts: [RankedPost]) {
         <span class="place">"{post.place}"</span>
         <a href="/questions/{post.question_id}#post-{post.number}">
           <span>{post.excerpt}</span>
-          <small>"{post.author} · #{post.number}"</small>
+          <small>
+            "{post.author} · " if names_question { "{post.question}" } else { "#{post.number}" }
+          </small>
         </a>
         <PullBar toward={post.toward} away={post.away} scale={scale}/>
         <Points points={post.net}/>

@@ -1,0 +1,83 @@
+import test_tabs { BrowserTab, css }
+import server/scenarios { wait }
+import ./account { signed_in }
+import ./main { play }
+import ./office { Office, ask, debated, post, revise, say, settle, staffed }
+
+with scenarios, test_tabs
+
+// The snow arrives, and the fog doesn't. On the fog, Lee's post moves Ann from 90% to 20%.
+fn settle_snow_and_fog(office: Office) {
+  settle(office.lee, debated(office), :yes)
+  fog = ask(office.lee, title: "Fog?")
+  say(office.ann, fog, 90)
+  revise(office.ann, fog, 20, crediting: post(office.lee, fog, "Too much wind."))
+  settle(office.lee, fog, :no)
+}
+
+fn column(tab: BrowserTab, nth: Int) -> List<Text> {
+  tab.texts(css(".standings tbody td:nth-child({nth})"))
+}
+
+fn names(tab: BrowserTab, within: Str) -> List<Text> {
+  tab.texts(css("{within} .person > :last-child"))
+}
+
+test "the standings add up each author's points, and score each forecaster's own numbers" {
+  play(() => {
+    office = staffed()
+    settle_snow_and_fog(office)
+    tab = office.ann.open_tab("/standings")
+    expect names(tab, ".standings") == ["Lee", "Bo", "Ann", "Cy"]
+    expect column(tab, 1) == ["1", "2", "3", "4"]
+    expect column(tab, 4) == ["+70", "+45", "+5", "−25"]
+    expect column(tab, 5) == ["0", "−10", "+95", "+10"]
+    expect column(tab, 6) == ["0", "1", "2", "1"]
+
+    // Ann's first numbers missed by 70 and 90 points, and her last by 45 and 20.
+    expect column(tab, 7) == ["–", "0.090", "0.650", "0.640"]
+    expect column(tab, 8) == ["–", "0.160", "0.121", "0.490"]
+    expect tab.name_of(css(".standings tbody tr:nth-child(3) .pull"))
+      == "15 toward the truth, 10 away"
+  })
+}
+
+test "the standings list the posts that helped most, who moved you, and whom you moved" {
+  play(() => {
+    office = staffed()
+    settle_snow_and_fog(office)
+    tab = office.ann.open_tab("/standings")
+    expect tab.texts(css(".ranking small"))
+      == ["Lee · Fog?", "Bo · Snow by Friday?", "Ann · Snow by Friday?"]
+    expect tab.texts(css(".ranking .place")) == ["1", "2", "3"]
+    expect names(tab, "#moved-me") == ["Lee", "Bo", "Cy"]
+    expect tab.texts(css("#moved-me .points")) == ["+70", "+50", "−25"]
+    expect names(tab, "#moved-by-me") == ["Cy", "Bo"]
+    expect tab.texts(css("#moved-by-me .points")) == ["+15", "−10"]
+  })
+}
+
+test "a question that's open or was called off counts for nothing" {
+  play(() => {
+    office = staffed()
+    id = debated(office)
+    expect office.ann.send(Server.standings.get(:all_time)).people.is_empty()
+    settle(office.lee, id, :called_off)
+    tab = office.ann.open_tab("/standings")
+    expect tab.is_visible("There will be standings once the weather has answered a question.")
+    expect tab.has_text(css("main header"), "over 0 scored questions")
+  })
+}
+
+test "a period leaves out what was settled before it began" {
+  play(() => {
+    settle_snow_and_fog(staffed())
+    scenarios.move_clock(24h * 29)
+    expect signed_in("Ann").send(Server.standings.get(:month)).question_count == 2
+    scenarios.move_clock(24h * 2)
+    tab = signed_in("Ann").open_tab("/standings")
+    expect tab.has_text(css("main header"), "over 2 scored questions")
+    tab.click("30 days")
+    expect tab.has_text(css("main header"), "over 0 scored questions")
+  })
+}
