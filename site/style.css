@@ -17,6 +17,14 @@ h1 { font-size: clamp(1.5rem, 3vw, 2.1rem); line-height: 1.15; overflow-wrap: an
 
 /* Signing in */
 .sign-in { width: 100%; max-width: 24rem; margin-inline: auto }
+.welcome { display: grid; grid-template-columns: repeat(auto-fit, minmax(min(20rem, 100%), 1fr)); place-content: center; align-items: center; gap: 2.5rem 4rem; max-width: 60rem; min-height: 100dvh; margin-inline: auto; padding: 2rem 1.25rem }
+.welcome > .stack > svg { width: 3rem; height: 3rem; color: var(--primary-text) }
+.welcome h1 { font-size: clamp(2rem, 4vw, 2.7rem) }
+.welcome h1 + p { font-size: 1.1rem }
+.steps { display: grid; gap: 1.1rem; margin: 0.5rem 0 0; padding: 0; list-style: none; counter-reset: step }
+.steps li { position: relative; margin: 0; padding-left: 2.6rem; color: var(--muted-foreground); counter-increment: step }
+.steps li::before { content: counter(step); position: absolute; left: 0; display: grid; place-items: center; width: 1.7rem; height: 1.7rem; border: 2px solid var(--chart-1); border-radius: 50%; color: var(--foreground); font-weight: 650 }
+.steps strong { display: block; color: var(--foreground) }
 .signed-out { visibility: hidden }
 .sign-in-again { width: 26rem; border: 0; background: none; box-shadow: none }
 .sign-in-again[open] { display: grid; gap: 1rem }
@@ -45,11 +53,17 @@ fieldset[name=code] { display: contents }
 .settled h3 a:hover { text-decoration: underline }
 .best-post { display: grid; gap: 0.15rem; padding-left: 0.8rem; border-left: 3px solid var(--success-mark); color: inherit; text-decoration: none; overflow-wrap: anywhere }
 
+/* Posing a question */
+.asking { display: flex; flex-wrap: wrap; align-items: start; gap: 2rem 3rem }
+.asking form { flex: 3 1 24rem; max-width: none }
+.asking .steps { flex: 2 1 16rem }
+
 /* A question's heading */
 .question-heading { align-items: start }
 .question-heading hgroup { flex: 1 1 28rem; display: grid; gap: 0.45rem }
 .question-heading .prose { max-width: 48rem; color: var(--foreground) }
 .timing { display: flex; flex-wrap: wrap; align-items: center; gap: 0.3rem 0.6rem; font-size: 0.85rem; color: var(--muted-foreground) }
+.badge.did-not { background: light-dark(#ece6fb, #322a52); color: light-dark(#53389e, #cdbdfb) }
 .verdict { display: grid; gap: 0.2rem; padding: 1rem 1.25rem; border-radius: var(--radius); background: var(--selected) }
 .verdict strong { font: 700 1.35rem var(--font-heading); color: var(--primary-text) }
 .verdict small { color: var(--muted-foreground); overflow-wrap: anywhere }
@@ -129,6 +143,7 @@ div.spread { position: relative; height: 0.4rem; margin: 0.5rem 0.35rem; border-
 
 /* The standings */
 .person { display: inline-flex; align-items: center; gap: 0.6rem; min-width: 0 }
+.person .place { min-width: 1.3rem; color: var(--muted-foreground); text-align: center }
 .standings .pull { width: 10rem }
 .influences > li { display: grid; grid-template-columns: minmax(0, 1fr) minmax(5rem, 30%) 3rem; gap: 0.75rem; align-items: center }
 .influences .points { text-align: end }

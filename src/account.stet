@@ -1,6 +1,6 @@
 // Joining, signing in, and a user's own account.
-import calls
-import server/backend { Password, Session, User }
+import calls { Edit }
+import server/backend { Password, Session, Tx, User }
 import ../share/joining { anyone_may_join }
 import ./access
 import ./account_mail
@@ -15,10 +15,21 @@ pub data Me { id: Text, name: UserName, is_lead: Bool, is_admin: Bool }
 export query me(user: User, db: State) -> Me {
   Me {
     id: user.id,
-    name: db.names.get(user.id) else panic("every account is given a name"),
+    name: own_name(db, user.id),
     is_lead: access.is_lead(user),
     is_admin: access.is_admin(user),
   }
+}
+
+// The first admin needs this, since they start out as "Admin".
+export mutation rename(_: User, edit db: State, edit tx: Tx, name: Edit<UserName>) -> UserName {
+  new_name = name.over(own_name(db, tx.user_id))
+  db.names.put(tx.user_id, new_name)
+  new_name
+}
+
+fn own_name(db: State, user_id: Str) -> UserName {
+  db.names.get(user_id) else panic("every account is given a name")
 }
 
 // The page calls this twice: the first call mails a code, and the second brings it. Without that, a

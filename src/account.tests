@@ -4,6 +4,7 @@ import server/scenarios {
   Checkpoint, Reply, TestClient, anonymous, as_user, becomes_true, checkpoint, last_as_reply,
 }
 import ./main { play }
+import ./office { ask, post, room_of }
 import ./people { invited }
 
 // `Server.FILE.NAME(…)` makes the call that the page would. A client's `send` sends it and returns
@@ -78,5 +79,17 @@ test "nobody joins without the code that was mailed to their address" with scena
     refusal = if anyone_may_join { "That code is wrong" } else { "You need an invitation" }
     expect post_join("bo", code).contains(refusal)
     expect anonymous().send(Server.account.sign_in("bo@example.com", "a-password")) fails _
+  })
+}
+
+test "someone changes their name, and their posts follow" with scenarios, test_tabs {
+  play(() => {
+    admin = signed_in("admin")
+    id = ask(admin)
+    _ = post(admin, id, "Thoughts?")
+    tab = admin.open_tab("/account")
+    tab.type("Your name", "Leena")
+    tab.click("Change name")
+    expect room_of(admin, id).posts[0].author == "Leena"
   })
 }

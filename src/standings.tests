@@ -29,14 +29,14 @@ test "the standings add up each author's points, and score each forecaster's own
     settle_snow_and_fog(office)
     tab = office.ann.open_tab("/standings")
     expect names(tab, ".standings") == ["Lee", "Bo", "Ann", "Cy"]
-    expect column(tab, 1) == ["1", "2", "3", "4"]
-    expect column(tab, 4) == ["+70", "+45", "+5", "−25"]
-    expect column(tab, 5) == ["0", "−10", "+95", "+10"]
-    expect column(tab, 6) == ["0", "1", "2", "1"]
+    expect tab.texts(css(".standings .place")) == ["1", "2", "3", "4"]
+    expect column(tab, 3) == ["+70", "+45", "+5", "−25"]
+    expect column(tab, 4) == ["0", "−10", "+95", "+10"]
+    expect column(tab, 5) == ["0", "1", "2", "1"]
 
     // Ann's first numbers missed by 70 and 90 points, and her last by 45 and 20.
-    expect column(tab, 7) == ["–", "0.090", "0.650", "0.640"]
-    expect column(tab, 8) == ["–", "0.160", "0.121", "0.490"]
+    expect column(tab, 6) == ["–", "0.090", "0.650", "0.640"]
+    expect column(tab, 7) == ["–", "0.160", "0.121", "0.490"]
     expect tab.name_of(css(".standings tbody tr:nth-child(3) .pull"))
       == "15 toward the truth, 10 away"
   })

@@ -3,6 +3,7 @@ import router
 import ../../src/account
 import ../../src/questions
 import ./layout { Field, Office }
+import ./welcome { HowItWorks }
 
 view AskScreen() at "/ask" in Office {
   live me = await Server.account.me()
@@ -10,7 +11,7 @@ view AskScreen() at "/ask" in Office {
   <title>"Pose a question"</title>
   <h1>"Pose a question"</h1>
   if @me.is_lead {
-    <AskForm/>
+    <div class="asking"><AskForm/><HowItWorks/></div>
   } else {
     <p class="empty">"Only a shift lead can pose a question."</p>
   }
@@ -31,8 +32,20 @@ view AskForm() {
       required
       autofocus
     />
-    <label>"What counts as a yes" <textarea name="criteria"></textarea></label>
-    <Field label="Cutoff" name="cutoff" type="datetime-local" required/>
+    <label>
+      "What counts as a yes"
+      <textarea name="criteria"></textarea>
+      <small>
+        "Name the gauge and the threshold. The wording is fixed once someone gives a number."
+      </small>
+    </label>
+    <Field
+      label="Cutoff"
+      name="cutoff"
+      type="datetime-local"
+      required
+      hint="No number can change after this, so set it before the weather could show its hand."
+    />
     <label>
       <input name="is_blind" type="checkbox" checked/>
       "Blind start"

@@ -40,7 +40,7 @@ pub view Timing(phase: Phase, cutoff: Moment, is_brief: Bool = false) {
 }
 
 pub view OutcomeBadge(outcome: Outcome) {
-  <span class="badge" class.primary={outcome is :yes} class.hue-5={outcome is :no}>
+  <span class="badge" class.primary={outcome is :yes} class.did-not={outcome is :no}>
     {outcome.label}
   </span>
 }

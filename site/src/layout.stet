@@ -74,4 +74,12 @@ view AccountMenu(me: account.Me) {
 
 // An input and its label. If what's typed is refused, Stet puts the reason after the label, inside
 // the div.
-pub view Field(label: Str, ...input) {<div><label>{label} <input .../></label></div>}
+pub view Field(label: Str, hint: Str? = none, ...input) {
+  <div>
+    <label>
+      {label}
+      <input aria-label={label} .../>
+      if hint is some(words) { <small>{words}</small> }
+    </label>
+  </div>
+}

@@ -1,6 +1,7 @@
 // The dialog in which a forecaster changes their number, and names the post that moved them.
 import calls
 import widgets/dialog
+import widgets/toasts
 import ../../share/excerpts { excerpt }
 import ../../share/terms { Percent }
 import ../../src/forecasts
@@ -24,6 +25,7 @@ pub view ReviseDialog(
     <form
       on.submit={
         await Server.forecasts.revise(question_id, @decision.seen, form)
+        toasts.show("Your number has moved, and the post has the credit.", kind: :success)
         await on.close()
       }
     >

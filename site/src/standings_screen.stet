@@ -61,7 +61,6 @@ view StandingsScreen(period: Period = :year) at "/standings" in Office {
 view PeopleTable(people: [Standing]) {
   live scale = people.map(it => max(it.toward, it.away)).max() else 0
   live columns = [
-    data_table.column("place", "Place", cell_class: "wide-only"),
     data_table.column("name", "Forecaster"),
     data_table.column("pull", "Away · toward", has_data: false),
     data_table.column("net", "Moved others"),
@@ -71,12 +70,16 @@ view PeopleTable(people: [Standing]) {
     data_table.column("last_brier", "Last Brier"),
   ]
 
-  live table = data_table.table(people, it => it.id, @columns, default_sort: "place")
+  live table = data_table.table(people, it => it.id, @columns, default_sort: "-net")
 
   <data_table.Table table={@table} label="Standings" class="standings">
     view cell(person, field) {
       match field {
-        "name" => <span class="person"><Avatar name={person.name}/><span>{person.name}</span></span>
+        "name" => <span class="person">
+          <b class="place">"{person.place}"</b>
+          <Avatar name={person.name}/>
+          <span>{person.name}</span>
+        </span>
         "pull" => <PullBar toward={person.toward} away={person.away} scale={@scale}/>
         "net" => <Points points={person.net}/>
         "gained" => <Points points={person.gained}/>
