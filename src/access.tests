@@ -1,11 +1,12 @@
 import test_tabs
 import server/access_test { Customer }
+import server/request_search
 import server/scenarios { anonymous }
 import server/two_worlds
 import ./account { joined, signed_in }
 import ./forecasts
 import ./main { play }
-import ./office { ask, post, revise, say, staffed }
+import ./office { ask, hour, post, revise, say, staffed }
 import ./people { invited }
 import ./posts
 import ./room
@@ -84,6 +85,12 @@ test "until you've given a blind first number, nothing tells you the others' num
   )
 }
 
+// The mutations are meant to refuse first, in words, so a call that gets as far as a rule is a bug.
+test "no sequence of calls breaks a rule or gets a 500" (seed: request_search.Seed) with scenarios {
+  set_time_limit(5m)
+  request_search.run(play, seed, set_up_users)
+}
+
 // List what a lower role may use after `except`, so that a route that's added later is refused too.
 const only_for_admins = """
   /_calls/people/* except /_calls/people/list /_calls/people/invite /_calls/people/withdraw
@@ -97,6 +104,10 @@ fn set_up_users(name: Str) -> Customer {
   expect signed_out.post("/_calls/sign_out", "").status() == 204
   ((clerk, _), (leaver, leaver_id)) =
     (invited("clerk-{name}", :lead), invited("left-{name}", :lead))
+  id = ask(clerk, title: "Snow for {name}?", cutoff: hour(48), is_blind: true)
+  say(user, id, 30)
+  revise(user, id, 40, crediting: post(clerk, id, "Colder, {name}."))
+  _ = post(user, id, "So says {name}.")
   Customer {
     people: [user],
     staff: [copy admin, copy clerk],  // They may see every user's data.
