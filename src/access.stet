@@ -71,7 +71,9 @@ pub fn settled_debates(
 
 pub fn Viewer.own_path(self, db: State) -> Path? {
   row = try db.paths.get((@reader.owner, @user_id))
-  copy row.read(@reader)
+  path = try row.read(@reader)
+  if path.forecaster_id != @user_id { panic("a path is saved under its own forecaster's id") }
+  copy path
 }
 
 pub fn Viewer.post(self, db: State, number: Int) -> Post {

@@ -1,3 +1,4 @@
+import calls { Edit, Seen }
 import test_tabs
 import server/access_test { Customer }
 import server/request_search
@@ -6,9 +7,10 @@ import server/two_worlds
 import ./account { joined, signed_in }
 import ./forecasts
 import ./main { play }
-import ./office { ask, hour, post, revise, say, staffed }
+import ./office { ask, hour, post, revise, say, settle, snow, staffed }
 import ./people { invited }
 import ./posts
+import ./questions { Terms }
 import ./room
 
 // This fails if a user can see or change what's another's, or use what's only for staff. It finds
@@ -72,7 +74,7 @@ test "until you've given a blind first number, nothing tells you the others' num
       )
 
       for outsider in [copy office.cy, copy other_lead] {
-        expect outsider.send(Server.forecasts.revise(id, calls.Seen.of(0), 2, 20)) fails e
+        expect outsider.send(Server.forecasts.revise(id, Seen.of(0), 2, 20)) fails e
           and e.kind is :invalid
       }
     },
@@ -108,6 +110,11 @@ fn set_up_users(name: Str) -> Customer {
   say(user, id, 30)
   revise(user, id, 40, crediting: post(clerk, id, "Colder, {name}."))
   _ = post(user, id, "So says {name}.")
+
+  // These show the tests how to amend and settle a question.
+  (spare, terms) = (ask(clerk, cutoff: hour(48)), Terms { wording: snow, cutoff: hour(48) })
+  _ = clerk.send(Server.questions.amend(spare, Edit.of(terms, Terms { ..terms, cutoff: hour(72) })))
+  settle(clerk, spare, :yes)
   Customer {
     people: [user],
     staff: [copy admin, copy clerk],  // They may see every user's data.

@@ -65,26 +65,53 @@ pub State is saved_state.Stored {
   staff_role = Role.lead.rank()  // The lowest rank for an export that takes `Staff`.
 
   // This runs after every change, whichever mutation, job or sign-up made it. If a rule is broken,
-  // nothing is saved. rules.stet spells each one out, and state.tests breaks each on purpose.
+  // nothing is saved, and `stet prove` shows that no mutation ever breaks one. rules.stet spells
+  // each out, and state.tests breaks each on purpose.
   fn rules(before: State, after: State, edit tx: saved_state.Tx) {
     // A new table won't compile until it's listed here, which is a reminder to give it a rule.
     State { names: _, questions: _, paths: _, posts: _ } = after
     change = rules.Change { before, after, user_id: tx.user_id, role: tx.role, now: tx.now }
 
-    tx.guard_rule("only a lead can set someone else's name", change.names_are_own())
+    own_names = tx.keeps_rule("only a lead can set someone else's name", change.names_are_own())
+    proved require own_names
 
-    tx.guard_rule("only a lead poses or changes a question", change.questions_are_leads())
-    tx.guard_rule("nobody poses a question in someone else's name", change.askers_are_own())
-    tx.guard_rule("a cutoff never moves once it has passed", change.cutoffs_hold())
-    tx.guard_rule("a question isn't reworded once it has a number", change.wordings_hold())
-    tx.guard_rule("an outcome stays on the record", change.verdicts_only_grow())
+    only_leads =
+      tx.keeps_rule("only a lead poses or changes a question", change.questions_are_leads())
+    proved require only_leads
 
-    tx.guard_rule("nobody posts in someone else's name", change.posts_are_own())
-    tx.guard_rule("a post is never edited or removed", change.posts_are_fixed())
+    own_questions =
+      tx.keeps_rule("nobody poses a question in someone else's name", change.askers_are_own())
+    proved require own_questions
 
-    tx.guard_rule("nobody gives or changes a number for someone else", change.paths_are_own())
-    tx.guard_rule("nobody gives or changes a number after the cutoff", change.paths_are_in_time())
-    tx.guard_rule("a number stays on the record", change.paths_only_grow())
-    tx.guard_rule("a revision credits a colleague's post", change.revisions_credit_colleagues())
+    fixed_cutoffs = tx.keeps_rule("a cutoff never moves once it has passed", change.cutoffs_hold())
+    proved require fixed_cutoffs
+
+    fixed_wordings =
+      tx.keeps_rule("a question isn't reworded once it has a number", change.wordings_hold())
+    proved require fixed_wordings
+
+    kept_verdicts = tx.keeps_rule("an outcome stays on the record", change.verdicts_only_grow())
+    proved require kept_verdicts
+
+    own_posts = tx.keeps_rule("nobody posts in someone else's name", change.posts_are_own())
+    proved require own_posts
+
+    fixed_posts = tx.keeps_rule("a post is never edited or removed", change.posts_are_fixed())
+    proved require fixed_posts
+
+    own_numbers =
+      tx.keeps_rule("nobody gives or changes a number for someone else", change.paths_are_own())
+    proved require own_numbers
+
+    in_time =
+      tx.keeps_rule("nobody gives or changes a number after the cutoff", change.paths_are_in_time())
+    proved require in_time
+
+    kept_numbers = tx.keeps_rule("a number stays on the record", change.paths_only_grow())
+    proved require kept_numbers
+
+    no_self_credit =
+      tx.keeps_rule("a revision credits a colleague's post", change.revisions_credit_colleagues())
+    proved require no_self_credit
   }
 }
