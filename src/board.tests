@@ -1,7 +1,7 @@
 import test_tabs { css }
 import server/scenarios { wait }
 import ./main { play }
-import ./office { ask, debated, hour, post, say, settle, staffed }
+import ./office { ask, debated, hour, post, revise, say, settle, staffed }
 
 with scenarios, test_tabs
 
@@ -59,6 +59,22 @@ test "the board has the five newest outcomes, and the archive has them all" {
     expect tab.count(css("tbody tr")) == 6
     expect tab.texts(css("tbody tr:last-child td"))
       == ["Snow by Friday?", "Mar 1, 2027", "It didn't happen", "55%", "55%", "Cy", "+25"]
+  })
+}
+
+test "a correction doesn't bring an old question back to the top, and a misleading post isn't praised" {
+  play(() => {
+    office = staffed()
+    (fog, hail) = (ask(office.lee, title: "Fog?"), ask(office.lee, title: "Hail?"))
+    say(office.ann, fog, 30)
+    revise(office.ann, fog, 60, crediting: post(office.bo, fog, "The wind will drop."))
+    for (id, outcome) in [(fog, Outcome.yes), (hail, Outcome.no), (fog, Outcome.no)] {
+      wait(1m)
+      settle(office.lee, id, outcome)
+    }
+
+    tab = office.ann.open_tab("/")
+    expect tab.texts(css(".settled h3")) == ["Hail?", "Fog?"] and tab.count(css(".best-post")) == 0
   })
 }
 

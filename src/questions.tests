@@ -21,6 +21,7 @@ test "a lead poses a question, and it appears on a forecaster's board" with test
     lee.type("Cutoff", "2027-03-04T12:00")
     lee.click("Put it on the board")
     expect scenarios.becomes_true(5s, () => ann.texts(css("h3")) == ["Snow by Friday?"])
+    expect ann.is_visible("Hidden until you give your number")
   })
 }
 

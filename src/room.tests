@@ -1,7 +1,7 @@
 import test_tabs { BrowserTab, css }
 import server/scenarios { wait }
 import ./main { play }
-import ./office { debated, hour, settle, staffed }
+import ./office { debated, hour, revise, settle, staffed }
 
 with scenarios, test_tabs
 
@@ -11,6 +11,19 @@ fn corners(tab: BrowserTab, nth: Int) -> List<(Int, Int)> {
   points.split(' ').list().map(point => {
     (x, y) = point.cut(',')
     ((x.to_float() else -1.0).round().to_int_clamped(-1, 101), 100 - (y?.to_int() else -1))
+  })
+}
+
+fn style_of(tab: BrowserTab, target: Str) -> Text { tab.attribute(target, "style") else "" }
+
+test "a post lists whom it moved, in the order that they moved" {
+  play(() => {
+    office = staffed()
+    id = debated(office)
+    wait(1m)
+    revise(office.ann, id, 50, crediting: 2)
+    expect office.bo.open_tab("/questions/{id}").texts(css("#post-2 .moves li"))
+      == ["Ann 30% → 80%", "Cy 35% → 30%", "Ann 55% → 50%"]
   })
 }
 
@@ -46,7 +59,9 @@ test "the chart draws each path in steps, up to the cutoff, with a circle for ea
     expect tab.texts(css(".tick")).map(label => label.first_bytes(2)) == ["10", "11", "12", "1:"]
 
     dot = "Cy's #3 moved Ann from 80% to 55%"
-    expect tab.attribute(dot, "style") is some(style) and style.contains("bottom: 55%")
+    expect style_of(tab, dot).contains("bottom: 55%") and style_of(tab, dot).contains("left: 50")
+    expect style_of(tab, css(".series-1 .start")).contains("bottom: 30%")
+    expect style_of(tab, css(".spread b")).contains("left: 55%")
     tab.click(dot)
     expect tab.address().ends_with("#post-3")
   })

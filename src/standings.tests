@@ -57,6 +57,21 @@ test "the standings list the posts that helped most, who moved you, and whom you
   })
 }
 
+test "only the five best posts are listed" {
+  play(() => {
+    office = staffed()
+    id = ask(office.lee)
+    say(office.ann, id, 0)
+    for percent in [1, 3, 6, 10, 15, 21] {
+      revise(office.ann, id, percent, crediting: post(office.bo, id, "Colder still."))
+    }
+
+    settle(office.lee, id, :yes)
+    best = office.ann.send(Server.standings.get(:year)).best_posts
+    expect best.map(it => it.net) == [6, 5, 4, 3, 2]
+  })
+}
+
 test "a question that's open or was called off counts for nothing" {
   play(() => {
     office = staffed()
