@@ -59,6 +59,7 @@ view Plot(room: Room, axis: Axis) {
             class="plain line-label"
             style.bottom="{@heights[i]}%"
             aria-pressed={is_singled_out}
+            data-tip="Single out {forecaster.name}"
             on.click={@singled_out = if is_singled_out { none } else { forecaster.id }}
           >
             <b>"{forecaster.last}%"</b>
