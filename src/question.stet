@@ -20,7 +20,7 @@ pub data Question {
 // Whether numbers can still be given and revised. The cutoff itself is already too late.
 pub fn Question.is_open(self, now: Moment) -> Bool {
   // Not even a clock that's set back reopens a question whose outcome is known.
-  claim if result { now < @cutoff and @outcome() is none }
+  claim result == (now < @cutoff and @outcome() is none)
 
   now < @cutoff and @verdicts.is_empty()
 }
