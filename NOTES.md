@@ -9,7 +9,7 @@
 ## Rules that must always hold
 
 ### Who may do what
-- Only people who have been invited can sign in, so nobody can make a second account to credit their own posts. A visitor sees nothing.
+- Only people whom a lead has invited can sign in, so a forecaster can't make a second account to credit their own posts. A visitor sees nothing.
 - A **forecaster** reads the board, gives and revises their own number, and writes posts.
 - A **shift lead** can also pose a question, change or close any open one, record what happened, and invite or disable forecasters.
 - An **admin** can do all that a lead can, and gives out the roles.
@@ -34,3 +34,17 @@
 - No number changes once an outcome has been recorded.
 - A wrong outcome can be corrected, and the earlier record stays on show.
 - While a question with a blind start is open, you see nobody's numbers or posts until you've given a number of your own, unless you posed it.
+
+## Other rules that a user would notice
+- A number is a whole percentage from 0 to 100. A revision has to change it, and a mistyped first number can only be put right by a revision.
+- A move earns a point for each percentage point that it went toward what happened, and loses one for each that it went away.
+- A post can be credited any number of times, by the same person too, and its author needn't have given a number.
+- Only posts that moved someone are ranked. Those that tie share a place, and the earlier is listed first.
+- A lead can call a question off. It then has no ranking, and doesn't count in the standings.
+- A cutoff has to be within the next year, and the moment of the cutoff is already too late.
+- The thread stays open after the cutoff. Those posts are marked, and can't earn credit.
+- A blind start is the default, and can't be changed once the question is posed. It doesn't hide how many people have given a number, and you can't post until you can read.
+- The office's number is the median of everyone's latest, with a half rounded up.
+- A question belongs to a period of the standings by when its outcome was first recorded.
+- A question can have 160 characters, what counts as a yes 1,000, a post 4,000 and an observation 500.
+- Anyone can change their own name. Someone who has been disabled keeps their posts, numbers and points.
