@@ -30,9 +30,10 @@
 ### Questions
 - Only a lead poses or changes a question, or records its outcome. A question is never removed.
 - Once a cutoff has passed, it never moves, so a closed question never reopens. A cutoff is never set in the past.
-- A question's wording doesn't change once anyone has given a number.
+- A question's wording doesn't change once anyone has given a number, or once it has closed.
 - No number changes once an outcome has been recorded.
 - A wrong outcome can be corrected, and the earlier record stays on show.
+- A blind start can't be added or lifted once the question is posed, and who posed it never changes.
 - While a question with a blind start is open, you see nobody's numbers or posts until you've given a number of your own, unless you posed it.
 
 ## Other rules that a user would notice
@@ -43,7 +44,7 @@
 - A lead can call a question off. It then has no ranking, and doesn't count in the standings.
 - A cutoff has to be within the next year, and the moment of the cutoff is already too late.
 - The thread stays open after the cutoff. Those posts are marked, and can't earn credit.
-- A blind start is the default, and can't be changed once the question is posed. It doesn't hide how many people have given a number, and you can't post until you can read.
+- A blind start is the default. It doesn't hide how many people have given a number, and you can't post until you can read.
 - The office's number is the median of everyone's latest, with a half rounded up.
 - A question belongs to a period of the standings by when its outcome was first recorded.
 - A question can have 160 characters, what counts as a yes 1,000, a post 4,000 and an observation 500.

@@ -140,6 +140,21 @@ test "a blind start opens the thread with your first number" with scenarios, tes
   })
 }
 
+test "moving a blind question's cutoff keeps it hidden, even from the lead who moved it"
+    with scenarios {
+  play(() => {
+    office = staffed()
+    (id, di) = (ask(office.lee, is_blind: true), invited("Di", :lead).0)
+    say(office.bo, id, 70)
+    terms = Terms { wording: snow, cutoff: hour(3) }
+    _ = di.send(Server.questions.amend(id, Edit.of(terms, Terms { ..terms, cutoff: hour(9) })))
+    scenarios.wait(4h)
+    expect office.cy.send(Server.room.get(id)).room is none
+    expect di.send(Server.room.get(id)).room is none
+    expect office.lee.send(Server.room.get(id)).room is not none
+  })
+}
+
 test "a blind start hides nothing from the lead who posed it, or after the cutoff" with scenarios {
   play(() => {
     office = staffed()

@@ -29,6 +29,16 @@ pub fn Change.askers_are_own(self) -> Bool {
   @after.questions.all_new_values(@before.questions, it => it.asker_id, id => id == @user_id)
 }
 
+// A blind start is lifted by its flag, and also for whoever posed the question. So a lead who could
+// change either one could read the hidden numbers.
+pub fn Change.blind_starts_hold(self) -> Bool {
+  @after.questions.all_changes(@before.questions, (_, was, new) => match (was, new) {
+    (some(earlier), some(question)) =>
+      question.is_blind == earlier.is_blind and question.asker_id == earlier.asker_id
+    else => true
+  })
+}
+
 // Nor is one set in the past, where it would make late numbers of those that were in time.
 pub fn Change.cutoffs_hold(self) -> Bool {
   @after.questions.all_changes(
@@ -39,6 +49,15 @@ pub fn Change.cutoffs_hold(self) -> Bool {
       (some(earlier), some(cutoff)) => cutoff == earlier or (@now < earlier and @now <= cutoff)
     },
   )
+}
+
+// This looks at the outcome as well as the time, since a clock can be set back.
+pub fn Change.closed_questions_hold(self) -> Bool {
+  @after.questions.all_changes(@before.questions, (_, was, new) => match (was, new) {
+    (some(earlier), some(question)) if @now >= earlier.cutoff or not earlier.verdicts.is_empty() =>
+      question.cutoff == earlier.cutoff and question.wording == earlier.wording
+    else => true
+  })
 }
 
 pub fn Change.wordings_hold(self) -> Bool {

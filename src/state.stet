@@ -83,8 +83,20 @@ pub State is saved_state.Stored {
       tx.keeps_rule("nobody poses a question in someone else's name", change.askers_are_own())
     proved require own_questions
 
+    fixed_starts = tx.keeps_rule(
+      "a question keeps its blind start, and whoever posed it",
+      change.blind_starts_hold(),
+    )
+    proved require fixed_starts
+
     fixed_cutoffs = tx.keeps_rule("a cutoff never moves once it has passed", change.cutoffs_hold())
     proved require fixed_cutoffs
+
+    fixed_when_closed = tx.keeps_rule(
+      "a closed question keeps its cutoff and wording",
+      change.closed_questions_hold(),
+    )
+    proved require fixed_when_closed
 
     fixed_wordings =
       tx.keeps_rule("a question isn't reworded once it has a number", change.wordings_hold())

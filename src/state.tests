@@ -88,6 +88,19 @@ test "nobody poses a question in someone else's name" {
   expect not is_allowed("lee", db => db.questions.put(each("snow", "fog"), anns))
 }
 
+test "a blind start is never lifted or added, and another lead can't take the question over" {
+  var blind = sample_state(), dis = sample_state()
+  blind_question = Question { ..snow_question, is_blind: true }
+  blind.questions.put("snow", blind_question)
+  extended = Question { ..blind_question, cutoff: hour(4) }
+  expect is_allowed("lee", before: blind, db => db.questions.put("snow", extended))
+  expect not is_allowed("lee", before: blind, db => db.questions.put("snow", snow_question))
+  expect not is_allowed("lee", db => db.questions.put("snow", blind_question))
+
+  dis.questions.put("snow", Question { ..blind_question, asker_id: "di" })
+  expect not is_allowed("lee", before: dis, db => db.questions.put("snow", blind_question))
+}
+
 test "a cutoff that has passed never moves, and none is set in the past" {
   expect is_allowed("lee", db => move_cutoff(edit db, hour(each(1, 2, 9))))
   expect not is_allowed("lee", db => move_cutoff(edit db, hour(0)))
@@ -101,6 +114,23 @@ test "a question isn't reworded once it has a number" {
   unanswered.paths.clear()
   expect is_allowed("lee", before: unanswered, db => db.questions.put("snow", reworded))
   expect not is_allowed("lee", db => db.questions.put("snow", reworded))
+}
+
+test "a closed question keeps its cutoff and wording, even if the clock is set back" {
+  var reworded = snow_question, unanswered = sample_state()
+  reworded.wording.title = "No snow by Friday?"
+  unanswered.paths.clear()
+  expect not is_allowed(
+    "lee",
+    now: hour(3),
+    before: unanswered,
+    db => db.questions.put("snow", reworded),
+  )
+
+  var settled = sample_state()
+  record(edit settled, [it_snowed])
+  extended = Question { ..snow_question, cutoff: hour(9), verdicts: [it_snowed] }
+  expect not is_allowed("lee", before: settled, db => db.questions.put("snow", extended))
 }
 
 test "an outcome stays on the record, and no number changes after it" {
