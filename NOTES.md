@@ -18,7 +18,8 @@
 ### Numbers and credit
 - Nobody can credit their own post.
 - Nobody gives or changes a number after the cutoff.
-- Each revision credits exactly one post, which is in the same thread.
+- Each revision changes the number, and credits exactly one post, which is in the same thread.
+- A post that was written after the cutoff earns no credit.
 - A forecaster's credits add up to the net distance between their first and last numbers.
 - Nobody gives or changes a number for someone else.
 - A number that has been given stays on the record. Revising adds to it.
@@ -37,13 +38,13 @@
 - While a question with a blind start is open, you see nobody's numbers or posts until you've given a number of your own, unless you posed it.
 
 ## Other rules that a user would notice
-- A number is a whole percentage from 0 to 100. A revision has to change it, and a mistyped first number can only be put right by a revision.
+- A number is a whole percentage from 0 to 100. A mistyped first number can only be put right by a revision.
 - A move earns a point for each percentage point that it went toward what happened, and loses one for each that it went away.
 - A post can be credited any number of times, by the same person too, and its author needn't have given a number.
 - Only posts that moved someone are ranked. Those that tie share a place, and the earlier is listed first.
 - A lead can call a question off. It then has no ranking, and doesn't count in the standings.
 - A cutoff has to be within the next year, and the moment of the cutoff is already too late.
-- The thread stays open after the cutoff. Those posts are marked, and can't earn credit.
+- The thread stays open after the cutoff. Those posts are marked.
 - A blind start is the default. It doesn't hide how many people have given a number, and you can't post until you can read.
 - The office's number is the median of everyone's latest, with a half rounded up.
 - A question belongs to a period of the standings by when its outcome was first recorded.

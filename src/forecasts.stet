@@ -42,15 +42,21 @@ export mutation revise(
   post_number: Int,
   percent: Percent,
 ) {
-  _ = open_question(db, question_id, tx.now)
+  question = open_question(db, question_id, tx.now)
   viewer = access.viewer_for(db, tx.user_id, tx.now, question_id) else fail no_number_yet()
   var path = viewer.own_path(db) else fail no_number_yet()
   seen.check_unchanged(
     path.revisions.size,
     "You've changed your number since. Check it, and try again.",
   )
-  if not access.may_credit(tx.user_id, viewer.post(db, post_number)) {
+  post = viewer.post(db, post_number)
+  if not access.may_credit(tx.user_id, post) {
     fail calls.forbidden("You can't credit your own post. Name a colleague's.")
+  }
+
+  // An open question only has such a post if the server's clock has been set back.
+  if post.at >= question.cutoff {
+    fail calls.invalid("That post was written after the cutoff, so it can't earn credit.")
   }
 
   if percent == path.last() {

@@ -171,3 +171,18 @@ test "a revision from a screen that's behind is stopped once" with test_tabs {
     expect anns_moves(office, id) == [(3, 30, 80)]
   })
 }
+
+test "a post that's marked as late earns no credit, even if the clock is set back" {
+  play(() => {
+    office = staffed()
+    id = argue(office)
+    wait(3h)
+    late = post(office.bo, id, "It's snowing now.")
+    scenarios.move_clock(-30m)
+    shown = copy room_of(office.ann, id).posts[late - 1]
+    expect shown.is_late and not shown.may_credit
+    expect revise(office.ann, id, 100, crediting: late) fails e
+      and e.message == "That post was written after the cutoff, so it can't earn credit."
+    expect anns_moves(office, id).is_empty()
+  })
+}

@@ -125,6 +125,7 @@ fn show_move(db: State, debate: Debate, move: Move) -> ShownMove {
 }
 
 fn show_post(db: State, user: User, debate: Debate, moves: [ShownMove], saved: Post) -> ShownPost {
+  is_late = saved.at >= debate.question.cutoff
   ShownPost {
     number: saved.number,
     author_id: saved.author_id,
@@ -133,8 +134,8 @@ fn show_post(db: State, user: User, debate: Debate, moves: [ShownMove], saved: P
     text: saved.text,
     reply_to: saved.reply_to,
     at: saved.at,
-    is_late: saved.at >= debate.question.cutoff,
-    may_credit: access.may_credit(user.id, saved),
+    is_late,
+    may_credit: not is_late and access.may_credit(user.id, saved),
     moves: moves.filter(move => move.post_number == saved.number),
   }
 }

@@ -132,3 +132,24 @@ pub fn Change.revisions_credit_colleagues(self) -> Bool {
     post.author_id != forecaster_id
   })
 }
+
+pub fn Change.revisions_credit_timely_posts(self) -> Bool {
+  @after.paths.all_changes(@before.paths, ((question_id, _), _, row) => {
+    path = inside(row) else return true
+    newest = path.revisions.last() else return true
+    post = inside(@before.posts.get((question_id, newest.post_number))) else return false
+    question = @after.questions.get(question_id) else return false
+    post.at < question.cutoff
+  })
+}
+
+// Otherwise a post could be ranked as having moved someone who stood still. This doesn't call
+// `Path.last`, as `revise` does, so that a slip there can't change the rule too.
+pub fn Change.revisions_change_numbers(self) -> Bool {
+  @after.paths.all_changes(@before.paths, (_, _, row) => {
+    path = inside(row) else return true
+    newest = path.revisions.last() else return true
+    count = path.revisions.size
+    newest.percent != (if count == 1 { path.first } else { path.revisions[count - 2].percent })
+  })
+}

@@ -125,5 +125,15 @@ pub State is saved_state.Stored {
     no_self_credit =
       tx.keeps_rule("a revision credits a colleague's post", change.revisions_credit_colleagues())
     proved require no_self_credit
+
+    no_late_credit = tx.keeps_rule(
+      "a post from after the cutoff earns no credit",
+      change.revisions_credit_timely_posts(),
+    )
+    proved require no_late_credit
+
+    real_revisions =
+      tx.keeps_rule("a revision changes the number", change.revisions_change_numbers())
+    proved require real_revisions
   }
 }

@@ -1,5 +1,6 @@
 // These tests break each rule in `State.rules` on purpose. The mutations never do, so nothing else
 // would notice if a rule were weakened or removed.
+import ../share/terms { Percent }
 import ./office { hour, snow }
 import ./question { Verdict }
 import ./path { Revision, path_of }
@@ -196,4 +197,26 @@ test "a revision can't be backdated, or rewrite the numbers before it" {
 test "a revision credits a colleague's post" {
   expect is_allowed("ann", db => revise(edit db, 2, hour(1)))
   expect not is_allowed("ann", db => revise(edit db, each(1, 3), hour(1)))
+}
+
+test "a post from after the cutoff earns no credit, even if the clock is set back" {
+  var sample = sample_state()
+  put_post(edit sample, 3, "bo", hour(3) - 1ms)
+  put_post(edit sample, 4, "bo", hour(3))
+  expect is_allowed("ann", before: sample, db => revise(edit db, 3, hour(1)))
+  expect not is_allowed("ann", before: sample, db => revise(edit db, 4, hour(1)))
+}
+
+// Returns whether Ann, who has that path, may revise it to `percent`.
+fn may_move(path: Path, percent: Percent) -> Bool {
+  var sample = sample_state(), revised = path
+  put_path(edit sample, path)
+  revised.revisions.push(Revision { percent, post_number: 2, at: hour(1) })
+  is_allowed("ann", before: sample, db => put_path(edit db, revised))
+}
+
+test "a revision changes the number, though it may go back to an earlier one" {
+  expect may_move(path_of("ann", 30, []), 31) and not may_move(path_of("ann", 30, []), 30)
+  twice_moved = path_of("ann", 30, [(40, 2), (50, 2)])
+  expect may_move(twice_moved, each(30, 40)) and not may_move(twice_moved, 50)
 }
