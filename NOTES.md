@@ -14,6 +14,7 @@
 - A **shift lead** can also pose a question, change or close any open one, record what happened, and invite or disable forecasters.
 - An **admin** can do all that a lead can, and gives out the roles.
 - Only leads and admins see email addresses.
+- Every account has a name. Once someone has accepted their invitation, only they can change it.
 
 ### Numbers and credit
 - Nobody can credit their own post.
@@ -49,4 +50,5 @@
 - The office's number is the median of everyone's latest, with a half rounded up.
 - A question belongs to a period of the standings by when its outcome was first recorded.
 - A question can have 160 characters, what counts as a yes 1,000, a post 4,000 and an observation 500.
-- Anyone can change their own name. Someone who has been disabled keeps their posts, numbers and points.
+- Someone who has been disabled keeps their posts, numbers and points.
+- An invitation can be withdrawn until it's accepted, which ends its link and frees the address. Only an admin can withdraw one to be a lead or an admin.

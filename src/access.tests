@@ -8,7 +8,7 @@ import ./account { joined, signed_in }
 import ./forecasts
 import ./main { play }
 import ./office { ask, hour, post, revise, say, settle, snow, staffed }
-import ./people { invited }
+import ./people { invited, still_invited }
 import ./posts
 import ./questions { Terms }
 import ./room
@@ -115,6 +115,10 @@ fn set_up_users(name: Str) -> Customer {
   (spare, terms) = (ask(clerk, cutoff: hour(48)), Terms { wording: snow, cutoff: hour(48) })
   _ = clerk.send(Server.questions.amend(spare, Edit.of(terms, Terms { ..terms, cutoff: hour(72) })))
   settle(clerk, spare, :yes)
+
+  // This shows them how to withdraw an invitation, and leaves one to try it on.
+  (_, (dropped_id, _)) = (still_invited("awaited-{name}"), still_invited("dropped-{name}"))
+  clerk.send(Server.people.withdraw(dropped_id))
   Customer {
     people: [user],
     staff: [copy admin, copy clerk],  // They may see every user's data.

@@ -1,5 +1,6 @@
 // The rules that every change to the saved data has to follow, which `State.rules` enforces. They
 // look only at the rows that changed.
+import server/members { Members }
 import server/private_rows { Private }
 import ./roles { Role }
 import ./state { State }
@@ -16,6 +17,14 @@ fn inside<T: Copy + Owned>(row: Private<T>?) -> T? {
 
 pub fn Change.names_are_own(self) -> Bool {
   @is_by_lead() or @after.names.all_changes(@before.names, (id, _, _) => id == @user_id)
+}
+
+// A lead names the people whom they invite. `members` is the accounts as the change leaves them.
+pub fn Change.members_keep_names(self, members: Members) -> Bool {
+  @after.names.all_changes(@before.names, (id, _, name) => {
+    member = members.get(id) else return true
+    name is not none and (id == @user_id or member.invited)
+  })
 }
 
 // ## Questions

@@ -65,8 +65,8 @@ pub State is saved_state.Stored {
   staff_role = Role.lead.rank()  // The lowest rank for an export that takes `Staff`.
 
   // This runs after every change, whichever mutation, job or sign-up made it. If a rule is broken,
-  // nothing is saved, and `stet prove` shows that no mutation ever breaks one. rules.stet spells
-  // each out, and state.tests breaks each on purpose.
+  // nothing is saved, and `stet prove` shows that no mutation ever breaks a `keeps_rule`.
+  // rules.stet spells each out, and state.tests breaks each on purpose.
   fn rules(before: State, after: State, edit tx: saved_state.Tx) {
     // A new table won't compile until it's listed here, which is a reminder to give it a rule.
     State { names: _, questions: _, paths: _, posts: _ } = after
@@ -74,6 +74,9 @@ pub State is saved_state.Stored {
 
     own_names = tx.keeps_rule("only a lead can set someone else's name", change.names_are_own())
     proved require own_names
+
+    // This one is only checked, since a proof can't follow what the library does to the accounts.
+    tx.guard_rule("only a member changes their name", change.members_keep_names(tx.members))
 
     only_leads =
       tx.keeps_rule("only a lead poses or changes a question", change.questions_are_leads())

@@ -1,5 +1,6 @@
 // These tests break each rule in `State.rules` on purpose. The mutations never do, so nothing else
 // would notice if a rule were weakened or removed.
+import system { FakeDisk, FakeLog }
 import ../share/terms { Percent }
 import ./office { hour, snow }
 import ./question { Verdict }
@@ -74,6 +75,34 @@ fn record(edit db: State, verdicts: List<Verdict>) {
 test "only a lead can set someone else's name" {
   expect is_allowed(each("ann", "lee"), db => db.names.put("ann", "Ann"))
   expect not is_allowed("bo", db => db.names.put("ann", "Ann"))
+}
+
+// Returns whether Lee, the lead, may give that name to Ann's account, or else remove her name.
+fn may_name_ann(name: UserName?, has_accepted: Bool) -> Bool {
+  var tx = saved_state.fake_tx("lee", hour(1), Role.lead.rank())
+  password = if has_accepted {
+    members.hash_password("a-password", database)
+  } else {
+    members.no_password()
+  }
+
+  id = members.add_account(edit tx, "ann@example.com", password, database).to_member().id
+  var before = State {}
+  before.names.put(id, "Ann")
+  var after = copy before
+  if name is some(new_name) { after.names.put(id, new_name) } else { after.names.remove(id) }
+  saved_state.run_rules(before, after, edit tx)
+  tx.broken_rule is none
+}
+
+test "a lead can name someone who is invited, but can't rename a member or leave them nameless"
+    with Fs, Disk = FakeDisk.new(), Log = FakeLog.new() {
+  // Making an account takes its options from an open store.
+  with saved_state.Store = database.open_in("data", store_options) {
+    expect may_name_ann("Annie", has_accepted: false)
+    expect not may_name_ann("Annie", has_accepted: true)
+    expect not may_name_ann(none, has_accepted: each(false, true))
+  }
 }
 
 test "only a lead poses or changes a question, and none is removed" {
