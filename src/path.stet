@@ -23,9 +23,19 @@ pub fn points(from: Percent, to: Percent, truth: Percent) -> Int {
   (from - truth).abs() - (to - truth).abs()
 }
 
-pub fn Move.points(self, truth: Percent) -> Int { points(@from, @to, truth) }
+pub fn Move.points(self, truth: Percent) -> Int {
+  claim if truth == 100 { result == @to - @from }
+  claim if truth == 0 { result == @from - @to }
 
-pub fn Path.last(self) -> Percent { @revisions.last()?.percent else @first }
+  points(@from, @to, truth)
+}
+
+pub fn Path.last(self) -> Percent {
+  claim result
+    == (if @revisions.is_empty() { @first } else { @revisions[@revisions.size - 1].percent })
+
+  @revisions.last()?.percent else @first
+}
 
 // How much closer to the truth they ended than they began.
 pub fn Path.net(self, truth: Percent) -> Int { points(@first, @last(), truth) }
@@ -46,6 +56,7 @@ pub fn Path.moves(self) -> List<Move> {
       and move.post_number == @revisions[i].post_number
       and move.from == (if i == 0 { @first } else { @revisions[i - 1].percent })
       and move.to == @revisions[i].percent
+      and move.at == @revisions[i].at
   }
 
   // Whatever happens, the credits add up to the net distance from the first number to the last.
@@ -64,6 +75,18 @@ pub fn Path.moves(self) -> List<Move> {
 // The middle of the forecasters' numbers. Halfway between two of them is rounded up.
 pub fn median(numbers: [Percent]) -> Int? {
   claim (result is none) == numbers.is_empty()
+
+  // It's halfway between the two middle numbers, which are the same one if there's an odd count.
+  spec in_order = numbers.sorted()
+  claim if result is some(middle) {
+    0 <= 2 * middle - in_order[(numbers.size - 1) / 2] - in_order[numbers.size / 2] <= 1
+  }
+
+  // So no minority can drag it to their side: at most half are above it, and at most half below.
+  claim if result is some(middle) {
+    2 * numbers.count(it => it > middle) <= numbers.size
+      and 2 * numbers.count(it => it < middle) <= numbers.size
+  }
 
   if numbers.is_empty() { return none }
   sorted = numbers.sorted()

@@ -29,3 +29,5 @@ test "a path has no number before its first, and then the latest one so far" {
 expect median([]) is none
 expect median([90, 10, 20]) == 20
 expect median([90, 10, 45, 20]) == 33
+expect median([0, 1]) == 1
+expect median([100, 0, 0, 0]) == 0

@@ -23,9 +23,17 @@ pub fn rank_posts(moves: [Move], truth: Percent) -> List<Score> {
     any score in result { score.post_number == move.post_number }
   }
 
-  claim result.sum(score => score.tally.net()) == moves.sum(move => move.points(truth))
+  claim result.sum(score => score.tally.toward - score.tally.away)
+    == moves.sum(move => move.points(truth))
 
-  claim every i in 1..result.size { result[i - 1].tally.net() >= result[i].tally.net() }
+  // A post that moved nobody isn't listed, and none is listed twice.
+  claim every score in result {
+    any move in moves { move.post_number == score.post_number }
+  }
+
+  claim result.all_distinct(score => score.post_number)
+
+  claim every i in 1..result.size { is_ahead(result[i - 1], result[i]) }
 
   var tallies = Map<Int, Tally>()
   for done, move in moves {
@@ -33,13 +41,27 @@ pub fn rank_posts(moves: [Move], truth: Percent) -> List<Score> {
       is_tally_of(tallies.get(number) else Tally {}, number, moves[..done], truth)
     }
 
-    invariant tallies.values().sum(it => it.net()) == moves[..done].sum(it => it.points(truth))
+    invariant every number, _ in tallies {
+      any i in 0..done { moves[i].post_number == number }
+    }
+
+    invariant tallies.values().sum(it => it.toward - it.away)
+      == moves[..done].sum(it => it.points(truth))
 
     tallies.get_or_insert(move.post_number, Tally {}).add(move.points(truth))
   }
 
   scores = tallies.map((post_number, tally) => Score { post_number, tally })
+  prove every score in scores {
+    any move in moves { move.post_number == score.post_number }
+  }
+
   scores.sorted_by(score => (-score.tally.net(), score.post_number))
+}
+
+spec fn is_ahead(a: Score, b: Score) -> Bool {
+  lead = (a.tally.toward - a.tally.away) - (b.tally.toward - b.tally.away)
+  lead > 0 or (lead == 0 and a.post_number < b.post_number)
 }
 
 spec fn is_tally_of(tally: Tally, post_number: Int, moves: [Move], truth: Percent) -> Bool {
@@ -53,6 +75,14 @@ spec fn points_for(post_number: Int, move: Move, truth: Percent) -> Int {
 
 // The place of `net` among all of `nets`, from 1. Those that tie share a place.
 pub fn place(net: Int, nets: [Int]) -> Int { 1 + nets.count(other => other > net) }
+
+// More points always mean a better place, and only the most come first.
+pub proof fn places_follow_points(a: Int, b: Int, nets: [Int]) {
+  require nets.has(a), nets.has(b)
+
+  claim (place(a, nets) < place(b, nets)) == (a > b)
+  claim (place(a, nets) == 1) == nets.all(other => other <= a)
+}
 
 // The Brier score of forecasts that missed the truth by these many points: 0 is perfect, and 1 is
 // as wrong as can be.
