@@ -1,4 +1,5 @@
 // A question together with its numbers and its posts, for someone who may read them.
+import ./credit
 import ./path { Move, Path }
 import ./question { Question }
 import ./scoring { Score }
@@ -9,6 +10,9 @@ pub data Debate { id: Text, question: Question, paths: List<Path>, posts: List<P
 
 // Everyone's moves, oldest first.
 pub fn Debate.moves(self) -> List<Move> {
+  claim is_permutation(result, credit.all_moves(@paths))
+  claim every i in 1..result.size { result[i - 1].at <= result[i].at }
+
   @paths.flat_map(it => it.moves()).sorted_by(move => move.at)
 }
 
@@ -27,6 +31,43 @@ pub fn Debate.first_median(self) -> Int? { path.median(@paths.map(it => it.first
 
 // It's empty until there's a truth to measure by.
 pub fn Debate.ranking(self) -> List<Score> {
+  spec moves = credit.all_moves(@paths)
+  claim if credit.truth_of(@question) is none { result.is_empty() }
+  claim if credit.truth_of(@question) is some(truth) {
+    every score in result {
+      score.tally.toward == credit.toward(moves, score.post_number, truth)
+        and score.tally.away == credit.away(moves, score.post_number, truth)
+    }
+  }
+
+  claim if credit.truth_of(@question) is some(truth) {
+    result.sum(it => it.tally.toward - it.tally.away)
+      == @paths.sum(it => credit.net_gain(it, truth))
+  }
+
+  claim every score in result {
+    any move in moves { move.post_number == score.post_number }
+  }
+
+  claim if credit.truth_of(@question) is not none {
+    every move in moves {
+      any score in result { move.post_number == score.post_number }
+    }
+  }
+
+  claim result.all_distinct(score => score.post_number)
+  claim every i in 1..result.size { scoring.is_ahead(result[i - 1], result[i]) }
+
   truth = @question.truth() else return []
-  scoring.rank_posts(@moves(), truth)
+  in_order = @moves()
+  scores = scoring.rank_posts(in_order, truth)
+  prove every score in scores {
+    score.tally.toward == credit.toward(moves, score.post_number, truth)
+      and score.tally.away == credit.away(moves, score.post_number, truth)
+  } by {
+    credit.order_is_ignored(in_order, moves, score.post_number, truth)
+  }
+
+  proof credit.all_add_up(@paths, truth)
+  scores
 }

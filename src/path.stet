@@ -1,5 +1,6 @@
 // One forecaster's numbers on one question, and the points that each change of mind is worth.
 import ../share/terms { Percent }
+import ./credit
 
 // A revision has room for just one post, which goes by its number in the thread.
 pub data Revision { percent: Percent, post_number: Int, at: Moment }
@@ -31,8 +32,7 @@ pub fn Move.points(self, truth: Percent) -> Int {
 }
 
 pub fn Path.last(self) -> Percent {
-  claim result
-    == (if @revisions.is_empty() { @first } else { @revisions[@revisions.size - 1].percent })
+  claim result == credit.last_number(self)
 
   @revisions.last()?.percent else @first
 }
@@ -50,14 +50,7 @@ pub fn Path.percent_at(self, time: Moment) -> Percent? {
 
 pub fn Path.moves(self) -> List<Move> {
   // Each revision is one move, which is credited to the post that the revision named.
-  claim result.size == @revisions.size
-  claim every i, move in result {
-    move.forecaster_id == @forecaster_id
-      and move.post_number == @revisions[i].post_number
-      and move.from == (if i == 0 { @first } else { @revisions[i - 1].percent })
-      and move.to == @revisions[i].percent
-      and move.at == @revisions[i].at
-  }
+  claim identical(result, credit.moves_of(self))
 
   // Whatever happens, the credits add up to the net distance from the first number to the last.
   claim result.sum(move => move.points(100)) == @last() - @first

@@ -1,5 +1,6 @@
 // A question as it's saved.
 import ../share/terms { Observation, Outcome, Percent, Phase, Wording }
+import ./credit
 
 pub data Verdict { outcome: Outcome, observation: Observation, lead_id: Text, at: Moment }
 
@@ -31,7 +32,11 @@ pub fn Question.outcome(self) -> Outcome? { @verdicts.last()?.outcome }
 pub fn Question.settled_at(self) -> Moment? { @verdicts.first()?.at }
 
 // It's none while there's no outcome, and for a question that was called off.
-pub fn Question.truth(self) -> Percent? { @outcome()?.truth }
+pub fn Question.truth(self) -> Percent? {
+  claim result == credit.truth_of(self)
+
+  @outcome()?.truth
+}
 
 pub fn Question.phase(self, now: Moment) -> Phase {
   if @outcome() is some(outcome) { return :settled(outcome) }

@@ -1,5 +1,6 @@
 // Ranks posts by how far they moved people toward the truth, or away from it.
 import ../share/terms { Percent }
+import ./credit
 import ./path { Move }
 
 // Points in each direction. Neither is ever negative.
@@ -24,7 +25,7 @@ pub fn rank_posts(moves: [Move], truth: Percent) -> List<Score> {
   }
 
   claim result.sum(score => score.tally.toward - score.tally.away)
-    == moves.sum(move => move.points(truth))
+    == moves.sum(move => credit.points(move, truth))
 
   // A post that moved nobody isn't listed, and none is listed twice.
   claim every score in result {
@@ -46,7 +47,7 @@ pub fn rank_posts(moves: [Move], truth: Percent) -> List<Score> {
     }
 
     invariant tallies.values().sum(it => it.toward - it.away)
-      == moves[..done].sum(it => it.points(truth))
+      == moves[..done].sum(it => credit.points(it, truth))
 
     tallies.get_or_insert(move.post_number, Tally {}).add(move.points(truth))
   }
@@ -59,18 +60,14 @@ pub fn rank_posts(moves: [Move], truth: Percent) -> List<Score> {
   scores.sorted_by(score => (-score.tally.net(), score.post_number))
 }
 
-spec fn is_ahead(a: Score, b: Score) -> Bool {
+pub spec fn is_ahead(a: Score, b: Score) -> Bool {
   lead = (a.tally.toward - a.tally.away) - (b.tally.toward - b.tally.away)
   lead > 0 or (lead == 0 and a.post_number < b.post_number)
 }
 
 spec fn is_tally_of(tally: Tally, post_number: Int, moves: [Move], truth: Percent) -> Bool {
-  tally.toward == moves.sum(move => max(0, points_for(post_number, move, truth)))
-    and tally.away == moves.sum(move => max(0, -points_for(post_number, move, truth)))
-}
-
-spec fn points_for(post_number: Int, move: Move, truth: Percent) -> Int {
-  if move.post_number == post_number { move.points(truth) } else { 0 }
+  tally.toward == credit.toward(moves, post_number, truth)
+    and tally.away == credit.away(moves, post_number, truth)
 }
 
 // The place of `net` among all of `nets`, from 1. Those that tie share a place.

@@ -1,0 +1,93 @@
+// What the brief says about credit, written from the saved numbers alone. Claims measure the code
+// against these, so they call none of it, and nothing here is built.
+import ../share/terms { Percent }
+import ./path { Move, Path }
+import ./question { Question }
+
+// The newest record of what happened decides.
+pub spec fn truth_of(question: Question) -> Int? {
+  newest = question.verdicts.last() else return none
+  match newest.outcome {
+    :yes => 100
+    :no => 0
+    :called_off => none
+  }
+}
+
+// How much closer to the truth `to` is than `from`.
+pub spec fn gain(from: Int, to: Int, truth: Int) -> Int {
+  max(from - truth, truth - from) - max(to - truth, truth - to)
+}
+
+// Their number once they had made that many revisions.
+spec fn number_after(path: Path, count: Int) -> Int {
+  if count == 0 { path.first } else { path.revisions[count - 1].percent }
+}
+
+pub spec fn last_number(path: Path) -> Int { number_after(path, path.revisions.size) }
+
+// The net distance between a forecaster's first and last numbers.
+pub spec fn net_gain(path: Path, truth: Int) -> Int { gain(path.first, last_number(path), truth) }
+
+// Each revision is one move, from the number before it, and is credited to the post that it named.
+pub spec fn moves_of(path: Path) -> [Move] {
+  range_list(0, path.revisions.size).map(i => Move {
+    forecaster_id: path.forecaster_id,
+    post_number: path.revisions[i].post_number,
+    from: if i == 0 { path.first } else { path.revisions[i - 1].percent },
+    to: path.revisions[i].percent,
+    at: path.revisions[i].at,
+  })
+}
+
+pub spec fn all_moves(paths: [Path]) -> [Move] { paths.flat_map(it => moves_of(it)) }
+
+pub spec fn points(move: Move, truth: Int) -> Int { gain(move.from, move.to, truth) }
+
+// The points that the moves which named a post went toward the truth.
+pub spec fn toward(moves: [Move], post_number: Int, truth: Int) -> Int {
+  moves.sum(it => max(0, points_for(post_number, it, truth)))
+}
+
+pub spec fn away(moves: [Move], post_number: Int, truth: Int) -> Int {
+  moves.sum(it => max(0, -points_for(post_number, it, truth)))
+}
+
+spec fn points_for(post_number: Int, move: Move, truth: Int) -> Int {
+  if move.post_number == post_number { points(move, truth) } else { 0 }
+}
+
+// The brief's promise, whether it happened or not.
+pub proof fn add_up(path: Path, truth: Percent) {
+  claim moves_of(path).sum(it => points(it, truth)) == net_gain(path, truth)
+  claim net_gain(path, 100) == last_number(path) - path.first
+  claim net_gain(path, 0) == path.first - last_number(path)
+
+  add_up_so_far(path, truth, path.revisions.size)
+}
+
+proof fn add_up_so_far(path: Path, truth: Percent, count: Int) {
+  require 0 <= count <= path.revisions.size
+
+  claim moves_of(path)[..count].sum(it => points(it, truth))
+    == gain(path.first, number_after(path, count), truth)
+
+  if count > 0 { add_up_so_far(path, truth, count - 1) }
+}
+
+pub proof fn all_add_up(paths: [Path], truth: Percent) {
+  claim all_moves(paths).sum(it => points(it, truth)) == paths.sum(it => net_gain(it, truth))
+
+  prove every path in paths {
+    moves_of(path).sum(it => points(it, truth)) == net_gain(path, truth)
+  } by {
+    add_up(path, truth)
+  }
+}
+
+pub proof fn order_is_ignored(a: [Move], b: [Move], post_number: Int, truth: Int) {
+  require is_permutation(a, b)
+
+  claim toward(a, post_number, truth) == toward(b, post_number, truth)
+  claim away(a, post_number, truth) == away(b, post_number, truth)
+}
