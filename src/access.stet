@@ -3,7 +3,8 @@
 import calls
 import system
 import server/backend { User }
-import server/private_rows { Reader }
+import server/private_rows { Private, Reader }
+import server/store
 import ./debate { Debate }
 import ./path { Path }
 import ./question { Question }
@@ -26,19 +27,23 @@ pub fn headcount(db: State, question_id: Str) -> Int { db.paths.count_under(ques
 // Someone who may read one question's numbers and posts.
 pub check Viewer { reader: Reader, user_id: Text }
 
+// Whether a blind start still keeps this person from that question's numbers and posts.
+pub spec fn is_hidden(db: State, user_id: Str, now: Moment, question_id: Str) -> Bool {
+  db.questions.row(question_id) is some(asked)
+    and asked.is_blind
+    and now < asked.cutoff
+    and asked.verdicts.is_empty()
+    and asked.asker_id != user_id
+    and db.paths.row((question_id, user_id)) is none
+}
+
 // Returns none for someone who still has to give their blind first number.
 pub fn viewer_for(db: State, user_id: Str, now: Moment, question_id: Str) -> Viewer? {
   claim if succeeds and result is some(viewer) {
     viewer.reader.owner == question_id and viewer.user_id == user_id
   }
 
-  claim if succeeds and db.questions.row(question_id) is some(asked) {
-    (result is none)
-      == (asked.is_blind
-        and asked.is_open(now)
-        and asked.asker_id != user_id
-        and db.paths.row((question_id, user_id)) is none)
-  }
+  claim if succeeds { (result is none) == is_hidden(db, user_id, now, question_id) }
 
   saved = question(db, question_id)
   has_begun = db.paths.has((question_id, user_id))
@@ -51,10 +56,53 @@ pub fn viewer_for(db: State, user_id: Str, now: Moment, question_id: Str) -> Vie
 
 // Returns none, as `viewer_for` does, for someone who still has to give their blind first number.
 pub fn read_debate(db: State, user: User, now: Moment, id: Str) -> Debate? {
+  claim succeeds == (db.questions.row(id) is not none)
+  claim if succeeds { (result is none) == is_hidden(db, user.id, now, id) }
+  claim if succeeds and result is some(debate) { debate.id == id and is_as_saved(debate, db) }
+
   reader = (try viewer_for(db, user.id, now, id)).reader
-  paths = db.paths.all().under(id).values().filter_map(row => copy row.read(reader))
-  posts = db.posts.all().under(id).values().filter_map(row => copy row.read(reader))
-  Debate { id, question: question(db, id), paths: paths.sorted_by(path => path.began_at), posts }
+  paths = rows_of(db.paths, reader).sorted_by(path => path.began_at)
+  Debate { id, question: question(db, id), paths, posts: rows_of(db.posts, reader) }
+}
+
+// It has the saved question, with all of that question's paths and posts, and no others.
+pub spec fn is_as_saved(debate: Debate, db: State) -> Bool {
+  reader = private_rows.read_as(debate.id)
+  identical(db.questions.row(debate.id), some(debate.question))
+    and are_rows_of(debate.paths, db.paths, reader)
+    and are_rows_of(debate.posts, db.posts, reader)
+}
+
+type ByQuestion<K: store.SavedKey, T: Copy + Owned> = store.Table<(Text, K), Private<T>>
+
+fn rows_of<K: store.SavedKey, T: Copy + Owned + Equal>(
+  table: ByQuestion<K, T>,
+  reader: Reader,
+) -> List<T> {
+  claim are_rows_of(result, table, reader)
+
+  rows = table.all().under(reader.owner).values()
+  prove every row in rows {
+    any key: (Text, K) { key.0 == reader.owner and table.row(key) == row }
+  }
+
+  rows.filter_map(row => copy row.read(reader))
+}
+
+spec fn are_rows_of<K: store.SavedKey, T: Copy + Owned + Equal>(
+  items: [T],
+  table: ByQuestion<K, T>,
+  reader: Reader,
+) -> Bool {
+  items.size <= table.count_in(:under(reader.owner))
+    and (every key: (Text, K) {
+      if key.0 == reader.owner and table.row(key)?.read(reader) is some(item) { items.has(item) }
+    })
+    and every item in items {
+      any key: (Text, K) {
+        key.0 == reader.owner and table.row(key)?.read(reader) == item
+      }
+    }
 }
 
 // The most recently settled comes first. Nothing about them is hidden.

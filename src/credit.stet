@@ -53,7 +53,7 @@ pub spec fn away(moves: [Move], post_number: Int, truth: Int) -> Int {
   moves.sum(it => max(0, -points_for(post_number, it, truth)))
 }
 
-spec fn points_for(post_number: Int, move: Move, truth: Int) -> Int {
+pub spec fn points_for(post_number: Int, move: Move, truth: Int) -> Int {
   if move.post_number == post_number { points(move, truth) } else { 0 }
 }
 

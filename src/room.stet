@@ -1,8 +1,11 @@
 // All that a question's screen shows.
+part proofs/room
+
 import server/backend { Now, User }
 import ../share/terms { Observation, Outcome, Percent, Phase, Wording }
 import ./access
 import ./account
+import ./credit
 import ./debate { Debate }
 import ./path { Move, Path }
 import ./question { Verdict }
@@ -68,6 +71,15 @@ pub data ShownPost {
 }
 
 export query get(user: User, now: Now, db: State, id: Text) -> QuestionPage {
+  claim succeeds == (db.questions.row(id) is not none)
+  claim if succeeds {
+    (result.room is none) == access.is_hidden(db, user.id, now, id)
+  }
+
+  claim if succeeds and result.room is some(room) {
+    access.read_debate(db, user, now, id) is some(debate) and shows_debate(room, debate)
+  }
+
   question = access.question(db, id)
   QuestionPage {
     id,
@@ -88,7 +100,18 @@ fn show_verdict(db: State, saved: Verdict) -> ShownVerdict {
 }
 
 fn show_room(db: State, user: User, debate: Debate) -> Room {
-  moves = debate.moves().map(move => show_move(db, debate, move))
+  claim shows_debate(result, debate)
+  claim result.median == path.median(result.forecasters.map(it => it.last))
+  claim result.first_median == path.median(result.forecasters.map(it => it.first))
+
+  in_order = debate.moves()
+  moves = in_order.map(move => show_move(db, debate, move))
+  prove every post in debate.posts {
+    are_moves_of(moves.filter(it => it.post_number == post.number), post.number, debate)
+  } by {
+    filtering_finds_moves(moves, in_order, post.number, debate)
+  }
+
   Room {
     forecasters: debate.paths.map(it => show_path(db, user, debate, it)),
     median: debate.median(),
@@ -100,6 +123,11 @@ fn show_room(db: State, user: User, debate: Debate) -> Room {
 }
 
 fn show_path(db: State, user: User, debate: Debate, saved: Path) -> Forecaster {
+  claim shows_path(result, saved, credit.truth_of(debate.question))
+
+  // The brief's promise, in the very figures that the page is sent.
+  claim if result.net is some(net) { result.moves.sum(it => it.points else 0) == net }
+
   Forecaster {
     id: saved.forecaster_id,
     name: account.name_of(db, saved.forecaster_id),
@@ -113,6 +141,8 @@ fn show_path(db: State, user: User, debate: Debate, saved: Path) -> Forecaster {
 }
 
 fn show_move(db: State, debate: Debate, move: Move) -> ShownMove {
+  claim shows_move(result, move, credit.truth_of(debate.question))
+
   ShownMove {
     forecaster: account.name_of(db, move.forecaster_id),
     post_number: move.post_number,
