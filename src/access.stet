@@ -67,6 +67,8 @@ pub fn read_debate(db: State, user: User, now: Moment, id: Str) -> Debate? {
 
 // It has the saved question, with all of that question's paths and posts, and no others.
 pub spec fn is_as_saved(debate: Debate, db: State) -> Bool {
+  opaque
+
   reader = private_rows.read_as(debate.id)
   identical(db.questions.row(debate.id), some(debate.question))
     and are_rows_of(debate.paths, db.paths, reader)
@@ -113,8 +115,40 @@ pub fn settled_debates(
   since: Moment = Moment.epoch(),
   limit: Int = system.no_limit,
 ) -> List<Debate> {
+  claim if succeeds {
+    every debate in result {
+      is_as_saved(debate, db) and is_settled_since(db, debate.id, since)
+    }
+  }
+
+  claim if succeeds and result.size < limit {
+    every id: Text {
+      if is_settled_since(db, id, since) { result.any(it => it.id == id) }
+    }
+  }
+
   ids = db.questions.all_by(it => it.settled).from(since).reversed().limit(limit).keys()
-  ids.filter_map(id => read_debate(db, user, now, id))
+  prove every id in ids { is_settled_since(db, id, since) }
+  prove if ids.size < limit {
+    every id: Text {
+      if is_settled_since(db, id, since) { ids.has(id) }
+    }
+  }
+
+  var debates = List<Debate>()
+  for done, id in ids {
+    invariant debates.size == done
+    invariant every i, debate in debates { debate.id == ids[i] and is_as_saved(debate, db) }
+
+    debates.push(read_debate(db, user, now, id) else panic("nothing settled is hidden"))
+  }
+
+  debates
+}
+
+// A question counts from when its outcome was first recorded.
+spec fn is_settled_since(db: State, id: Str, since: Moment) -> Bool {
+  db.questions.row(id)?.verdicts.first() is some(first) and first.at >= since
 }
 
 pub fn Viewer.own_path(self, db: State) -> Path? {

@@ -85,6 +85,21 @@ pub proof fn all_add_up(paths: [Path], truth: Percent) {
   }
 }
 
+pub proof fn own_add_up(paths: [Path], id: Str, truth: Percent) {
+  claim all_moves(paths).filter(it => it.forecaster_id == id).sum(it => points(it, truth))
+    == paths.filter(it => it.forecaster_id == id).sum(it => net_gain(it, truth))
+
+  if paths.last() is some(last) {
+    earlier = paths[..paths.size - 1]
+    own_add_up(earlier, id, truth)
+    add_up(last, truth)
+    prove identical(all_moves(paths), all_moves(earlier) + moves_of(last))
+    prove every move in moves_of(last) { move.forecaster_id == last.forecaster_id }
+    prove moves_of(last).filter(it => it.forecaster_id == id).sum(it => points(it, truth))
+      == if last.forecaster_id == id { net_gain(last, truth) } else { 0 }
+  }
+}
+
 pub proof fn order_is_ignored(a: [Move], b: [Move], post_number: Int, truth: Int) {
   require is_permutation(a, b)
 

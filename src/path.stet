@@ -38,7 +38,11 @@ pub fn Path.last(self) -> Percent {
 }
 
 // How much closer to the truth they ended than they began.
-pub fn Path.net(self, truth: Percent) -> Int { points(@first, @last(), truth) }
+pub fn Path.net(self, truth: Percent) -> Int {
+  claim result == credit.net_gain(self, truth)
+
+  points(@first, @last(), truth)
+}
 
 pub fn Path.changed_at(self) -> Moment { @revisions.last()?.at else @began_at }
 

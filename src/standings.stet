@@ -1,9 +1,12 @@
 // Who has moved the office toward the truth, over all the questions that were settled in a period.
+part proofs/standings
+
 import fields
 import server/backend { Now, User }
 import ../share/terms { Percent, Period }
 import ./access
 import ./account
+import ./credit
 import ./debate { Debate }
 import ./path { Path }
 import ./ranking { RankedPost }
@@ -48,72 +51,156 @@ data Attempt { path: Path, truth: Percent }
 const best_post_count = 5
 
 export query get(user: User, now: Now, db: State, period: Period) -> Standings {
+  spec start = if period.length is some(length) { now - length } else { Moment.epoch() }
+  claim if succeeds {
+    are_standings_of(result, access.settled_debates(db, user, now, since: start), user.id)
+  }
+
+  claim if succeeds { add_up(result, user.id) }
+
   since = period.length.map(length => now - length) else Moment.epoch()
-  debates = access.settled_debates(db, user, now, since: since)
-    .filter(it => it.question.truth() is not none)
+  work_out(db, user.id, access.settled_debates(db, user, now, since: since))
+}
+
+// A question that was called off adds nothing to any of these.
+fn work_out(db: State, user_id: Str, debates: [Debate]) -> Standings {
+  claim are_standings_of(result, debates, user_id)
+  claim add_up(result, user_id)
+
   credits = debates.flat_map(credits_in)
+  attempts = debates.flat_map(attempts_in)
+  prove is_permutation(credits, debates.flat_map(it => credits_of(it)))
+  prove identical(attempts, debates.flat_map(it => attempts_of(it)))
+  proof credits_add_up(debates, user_id)
   Standings {
-    question_count: debates.size,
-    people: rank_people(db, credits, debates.flat_map(attempts_in)),
+    question_count: debates.count(it => it.question.truth() is not none),
+    people: rank_people(db, credits, attempts),
     best_posts: best_posts(db, debates),
-    moved_me: influences(db, credits.filter(it => it.forecaster_id == user.id), it => it.author_id),
+    moved_me: influences(db, credits.filter(it => it.forecaster_id == user_id), it => it.author_id),
     moved_by_me: influences(
       db,
-      credits.filter(it => it.author_id == user.id),
+      credits.filter(it => it.author_id == user_id),
       it => it.forecaster_id,
     ),
   }
 }
 
 fn credits_in(debate: Debate) -> List<Credit> {
+  claim is_permutation(result, credits_of(debate))
+
   truth = debate.question.truth() else return []
-  debate.moves().map(move => Credit {
+  moves = debate.moves()
+  credits = moves.map(move => Credit {
     author_id: debate.post(move.post_number).author_id,
     forecaster_id: move.forecaster_id,
     points: move.points(truth),
   })
+
+  prove identical(credits, moves.map(it => credit_of(debate, it, truth)))
+  proof permutation_map(moves, credit.all_moves(debate.paths), it => credit_of(debate, it, truth))
+  credits
 }
 
 fn attempts_in(debate: Debate) -> List<Attempt> {
+  claim identical(result, attempts_of(debate))
+
   truth = debate.question.truth() else return []
   debate.paths.map(path => Attempt { path, truth })
 }
 
 // Adds up the credits under the person whom `whose` picks.
 fn tally_by(credits: [Credit], whose: fn(Credit) -> Text) -> Map<Text, Tally> {
+  claim every id: Text {
+    tally = result.get(id) else Tally {}
+    is_tally_of(tally.toward, tally.away, id, credits, whose)
+  }
+
+  claim every given in credits { result.has(whose(given)) }
+  claim every id, _ in result { credits.any(it => whose(it) == id) }
+  claim result.values().sum(it => it.toward - it.away) == credits.sum(it => it.points)
+
   var tallies = Map<Text, Tally>()
-  for credit in credits {
-    tallies.get_or_insert(whose(credit), Tally {}).add(credit.points)
+  for done, given in credits {
+    invariant every id: Text {
+      tally = tallies.get(id) else Tally {}
+      is_tally_of(tally.toward, tally.away, id, credits[..done], whose)
+    }
+
+    invariant every id, _ in tallies {
+      any i in 0..done { whose(credits[i]) == id }
+    }
+
+    invariant tallies.values().sum(it => it.toward - it.away)
+      == credits[..done].sum(it => it.points)
+
+    tallies.get_or_insert(whose(given), Tally {}).add(given.points)
   }
 
   tallies
 }
 
-// Everyone who gave a number or was credited, by the net points of their posts.
-fn rank_people(db: State, credits: [Credit], attempts: [Attempt]) -> List<Standing> {
+// Everyone who gave a number or was credited, with the points of their posts.
+fn tally_people(credits: [Credit], attempts: [Attempt]) -> Map<Text, Tally> {
+  claim are_tallies_of(result, credits, attempts)
+
   var tallies = tally_by(credits, it => it.author_id)
-  for attempt in attempts {
+  for done, attempt in attempts {
+    invariant are_tallies_of(tallies, credits, attempts[..done])
+
     _ = tallies.get_or_insert(attempt.path.forecaster_id, Tally {})
   }
 
-  nets = tallies.map((_, tally) => tally.net())
-  people = tallies.map((id, tally) => {
-    own = attempts.filter(it => it.path.forecaster_id == id)
-    Standing {
-      id,
-      name: account.name_of(db, id),
-      place: scoring.place(tally.net(), nets),
-      toward: tally.toward,
-      away: tally.away,
-      net: tally.net(),
-      question_count: own.size,
-      gained: own.sum(it => it.path.net(it.truth)),
-      first_brier: scoring.brier(own.map(it => it.path.first - it.truth)),
-      last_brier: scoring.brier(own.map(it => it.path.last() - it.truth)),
-    }
-  })
+  tallies
+}
 
+// By the net points of their posts.
+fn rank_people(db: State, credits: [Credit], attempts: [Attempt]) -> List<Standing> {
+  claim are_people_of(result, credits, attempts)
+
+  tallies = tally_people(credits, attempts)
+  nets = tallies.map((_, tally) => tally.net())
+  people = tallies.map((id, tally) => show_standing(db, id, tally, nets, attempts))
+  prove identical(nets, people.map(it => it.net))
+  prove every person in people { is_standing_of(person, credits, attempts) }
+  prove every person in people { person.place == 1 + people.count(it => it.net > person.net) }
+  prove people.sum(it => it.net) == credits.sum(it => it.points)
+  prove people.all_distinct(it => it.id)
+  prove every given in credits {
+    any person in people { person.id == given.author_id }
+  }
+
+  prove every attempt in attempts {
+    any person in people { person.id == attempt.path.forecaster_id }
+  }
+
+  prove every person in people {
+    credits.any(it => it.author_id == person.id)
+      or attempts.any(it => it.path.forecaster_id == person.id)
+  }
+
+  proof gains_add_up(people, attempts)
   people.sorted_by(person => (person.place, person.name[..]))
+}
+
+fn show_standing(db: State, id: Str, tally: Tally, nets: [Int], attempts: [Attempt]) -> Standing {
+  claim result.id == id and result.toward == tally.toward and result.away == tally.away
+  claim result.net == tally.toward - tally.away
+  claim result.place == 1 + nets.count(it => it > result.net)
+  claim has_own_record(result, attempts)
+
+  own = attempts.filter(it => it.path.forecaster_id == id)
+  Standing {
+    id,
+    name: account.name_of(db, id),
+    place: scoring.place(tally.net(), nets),
+    toward: tally.toward,
+    away: tally.away,
+    net: tally.net(),
+    question_count: own.size,
+    gained: own.sum(it => it.path.net(it.truth)),
+    first_brier: scoring.brier(own.map(it => it.path.first - it.truth)),
+    last_brier: scoring.brier(own.map(it => it.path.last() - it.truth)),
+  }
 }
 
 // Only posts that helped. Their places are among the whole period's.
@@ -126,6 +213,8 @@ fn best_posts(db: State, debates: [Debate]) -> List<RankedPost> {
 }
 
 fn influences(db: State, credits: [Credit], whose: fn(Credit) -> Text) -> List<Influence> {
+  claim are_influences_of(result, credits, whose)
+
   found = tally_by(credits, whose).map((id, tally) => Influence {
     id,
     name: account.name_of(db, id),
