@@ -32,3 +32,11 @@ pub table Period | label: Str  | length: Duration? {
   year           | "12 months" | 24h * 365
   all_time       | "All time"  | none
 }
+
+// The limits count characters, and not bytes.
+expect Title.of("é".repeat(160)) is not none and Title.of("e".repeat(161)) is none
+expect Criteria.of("é".repeat(1_000)) is not none and Criteria.of("e".repeat(1_001)) is none
+expect PostText.of("é".repeat(4_000)) is not none and PostText.of("e".repeat(4_001)) is none
+expect Observation.of("é".repeat(500)) is not none and Observation.of("e".repeat(501)) is none
+expect Title.of(" ") is none and PostText.of(" ") is none
+expect [-1, 0, 100, 101].map(it => Percent.of(it) is not none) == [false, true, true, false]

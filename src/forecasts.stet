@@ -6,6 +6,8 @@ import ../share/terms { Percent, Wording }
 import ./access
 import ./path { Path, Revision }
 import ./question { Question }
+import ./credit
+import ./rows
 import ./state { State }
 
 // Gives a first number, which is the only one that credits no post. `seen` is the wording that it
@@ -18,6 +20,14 @@ export mutation begin(
   seen: Seen<Wording>,
   percent: Percent,
 ) {
+  // The rules would all hold if every number were refused, so this says just when one is accepted.
+  claim succeeds
+    == (rows.is_open(old db, question_id, tx.now)
+      and (old db).questions.row(question_id)?.wording == seen.value
+      and (old db).paths.row((question_id, tx.user_id)) is none)
+  claim if succeeds { rows.path(db, question_id, tx.user_id)?.first == percent }
+  claim db.paths.differs_only_at(old db.paths, (question_id, tx.user_id))
+
   question = open_question(db, question_id, tx.now)
   seen.check_unchanged(
     question.wording,
@@ -42,6 +52,24 @@ export mutation revise(
   post_number: Int,
   percent: Percent,
 ) {
+  claim succeeds
+    == (rows.is_open(old db, question_id, tx.now)
+      and rows.path(old db, question_id, tx.user_id) is some(earlier)
+      and earlier.revisions.size == seen.value
+      and credit.last_number(earlier) != percent
+      and rows.post(old db, question_id, post_number) is some(named)
+      and named.author_id != tx.user_id
+      and (old db).questions.row(question_id) is some(asked)
+      and named.at < asked.cutoff)
+
+  // The credit goes to the post that they named.
+  claim if succeeds {
+    rows.path(db, question_id, tx.user_id)?.revisions.last()
+      == Revision { percent, post_number, at: tx.now }
+  }
+
+  claim db.paths.differs_only_at(old db.paths, (question_id, tx.user_id))
+
   question = open_question(db, question_id, tx.now)
   viewer = access.viewer_for(db, tx.user_id, tx.now, question_id) else fail no_number_yet()
   var path = viewer.own_path(db) else fail no_number_yet()

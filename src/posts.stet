@@ -4,6 +4,7 @@ import server/backend { Tx, User }
 import server/private_rows { Private }
 import ../share/terms { PostText }
 import ./access
+import ./rows
 import ./state { Post, State }
 
 // Returns the new post's number. A thread stays open after the cutoff, for looking back.
@@ -15,6 +16,16 @@ export mutation add(
   reply_to: Int?,
   text: PostText,
 ) -> Int {
+  claim succeeds
+    == ((old db).questions.row(question_id) is not none
+      and not access.is_hidden(old db, tx.user_id, tx.now, question_id)
+      and if reply_to is some(earlier) { rows.post(old db, question_id, earlier) is not none })
+  claim if succeeds {
+    rows.post(db, question_id, result) is some(saved)
+      and saved.text == text
+      and saved.reply_to == reply_to
+  }
+
   viewer = access.viewer_for(db, tx.user_id, tx.now, question_id)
     else fail calls.forbidden("Give your first number before you join the argument.")
   if reply_to is some(earlier) { _ = viewer.post(db, earlier) }

@@ -4,6 +4,7 @@ import server/backend { Staff, Tx }
 import ../share/terms { Observation, Outcome, Wording }
 import ./access
 import ./question { Question, Verdict }
+import ./rows
 import ./state { State }
 
 // Returns the new question's id.
@@ -15,6 +16,14 @@ export mutation ask(
   cutoff: Moment,
   is_blind: Bool,
 ) -> Text {
+  claim succeeds == is_within_a_year(cutoff, tx.now)
+  claim if succeeds {
+    db.questions.row(result) is some(saved)
+      and saved.wording == wording
+      and saved.cutoff == cutoff
+      and saved.is_blind == is_blind
+  }
+
   check_cutoff(cutoff, tx.now)
   id = tx.new_id()
   question = Question { wording, asker_id: tx.user_id, asked_at: tx.now, cutoff, is_blind }
@@ -32,6 +41,22 @@ export mutation amend(
   id: Text,
   change: Edit<Terms>,
 ) -> Terms {
+  claim if (old db).questions.row(id) is some(asked)
+      and change.over(Terms { wording: asked.wording, cutoff: asked.cutoff }) returns wanted {
+    succeeds
+        == (rows.is_open(old db, id, tx.now)
+          and is_within_a_year(wanted.cutoff, tx.now)
+          and (wanted.wording == asked.wording or (old db).paths.count_in(:under(id)) == 0))
+      and (fails or result == wanted)
+  }
+
+  claim if succeeds {
+    db.questions.row(id) is some(saved)
+      and result == Terms { wording: saved.wording, cutoff: saved.cutoff }
+  }
+
+  claim db.questions.differs_only_at(old db.questions, id)
+
   var question = open_question(db, id, tx.now)
   terms = change.over(Terms { wording: question.wording, cutoff: question.cutoff })
   if terms.wording != question.wording and access.headcount(db, id) > 0 {
@@ -47,6 +72,10 @@ export mutation amend(
 
 // Ends the forecasting now, as when the weather has begun to arrive.
 export mutation close(_: Staff, edit db: State, edit tx: Tx, id: Text) {
+  claim succeeds == rows.is_open(old db, id, tx.now)
+  claim if succeeds { db.questions.row(id)?.cutoff == tx.now }
+  claim db.questions.differs_only_at(old db.questions, id)
+
   var question = open_question(db, id, tx.now)
   question.cutoff = tx.now
   db.questions.put(id, question)
@@ -63,6 +92,25 @@ export mutation settle(
   outcome: Outcome,
   observation: Observation,
 ) {
+  claim succeeds
+    == ((old db).questions.row(id) is some(asked)
+      and asked.verdicts.size == seen.value
+      and not (asked.verdicts.last() is some(last)
+        and last.outcome == outcome
+        and last.observation == observation))
+  claim if succeeds {
+    db.questions.row(id)?.verdicts.last() is some(newest)
+      and newest.outcome == outcome
+      and newest.observation == observation
+  }
+
+  claim db.questions.differs_only_at(old db.questions, id)
+
+  // So a post that's written once the outcome is known is marked as late.
+  claim if succeeds and seen.value == 0 {
+    db.questions.row(id) is some(saved) and saved.cutoff <= tx.now
+  }
+
   var question = access.question(db, id)
   seen.check_unchanged(
     question.verdicts.size,
@@ -99,3 +147,5 @@ fn check_cutoff(cutoff: Moment, now: Moment) {
     fail calls.invalid("Choose a cutoff within the next year.", field: "cutoff")
   }
 }
+
+spec fn is_within_a_year(cutoff: Moment, now: Moment) -> Bool { now < cutoff <= now + 24h * 366 }

@@ -71,6 +71,22 @@ test "a lead rewords a question until it has a number, and then can only move it
   })
 }
 
+test "a lead's edit from a screen that's behind doesn't undo another lead's" {
+  play(() => {
+    office = staffed()
+    (id, di) = (ask(office.lee), invited("Di", :lead).0)
+    _ = di.send(Server.questions.amend(id, Edit.of(as_asked, Terms {
+      ..as_asked,
+      cutoff: hour(9),
+    })))
+
+    expect office.lee.send(Server.questions.amend(id, Edit.of(as_asked, reworded))) fails e
+      and e.message.contains("changed")
+    page = office.ann.send(Server.room.get(id))
+    expect page.cutoff == hour(9) and page.wording == snow
+  })
+}
+
 test "a first number isn't saved if the question was reworded on its way" {
   play(() => {
     office = staffed()

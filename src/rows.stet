@@ -1,0 +1,17 @@
+// The saved rows, as claims read them. Nothing here is built, so no query can use it to look inside
+// a private row.
+import server/private_rows
+import ./path { Path }
+import ./state { Post, State }
+
+pub spec fn path(db: State, question_id: Str, forecaster_id: Str) -> Path? {
+  db.paths.row((question_id, forecaster_id))?.read(private_rows.read_as(question_id))
+}
+
+pub spec fn post(db: State, question_id: Str, number: Int) -> Post? {
+  db.posts.row((question_id, number))?.read(private_rows.read_as(question_id))
+}
+
+pub spec fn is_open(db: State, question_id: Str, now: Moment) -> Bool {
+  db.questions.row(question_id) is some(asked) and now < asked.cutoff and asked.verdicts.is_empty()
+}
