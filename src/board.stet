@@ -50,7 +50,7 @@ export query archive(user: User, now: Now, db: State) -> List<SettledQuestion> {
   access.settled_debates(db, user, now).map(it => show_settled(db, user, it))
 }
 
-fn show_card(db: State, user: User, now: Moment, id: Str) -> Card {
+pub fn show_card(db: State, user: User, now: Moment, id: Str) -> Card {
   question = access.question(db, id)
   Card {
     id,
