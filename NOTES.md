@@ -48,6 +48,7 @@
 - The thread stays open after the cutoff. Those posts are marked.
 - A blind start is the default. It doesn't hide how many people have given a number, and you can't post until you can read.
 - The office's number is the median of everyone's latest, with a half rounded up.
+- Of the best posts in the standings, those that tie are listed with the most recently settled question first. People who tie are listed by name.
 - A question belongs to a period of the standings by when its outcome was first recorded.
 - A question can have 160 characters, what counts as a yes 1,000, a post 4,000 and an observation 500.
 - Someone who has been disabled keeps their posts, numbers and points.

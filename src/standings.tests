@@ -1,5 +1,6 @@
 import test_tabs { BrowserTab, css }
 import server/scenarios { wait }
+import ../share/terms { Outcome }
 import ./account { signed_in }
 import ./main { play }
 import ./office { Office, ask, debated, post, revise, say, settle, staffed }
@@ -54,6 +55,32 @@ test "the standings list the posts that helped most, who moved you, and whom you
     expect tab.texts(css("#moved-me .points")) == ["+70", "+50", "−25"]
     expect names(tab, "#moved-by-me") == ["Cy", "Bo"]
     expect tab.texts(css("#moved-by-me .points")) == ["+15", "−10"]
+  })
+}
+
+test "a forecaster's figures take in every question that they answered" {
+  play(() => {
+    office = staffed()
+    for (first, last, outcome) in [
+      (50, 60, Outcome.yes),
+      (50, 70, :no),
+      (20, 50, :yes),
+      (80, 0, :no),
+      (0, 90, :called_off),
+    ] {
+      id = ask(office.lee)
+      say(office.ann, id, Percent(first))
+      revise(office.ann, id, Percent(last), crediting: post(office.bo, id, "Think again."))
+      settle(office.lee, id, outcome)
+    }
+
+    // She gained 10, lost 20, and gained 30 and 80. Her first numbers missed by 50, 50, 80 and 80,
+    // and her last by 40, 70, 50 and 0.
+    tab = office.ann.open_tab("/standings")
+    expect names(tab, ".standings") == ["Bo", "Ann"]
+    expect column(tab, 3) == ["+100", "0"] and column(tab, 4) == ["0", "+100"]
+    expect column(tab, 5) == ["0", "4"]
+    expect column(tab, 6) == ["–", "0.445"] and column(tab, 7) == ["–", "0.225"]
   })
 }
 

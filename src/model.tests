@@ -1,0 +1,337 @@
+// Plays a long, random season against the real server and against a plain model, and compares what
+// everyone is sent. The model is written from SPEC.md and NOTES.md, and calls none of the server's
+// code.
+import calls { Seen }
+import random { Rng }
+import server/scenarios { TestClient, kill, move_clock, start, wait }
+import ../share/terms { Outcome, Percent, Period }
+import ./account { signed_in }
+import ./board
+import ./forecasts
+import ./main { play }
+import ./office { ask, hour, snow, staffed }
+import ./posts
+import ./questions
+import ./ranking { RankedPost }
+import ./room
+import ./standings { Influence }
+
+// In the order of their names, which is how ties are listed. Lee is the lead.
+const people: List<Text> = ["Ann", "Bo", "Cy", "Lee"]
+
+// ## The model
+
+data Step { who: Text, post: Int, author: Text, from: Int, to: Int }
+
+data Asked {
+  id: Text,
+  is_blind: Bool,
+  last_day: Int,  // Its cutoff is late on that day.
+  is_closed: Bool = false,
+  firsts: Map<Text, Int> = Map(),
+  steps: List<Step> = [],
+  authors: List<Text> = [],  // of its posts
+  outcomes: List<Outcome> = [],
+  settled_day: Int = 0,
+}
+
+data Season {
+  day: Int = 0,
+  asked: List<Asked> = [],
+  settled: List<Int> = [],  // positions in `asked`, with the newest outcome first
+}
+
+fn Asked.is_open(self, day: Int) -> Bool { day <= @last_day and not @is_closed }
+
+fn Asked.is_hidden_from(self, who: Str, day: Int) -> Bool {
+  @is_blind and @is_open(day) and who != "Lee" and not @firsts.has(who)
+}
+
+fn Asked.number_of(self, who: Str) -> Int? {
+  if @steps.last_where(it => it.who == who) is some(step) { return step.to }
+  @firsts.get(who)
+}
+
+fn Asked.is_scored(self) -> Bool { @outcomes.last() is some(:yes | :no) }
+
+fn Asked.truth(self) -> Int {
+  if @outcomes.last() is some(:yes) { 100 } else { 0 }
+}
+
+fn Asked.gain(self, from: Int, to: Int) -> Int {
+  if @truth() == 100 { to - from } else { from - to }
+}
+
+// The points of each step that `counts` picks.
+fn Asked.points(self, counts: fn(Step) -> Bool) -> List<Int> {
+  if not @is_scored() { return [] }
+  @steps.filter(counts).map(it => @gain(it.from, it.to))
+}
+
+fn Asked.median(self) -> Int? {
+  var numbers = people.filter_map(who => @number_of(who)).sorted()
+  while numbers.size > 2 { numbers = copy numbers[1..numbers.size - 1] }
+  if numbers.is_empty() { none } else { numbers.sum().ceil_div(numbers.size) }
+}
+
+// A line of any of the rankings: what it's for, and the points in each direction.
+data Line { label: Text, toward: Int, away: Int, net: Int, place: Int = 0 }
+
+fn line(label: Str, points: [Int]) -> Line {
+  (toward, away) = (points.filter(it => it > 0).sum(), -points.filter(it => it < 0).sum())
+  Line { label, toward, away, net: points.sum() }
+}
+
+// Lines that tie keep their order, and share a place.
+fn ranked(lines: [Line]) -> List<Line> {
+  var sorted = lines.sorted_by(it => -it.net)
+  for i in 0..sorted.size {
+    is_tied = i > 0 and sorted[i - 1].net == sorted[i].net
+    sorted[i].place = if is_tied { sorted[i - 1].place } else { i + 1 }
+  }
+
+  sorted
+}
+
+fn Asked.ranking(self) -> List<Line> {
+  var lines = List<Line>()
+  for i, author in @authors {
+    points = @points(it => it.post == i + 1)
+    if not points.is_empty() { lines.push(line("{@id} #{i + 1} {author}", points)) }
+  }
+
+  ranked(lines)
+}
+
+// ## Playing
+
+fn client(clients: [TestClient], who: Str) -> TestClient {
+  copy clients[people.find(who) else panic("they work here")]
+}
+
+// Makes one call, which has to be accepted just if the model says that it's fair.
+fn take_turn(edit season: Season, edit rng: Rng, clients: [TestClient]) {
+  (day, lee) = (season.day, client(clients, "Lee"))
+  open = List.filled_by(season.asked.size, i => i).filter(i => season.asked[i].is_open(day))
+  if open.size < 2 {
+    (is_blind, last_day) = (rng.chance(0.5), day + rng.below(12))
+    id = ask(lee, cutoff: hour(24 * last_day + 12), is_blind: is_blind)
+    return season.asked.push(Asked { id, is_blind, last_day })
+  }
+
+  index = if rng.chance(0.85) { open[rng.below(open.size)] } else { rng.below(season.asked.size) }
+  edit asked = season.asked[index]
+  who = copy people[rng.below(people.size)]
+  (me, id) = (client(clients, who), copy asked.id)
+
+  // Round numbers make for ties.
+  percent = Percent(if rng.chance(0.7) { 25 * rng.below(5) } else { rng.below(101) })
+  match rng.below(100) {
+    0..=21 => {
+      is_fair = asked.is_open(day) and not asked.firsts.has(who)
+      expect is_accepted(me.post_call(Server.forecasts.begin(id, Seen.of(snow), percent)))
+        == is_fair
+      if is_fair { asked.firsts[who] = percent }
+    }
+    22..=37 => {
+      is_fair = not asked.is_hidden_from(who, day)
+      expect is_accepted(me.post_call(Server.posts.add(id, none, "So I say."))) == is_fair
+      if is_fair { asked.authors.push(who) }
+    }
+    38..=94 => {
+      (post, from) = (1 + rng.below(asked.authors.size + 1), asked.number_of(who))
+      author = copy asked.authors.get(post - 1)
+      is_fair = asked.is_open(day)
+        and from is some(number)
+        and number != percent
+        and author is some(name)
+        and name != who
+      seen = Seen.of(Int(asked.steps.count(it => it.who == who)))
+      expect is_accepted(me.post_call(Server.forecasts.revise(id, seen, post, percent))) == is_fair
+      if is_fair and from is some(number) and author is some(name) {
+        asked.steps.push(Step { who, post, author: name, from: number, to: percent })
+      }
+    }
+    95 => {
+      is_fair = who == "Lee" and asked.is_open(day)
+      expect is_accepted(me.post_call(Server.questions.close(id))) == is_fair
+      if is_fair { asked.is_closed = true }
+    }
+    else => {
+      outcome = [Outcome.yes, :yes, :no, :no, :called_off][rng.below(5)]
+      is_fair = asked.outcomes.last() != outcome
+      seen = Seen.of(Int(asked.outcomes.size))
+      expect is_accepted(lee.post_call(Server.questions.settle(id, seen, outcome, ""))) == is_fair
+      if not is_fair { return }
+      asked.outcomes.push(outcome)
+      asked.is_closed = true
+      if asked.outcomes.size == 1 {
+        asked.settled_day = day
+        season.settled.insert(0, index)
+      }
+    }
+  }
+}
+
+// A call that's refused has to be refused in words, and not by a rule or a panic.
+fn is_accepted(reply: scenarios.Reply) -> Bool {
+  expect reply.status() < 500
+  reply.status() == 200
+}
+
+// ## Comparing
+
+fn post_line(post: RankedPost) -> Line {
+  RankedPost { question_id, number, author, toward, away, net, place, .. } = post
+  Line { label: "{question_id} #{number} {author}", toward, away, net, place }
+}
+
+fn compare_room(asked: Asked, day: Int, who: Str, me: TestClient) {
+  page = me.send(Server.room.get(asked.id))
+  expect page.headcount == asked.firsts.size
+  expect (page.phase is :open) == asked.is_open(day)
+  expect (page.room is none) == asked.is_hidden_from(who, day)
+  shown = page.room else return
+  expect shown.median == asked.median()
+  expect shown.ranking.map(post_line) == asked.ranking()
+  expect shown.posts.map(it => it.author) == asked.authors
+  for post in shown.posts {
+    expect post.moves.map(it => (it.forecaster, Int(it.from), Int(it.to)))
+      == asked.steps.filter(it => it.post == post.number).map(it => (it.who, it.from, it.to))
+  }
+
+  expect shown.forecasters.map(it => (it.name, Int(it.first)))
+    == asked.firsts.map((name, first) => (name, first))
+  for forecaster in shown.forecasters {
+    expect forecaster.is_me == (forecaster.name == who)
+    expect forecaster.moves.map(it => it.post_author)
+      == asked.steps.filter(it => it.who == forecaster.name).map(it => it.author)
+    expect forecaster.moves.filter_map(it => it.points)
+      == asked.points(it => it.who == forecaster.name)
+  }
+}
+
+fn compare_board(season: Season, who: Str, me: TestClient) {
+  (front, archive) = (me.send(Server.board.get()), me.send(Server.board.archive()))
+  expect archive.map(it => it.id) == season.settled.map(i => season.asked[i].id)
+  expect front.settled == archive[..min(5, archive.size)]
+  for i, shown in archive {
+    asked = season.asked[season.settled[i]]
+    expect (some(shown.outcome), shown.median) == (copy asked.outcomes.last(), asked.median())
+    expect shown.mine == asked.number_of(who)
+    expect shown.best_post.map(post_line) == asked.ranking().first_where(it => it.net > 0)
+  }
+
+  unsettled = season.asked.filter(it => it.outcomes.is_empty())
+  expect front.unsettled.map(it => it.id).sorted() == unsettled.map(it => it.id).sorted()
+  for card in front.unsettled {
+    asked = unsettled.first_where(it => it.id == card.id) else panic("it's listed")
+    expect (card.glimpse is none) == asked.is_hidden_from(who, season.day)
+    glimpse = card.glimpse else continue
+    expect glimpse.median == asked.median() and glimpse.mine == asked.number_of(who)
+    expect glimpse.post_count == asked.authors.size
+  }
+}
+
+fn compare_standings(season: Season, period: Period, who: Str, me: TestClient) {
+  days = match period {
+    :month => 30
+    :year => 365
+    :all_time => 9_999
+  }
+
+  shown = me.send(Server.standings.get(period))
+  scored = season.settled
+    .map(i => copy season.asked[i])
+    .filter(it => it.is_scored() and season.day - it.settled_day < days)
+  expect shown.question_count == scored.size
+
+  listed = people.filter(
+    name => scored.any(it => it.firsts.has(name) or it.steps.any(step => step.author == name))
+  )
+  expect shown.people.map(it => Line {
+    label: it.name,
+    toward: it.toward,
+    away: it.away,
+    net: it.net,
+    place: it.place,
+  })
+    == ranked(
+      listed.map(name => line(name, scored.flat_map(it => it.points(step => step.author == name))))
+    )
+
+  for person in shown.people {
+    own = scored.filter(it => it.firsts.has(person.name))
+    expect person.question_count == own.size
+    expect person.gained == scored.flat_map(it => it.points(step => step.who == person.name)).sum()
+    expect is_brier_of(person.first_brier, own, it => it.firsts[person.name])
+    expect is_brier_of(person.last_brier, own, it => it.number_of(person.name) else -1)
+  }
+
+  best = ranked(scored.flat_map(it => it.ranking())).filter(it => it.net > 0)
+  expect shown.best_posts.map(post_line) == best[..min(5, best.size)]
+  expect are_influences(
+    shown.moved_me,
+    scored,
+    (step, name) => step.who == who and step.author == name,
+  )
+  expect are_influences(
+    shown.moved_by_me,
+    scored,
+    (step, name) => step.author == who and step.who == name,
+  )
+}
+
+fn is_brier_of(shown: F64?, own: [Asked], number_in: fn(Asked) -> Int) -> Bool {
+  score = shown else return own.is_empty()
+  squares = own.sum(it => (number_in(it) - it.truth()).pow(2))
+  not own.is_empty() and (score * 10_000.0 * F64(own.size)).round() == F64(squares)
+}
+
+fn are_influences(shown: [Influence], scored: [Asked], counts: fn(Step, Str) -> Bool) -> Bool {
+  lines = people.filter_map(name => {
+    points = scored.flat_map(it => it.points(step => counts(step, name)))
+    if points.is_empty() { none } else { line(name, points) }
+  })
+
+  shown.map(it => Line { label: it.name, toward: it.toward, away: it.away, net: it.net })
+    == lines.sorted_by(it => -it.net)
+}
+
+// Some of the gaps put a question on either side of a period's first day.
+const gaps_in_days = [1, 1, 29, 30, 5, 335]
+
+test "the server agrees with a plain model, over a season of questions" (seed: u32) with scenarios {
+  set_time_limit(5m)
+  play(() => {
+    _ = staffed()
+    var season = Season {}, rng = random.new(seed)
+    for _ in 0..4 {
+      clients = people.map(name => signed_in(name))
+      who = copy people[rng.below(people.size)]
+      me = client(clients, who)
+      for period in Period.all { compare_standings(season, period, who, me) }
+
+      for _ in 0..150 {
+        wait(10ms)
+        take_turn(edit season, edit rng, clients)
+      }
+
+      if rng.chance(0.25) {
+        kill()
+        start([])
+      }
+
+      for asked in season.asked { compare_room(asked, season.day, who, me) }
+      compare_board(season, who, me)
+      for period in Period.all { compare_standings(season, period, who, me) }
+
+      gap = gaps_in_days[rng.below(gaps_in_days.size)]
+      move_clock(24h * gap)
+      season.day += gap
+    }
+
+    // A season that was too quiet would test very little.
+    expect season.asked.size >= 6 and season.asked.sum(it => it.steps.size) >= 15
+  })
+}
