@@ -115,10 +115,8 @@ pub fn settled_debates(
   since: Moment = Moment.epoch(),
   limit: Int = system.no_limit,
 ) -> List<Debate> {
-  claim if succeeds {
-    every debate in result {
-      is_as_saved(debate, db) and is_settled_since(db, debate.id, since)
-    }
+  claim succeeds and every debate in result {
+    is_as_saved(debate, db) and is_settled_since(db, debate.id, since)
   }
 
   claim if succeeds and result.size < limit {

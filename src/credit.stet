@@ -57,6 +57,8 @@ pub spec fn points_for(post_number: Int, move: Move, truth: Int) -> Int {
   if move.post_number == post_number { points(move, truth) } else { 0 }
 }
 
+// ## Lemmas
+
 // The brief's promise, whether it happened or not.
 pub proof fn add_up(path: Path, truth: Percent) {
   claim moves_of(path).sum(it => points(it, truth)) == net_gain(path, truth)
@@ -66,6 +68,7 @@ pub proof fn add_up(path: Path, truth: Percent) {
   add_up_so_far(path, truth, path.revisions.size)
 }
 
+// Each move begins where the one before it ended, so the numbers between cancel out.
 proof fn add_up_so_far(path: Path, truth: Percent, count: Int) {
   require 0 <= count <= path.revisions.size
 
@@ -85,24 +88,15 @@ pub proof fn all_add_up(paths: [Path], truth: Percent) {
   }
 }
 
+// The same for one forecaster's moves, picked out of everyone's.
 pub proof fn own_add_up(paths: [Path], id: Str, truth: Percent) {
   claim all_moves(paths).filter(it => it.forecaster_id == id).sum(it => points(it, truth))
     == paths.filter(it => it.forecaster_id == id).sum(it => net_gain(it, truth))
 
   if paths.last() is some(last) {
-    earlier = paths[..paths.size - 1]
-    own_add_up(earlier, id, truth)
+    own_add_up(paths[..paths.size - 1], id, truth)
     add_up(last, truth)
-    prove identical(all_moves(paths), all_moves(earlier) + moves_of(last))
-    prove every move in moves_of(last) { move.forecaster_id == last.forecaster_id }
     prove moves_of(last).filter(it => it.forecaster_id == id).sum(it => points(it, truth))
       == if last.forecaster_id == id { net_gain(last, truth) } else { 0 }
   }
-}
-
-pub proof fn order_is_ignored(a: [Move], b: [Move], post_number: Int, truth: Int) {
-  require is_permutation(a, b)
-
-  claim toward(a, post_number, truth) == toward(b, post_number, truth)
-  claim away(a, post_number, truth) == away(b, post_number, truth)
 }

@@ -59,15 +59,6 @@ pub fn Debate.ranking(self) -> List<Score> {
   claim every i in 1..result.size { scoring.is_ahead(result[i - 1], result[i]) }
 
   truth = @question.truth() else return []
-  in_order = @moves()
-  scores = scoring.rank_posts(in_order, truth)
-  prove every score in scores {
-    score.tally.toward == credit.toward(moves, score.post_number, truth)
-      and score.tally.away == credit.away(moves, score.post_number, truth)
-  } by {
-    credit.order_is_ignored(in_order, moves, score.post_number, truth)
-  }
-
   proof credit.all_add_up(@paths, truth)
-  scores
+  scoring.rank_posts(@moves(), truth)
 }

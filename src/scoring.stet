@@ -42,10 +42,6 @@ pub fn rank_posts(moves: [Move], truth: Percent) -> List<Score> {
       is_tally_of(tallies.get(number) else Tally {}, number, moves[..done], truth)
     }
 
-    invariant every number, _ in tallies {
-      any i in 0..done { moves[i].post_number == number }
-    }
-
     invariant tallies.values().sum(it => it.toward - it.away)
       == moves[..done].sum(it => credit.points(it, truth))
 

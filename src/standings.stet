@@ -52,11 +52,9 @@ const best_post_count = 5
 
 export query get(user: User, now: Now, db: State, period: Period) -> Standings {
   spec start = if period.length is some(length) { now - length } else { Moment.epoch() }
-  claim if succeeds {
-    are_standings_of(result, access.settled_debates(db, user, now, since: start), user.id)
-  }
-
-  claim if succeeds { add_up(result, user.id) }
+  claim succeeds
+    and are_standings_of(result, access.settled_debates(db, user, now, since: start), user.id)
+  claim succeeds and add_up(result, user.id)
 
   since = period.length.map(length => now - length) else Moment.epoch()
   work_out(db, user.id, access.settled_debates(db, user, now, since: since))
@@ -67,10 +65,7 @@ fn work_out(db: State, user_id: Str, debates: [Debate]) -> Standings {
   claim are_standings_of(result, debates, user_id)
   claim add_up(result, user_id)
 
-  credits = debates.flat_map(credits_in)
-  attempts = debates.flat_map(attempts_in)
-  prove is_permutation(credits, debates.flat_map(it => credits_of(it)))
-  prove identical(attempts, debates.flat_map(it => attempts_of(it)))
+  (credits, attempts) = (all_credits(debates), all_attempts(debates))
   proof credits_add_up(debates, user_id)
   Standings {
     question_count: debates.count(it => it.question.truth() is not none),
@@ -83,6 +78,18 @@ fn work_out(db: State, user_id: Str, debates: [Debate]) -> Standings {
       it => it.forecaster_id,
     ),
   }
+}
+
+fn all_credits(debates: [Debate]) -> List<Credit> {
+  claim is_permutation(result, debates.flat_map(it => credits_of(it)))
+
+  debates.flat_map(credits_in)
+}
+
+fn all_attempts(debates: [Debate]) -> List<Attempt> {
+  claim identical(result, debates.flat_map(it => attempts_of(it)))
+
+  debates.flat_map(attempts_in)
 }
 
 fn credits_in(debate: Debate) -> List<Credit> {
@@ -160,6 +167,8 @@ fn rank_people(db: State, credits: [Credit], attempts: [Attempt]) -> List<Standi
   tallies = tally_people(credits, attempts)
   nets = tallies.map((_, tally) => tally.net())
   people = tallies.map((id, tally) => show_standing(db, id, tally, nets, attempts))
+
+  // Each part of the claim is shown before the sort, which keeps them all.
   prove identical(nets, people.map(it => it.net))
   prove every person in people { is_standing_of(person, credits, attempts) }
   prove every person in people { person.place == 1 + people.count(it => it.net > person.net) }

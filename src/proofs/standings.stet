@@ -105,6 +105,9 @@ spec fn are_influences_of(
 ) -> Bool {
   shown.sum(it => it.net) == credits.sum(it => it.points)
     and shown.all_distinct(it => it.id)
+    and (every given in credits {
+      any person in shown { person.id == whose(given) }
+    })
     and every person in shown {
       is_tally_of(person.toward, person.away, person.id, credits, whose)
         and person.net == person.toward - person.away
