@@ -224,7 +224,8 @@ fn best_posts(db: State, debates: [Debate]) -> List<RankedPost> {
 fn influences(db: State, credits: [Credit], whose: fn(Credit) -> Text) -> List<Influence> {
   claim are_influences_of(result, credits, whose)
 
-  found = tally_by(credits, whose).map((id, tally) => Influence {
+  tallies = tally_by(credits, whose)
+  found = tallies.map((id, tally) => Influence {
     id,
     name: account.name_of(db, id),
     toward: tally.toward,
@@ -232,5 +233,12 @@ fn influences(db: State, credits: [Credit], whose: fn(Credit) -> Text) -> List<I
     net: tally.net(),
   })
 
+  // As for the people, each part is shown before the sort.
+  prove found.sum(it => it.net) == tallies.values().sum(it => it.toward - it.away)
+  prove every given in credits {
+    any person in found { person.id == whose(given) }
+  }
+
+  prove are_influences_of(found, credits, whose)
   found.sorted_by(it => (-it.net, it.name[..]))
 }
