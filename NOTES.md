@@ -3,6 +3,7 @@
 ## Open questions about the spec
 - **What if the weather moved someone, and not a post?** The brief says that every change names a colleague's post, so a forecaster who has only seen a new model run can't revise until a colleague has written something to credit. We kept to that.
 - **What if the weather arrives before the cutoff?** A lead can record the outcome early, which ends the forecasting at that moment. Numbers that changed between the first snowflake and the record still count, since dropping them would change people's last numbers.
+- **What if the server's clock is set back across a cutoff?** We go by the clock, since it may have been fast, so the question is open again until the cutoff comes round. That's the one way in which a closed question can reopen. A recorded outcome keeps it closed, and a post that's marked as late still earns no credit.
 - **Can friends inflate a post?** Someone can go down while crediting one post, and back up while crediting another. Their own credits still add up, but the two posts gain and lose the same amount. Every move is shown with its forecaster's name, and nothing else prevents it.
 - **May a lead forecast on a question that they will settle?** We let them, since a shift lead is a forecaster too. Each record of an outcome shows who made it.
 

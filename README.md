@@ -16,31 +16,48 @@ Open http://127.0.0.1:8080, sign in with those, and invite your shift leads and 
     stet accept            # records the saved types, after they change
 
 ## What's proved
+The proofs are about the server, and about calls that return. They take Stet's store at its word, and trust its sign-in to say who is calling.
+
+### What can't be saved
 No call to the server can do any of these. They're also checked before each change is saved.
-- Give or change a number at or after the cutoff, by the server's clock, or once an outcome is recorded.
-- Save a revision that credits the forecaster's own post, or a post that isn't in that thread.
+- Give or change a number at or after the cutoff, or once an outcome is recorded.
+- Save a revision that leaves the number as it was, or that credits the forecaster's own post, a post from after the cutoff, or one that isn't in that thread.
 - Give a number, write a post or pose a question in someone else's name.
-- Edit or remove an earlier number, a post or a recorded outcome.
-- Move a cutoff that has passed, set one in the past, or reword a question that has a number.
-- Pose, change or settle a question, unless the caller is a lead or an admin.
+- Edit or remove an earlier number, a post or a recorded outcome, or remove a question.
+- Move a cutoff that has passed, set one in the past, or reword a question that has a number or has closed.
+- Add or lift a question's blind start, or change who posed it.
+- Pose, change or settle a question, or set someone else's name, unless the caller is a lead or an admin.
 
-The scoring is proved too, for any numbers:
-- Each revision becomes one credit, for the post that it named. Whether the answer is yes or no, a forecaster's credits add up to the net distance between their first and last numbers.
-- A post's score is the points of just the moves that named it. The ranking leaves out no credited post, loses no point, and is in order.
+These go by the server's clock. If that's set back across a cutoff, the question is open again until the cutoff comes round, unless its outcome has been recorded. They're rules about changes, so nothing checks rows that were saved some other way.
 
-So is the function that decides who may read a blind question's numbers and posts, and the compiler checks that every query goes through it to read one.
+### What a call does
+- Giving a number, revising, posting, and posing, editing, closing and settling a question are each accepted just when the rules in NOTES.md allow it, and save what was asked for. So a revision credits the very post that was named. Refusing an edit from a screen that's behind is only tested.
+- Withdrawing an invitation removes that person's name, and nobody else's.
+
+### The scoring, from the saved rows to the reply
+- **A question's screen** is sent all of that question's saved numbers and posts, and no others. Each revision is one credit, for the post that it named. Whether the answer is yes or no, a forecaster's credits add up to the net distance between their first and last numbers.
+- **Its ranking** has just the posts that were credited, once each, with the points of just the moves that named them. Together they have all that the forecasters gained or lost. They're in order, and those that tie share a place, with the earlier first. There's no ranking without a yes or a no.
+- **The office's number** there is the median, with a half rounded up.
+- **The standings** take in every question that was first settled in the period, and no other. Each person has the points of their own posts, their place, and the count and net gain of their own forecasts. The authors have between them all that the forecasters gained, and "Who moved you" adds up to what you gained. That no question is counted twice, and how long each period is, are only tested.
+
+### A blind start
+A question's numbers and posts are hidden from just the people whom NOTES.md names, and the compiler checks that no query can read one except through that decision. For those people, the question's screen and its card on the board are the same whatever the numbers and posts are, and so are the refusals if they try to post or revise. The proof says nothing of timing, and leaves the other replies to a test.
+
+## What's checked as it runs
+A change is refused if it would leave an account without a name, or let someone rename a colleague who has accepted their invitation. That isn't proved.
 
 ## What's only tested
-- That a fair call is accepted and saves what was asked for, and that a refusal says why.
-- That the right numbers and outcome reach the scoring, and that each query asks on behalf of the right person. A test changes a hidden number and post, and compares all that outsiders are sent.
-- Medians, shared places, the standings and Brier scores.
+- Brier scores, the best posts in the standings, the board and the archive, and people's names wherever they're shown. A test plays random seasons of some twenty questions against the server and a plain model, and compares what they say.
+- That a refusal says why, and that no sequence of calls panics.
+- That no other reply gives away a blind question's numbers and posts, or an email address. A test changes the secret, and compares all that outsiders are sent.
 - Everything on the page, including the chart.
-- Accounts, people acting at once, lost replies, crashes and restarts.
+- Accounts, invitations and roles, people acting at once, lost replies, crashes and restarts.
 
 Nothing can tell that two accounts belong to one person, so that's up to the leads who invite them.
 
 ## Finding your way
 - src/ is the server. Start at state.stet and rules.stet for what's saved, access.stet for who may see it, and path.stet and scoring.stet for the points.
+- credit.stet, rows.stet and src/proofs/ say what the claims measure the code against, and blindness.stet proves the blind start. proofs/ at the top is Stet's own record of its longer searches.
 - site/src/ is the page, with a `_screen` file for each address, and share/ has what both sides use.
 - The .tests files are the tests, and src/office.tests has the people and the steps that they share.
 
