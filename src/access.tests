@@ -116,8 +116,10 @@ fn set_up_users(name: Str) -> Customer {
   _ = clerk.send(Server.questions.amend(spare, Edit.of(terms, Terms { ..terms, cutoff: hour(72) })))
   settle(clerk, spare, :yes)
 
-  // This shows them how to withdraw an invitation, and leaves one to try it on.
-  (_, (dropped_id, _)) = (still_invited("awaited-{name}"), still_invited("dropped-{name}"))
+  // These show them how to give a role and withdraw an invitation, and leave one to try that on.
+  ((awaited_id, _), (dropped_id, _)) =
+    (still_invited("awaited-{name}", :lead), still_invited("dropped-{name}"))
+  admin.send(Server.people.set_role(awaited_id, :forecaster))
   clerk.send(Server.people.withdraw(dropped_id))
   Customer {
     people: [user],
