@@ -1,8 +1,11 @@
 // What happens when the server's clock is set back, as it is when a fast one is put right.
-import calls { Edit }
+import calls { Edit, Seen }
+import random { Rng }
 import server/scenarios { move_clock, wait }
+import ../share/terms { Percent }
+import ./forecasts
 import ./main { play }
-import ./office { Office, ask, debated, hour, post, revise, room_of, settle, snow, staffed }
+import ./office { Office, ask, debated, hour, post, revise, room_of, say, settle, snow, staffed }
 import ./questions { Terms }
 import ./room
 
@@ -47,5 +50,51 @@ test "a post that's written once the outcome is known is marked as late" {
     move_clock(-10m)
     _ = post(office.bo, id, "I'm sure that it will snow.")
     expect late_marks(office, id) == [true]
+  })
+}
+
+// Up to two, either way. None is a step back of a minute or less, which the store would wait out.
+fn some_hours(edit rng: Rng) -> Duration { 5m * (rng.below(49) - 24) }
+
+// Moves the clock either way, or has the lead try to move the cutoff or end the forecasting.
+fn disturb(office: Office, id: Str, edit rng: Rng) {
+  match rng.below(12) {
+    0..=7 => move_clock(some_hours(edit rng))
+    8..=9 => {
+      terms = Terms { wording: snow, cutoff: office.lee.send(Server.room.get(id)).cutoff }
+      moved = Terms { ..terms, cutoff: terms.cutoff + some_hours(edit rng) }
+      expect office.lee.post_call(Server.questions.amend(id, Edit.of(terms, moved))).status() < 500
+    }
+    10 => expect office.lee.post_call(Server.questions.close(id)).status() < 500
+    else => {
+      settling = Server.questions.settle(id, Seen.of(0), :yes, "")
+      expect office.lee.post_call(settling).status() < 500
+    }
+  }
+}
+
+test "a post is late for good, and can't be credited, just if its question wasn't open" (
+  seed: u32,
+) {
+  set_time_limit(5m)
+  play(() => {
+    office = staffed()
+    id = ask(office.lee, cutoff: hour(1))
+    say(office.ann, id, 0)
+    var rng = random.new(seed), were_late = List<Bool>(), move_count = 0
+    for _ in 0..16 {
+      disturb(office, id, edit rng)
+      is_open = office.bo.send(Server.room.get(id)).phase is :open
+      _ = post(office.bo, id, "Colder.")
+      were_late.push(not is_open)
+      expect late_marks(office, id) == were_late
+
+      named = 1 + rng.below(were_late.size)
+      revising = Server.forecasts.revise(id, Seen.of(move_count), named, Percent(move_count + 1))
+      is_fair = is_open and not were_late[named - 1]
+      status = office.ann.post_call(revising).status()
+      expect status < 500 and (status == 200) == is_fair
+      if is_fair { move_count += 1 }
+    }
   })
 }
