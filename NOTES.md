@@ -46,7 +46,7 @@
 - Only posts that moved someone are ranked. Those that tie share a place, and the earlier is listed first.
 - A lead can call a question off. It then has no ranking, and doesn't count in the standings.
 - A cutoff has to be within the next year, and the moment of the cutoff is already too late.
-- The thread stays open after the cutoff. Those posts are marked.
+- The thread stays open after the cutoff. A post is marked as late just if its question had closed when it was written, whatever happens to the clock or the cutoff afterward.
 - A blind start is the default. It doesn't hide how many people have given a number, and you can't post until you can read.
 - The office's number is the median of everyone's latest, with a half rounded up.
 - Of the best posts in the standings, those that tie are listed with the most recently settled question first. People who tie are listed by name.

@@ -3,6 +3,7 @@
 import ../share/terms { Percent }
 import ./path { Move, Path }
 import ./question { Question }
+import ./state { Post }
 
 // The newest record of what happened decides.
 pub spec fn truth_of(question: Question) -> Int? {
@@ -12,6 +13,11 @@ pub spec fn truth_of(question: Question) -> Int? {
     :no => 0
     :called_off => none
   }
+}
+
+// A late post earns no credit.
+pub spec fn is_late(post: Post, question: Question) -> Bool {
+  post.was_in_time == false or (post.was_in_time is none and post.at >= question.cutoff)
 }
 
 // How much closer to the truth `to` is than `from`.

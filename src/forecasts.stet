@@ -60,7 +60,7 @@ export mutation revise(
       and rows.post(old db, question_id, post_number) is some(named)
       and named.author_id != tx.user_id
       and (old db).questions.row(question_id) is some(asked)
-      and named.at < asked.cutoff)
+      and not credit.is_late(named, asked))
 
   // The credit goes to the post that they named.
   claim if succeeds {
@@ -83,7 +83,7 @@ export mutation revise(
   }
 
   // An open question only has such a post if the server's clock has been set back.
-  if post.at >= question.cutoff {
+  if post.is_late(question) {
     fail calls.invalid("That post was written after the cutoff, so it can't earn credit.")
   }
 

@@ -31,7 +31,8 @@ export mutation add(
   if reply_to is some(earlier) { _ = viewer.post(db, earlier) }
 
   number = db.posts.count_under(question_id) + 1
-  post = Post { number, author_id: tx.user_id, text, reply_to, at: tx.now }
+  was_in_time = access.question(db, question_id).is_open(tx.now)
+  post = Post { number, author_id: tx.user_id, text, reply_to, at: tx.now, was_in_time }
   db.posts.insert((question_id, number), Private(question_id, post))
   number
 }

@@ -106,7 +106,7 @@ export mutation settle(
 
   claim db.questions.differs_only_at(old db.questions, id)
 
-  // So a post that's written once the outcome is known is marked as late.
+  // So the screen says when the forecasting really ended.
   claim if succeeds and seen.value == 0 {
     db.questions.row(id) is some(saved) and saved.cutoff <= tx.now
   }

@@ -155,7 +155,7 @@ fn show_move(db: State, debate: Debate, move: Move) -> ShownMove {
 }
 
 fn show_post(db: State, user: User, debate: Debate, moves: [ShownMove], saved: Post) -> ShownPost {
-  is_late = saved.at >= debate.question.cutoff
+  is_late = saved.is_late(debate.question)
   ShownPost {
     number: saved.number,
     author_id: saved.author_id,

@@ -9,6 +9,12 @@ pub data Change { before: read State, after: read State, user_id: Text, role: In
 
 fn Change.is_by_lead(self) -> Bool { @role >= Role.lead.rank() }
 
+// This doesn't call `Question.is_open`, so that a slip there can't change the rules too.
+fn Change.is_open(self, question_id: Str) -> Bool {
+  question = @after.questions.get(question_id) else return false
+  @now < question.cutoff and question.verdicts.is_empty()
+}
+
 // The rules may read every row, since they show none of it.
 fn inside<T: Copy + Owned>(row: Private<T>?) -> T? {
   stored = try row
@@ -101,6 +107,13 @@ pub fn Change.posts_are_own(self) -> Bool {
   })
 }
 
+pub fn Change.posts_are_marked(self) -> Bool {
+  @after.posts.all_changes(@before.posts, ((question_id, _), _, row) => {
+    post = inside(row) else return true
+    post.was_in_time == @is_open(question_id)
+  })
+}
+
 pub fn Change.posts_are_fixed(self) -> Bool { @after.posts.all_old_rows(@before.posts, _ => false) }
 
 // ## Numbers
@@ -113,10 +126,7 @@ pub fn Change.paths_are_own(self) -> Bool {
 }
 
 pub fn Change.paths_are_in_time(self) -> Bool {
-  @after.paths.all_changes(@before.paths, ((question_id, _), _, _) => {
-    question = @after.questions.get(question_id) else return false
-    @now < question.cutoff and question.verdicts.is_empty()
-  })
+  @after.paths.all_changes(@before.paths, ((question_id, _), _, _) => @is_open(question_id))
 }
 
 // A path begins with one number and gains one revision at a time, each with the time of its change.
@@ -148,7 +158,7 @@ pub fn Change.revisions_credit_timely_posts(self) -> Bool {
     newest = path.revisions.last() else return true
     post = inside(@before.posts.get((question_id, newest.post_number))) else return false
     question = @after.questions.get(question_id) else return false
-    post.at < question.cutoff
+    post.was_in_time else (post.at < question.cutoff)
   })
 }
 

@@ -5,6 +5,7 @@ import server/private_rows { Private }
 import server/saved_state
 import server/store
 import ../share/terms { PostText }
+import ./credit
 import ./path { Path }
 import ./question { Question }
 import ./roles { Role }
@@ -15,7 +16,23 @@ pub type UserName = Text
   where not it.is_blank() and it.char_count() <= 100, "Enter a name of up to 100 characters."
 
 // A thread's posts are numbered from 1. `reply_to` is the number of an earlier one.
-pub data Post { number: Int, author_id: Text, text: PostText, reply_to: Int?, at: Moment }
+pub data Post {
+  number: Int,
+  author_id: Text,
+  text: PostText,
+  reply_to: Int?,
+  at: Moment,
+
+  // Whether its question was open then. Its time can't say, since the clock may be set back and the
+  // cutoff then moved. It's none in posts from the first release, which go by their time.
+  was_in_time: Bool? = none,
+}
+
+pub fn Post.is_late(self, question: Question) -> Bool {
+  claim result == credit.is_late(self, question)
+
+  not (@was_in_time else (@at < question.cutoff))
+}
 
 // A question is in one of these: by its cutoff until it's settled, and then by when that was.
 pub data QuestionIndexes { unsettled: store.Index<Moment>, settled: store.Index<Moment> }
@@ -110,6 +127,9 @@ pub State is saved_state.Stored {
 
     own_posts = tx.keeps_rule("nobody posts in someone else's name", change.posts_are_own())
     proved require own_posts
+
+    true_marks = tx.keeps_rule("a post says whether it was in time", change.posts_are_marked())
+    proved require true_marks
 
     fixed_posts = tx.keeps_rule("a post is never edited or removed", change.posts_are_fixed())
     proved require fixed_posts

@@ -25,8 +25,8 @@ fn sample_state() -> State {
   sample
 }
 
-fn put_post(edit db: State, number: Int, author_id: Str, at: Moment) {
-  post = Post { number, author_id, text: "The front has slowed.", reply_to: none, at }
+fn put_post(edit db: State, number: Int, author_id: Str, at: Moment, was_in_time: Bool? = true) {
+  post = Post { number, author_id, text: "The front has slowed.", reply_to: none, at, was_in_time }
   db.posts.put(("snow", number), Private("snow", post))
 }
 
@@ -182,6 +182,17 @@ test "nobody posts in someone else's name, or backdates a post" {
   expect not is_allowed("bo", db => put_post(edit db, 3, "bo", hour(0)))
 }
 
+test "a post says whether it was in time" {
+  expect not is_allowed("bo", db => put_post(edit db, 3, "bo", hour(1), was_in_time: false))
+  expect not is_allowed("bo", db => put_post(edit db, 3, "bo", hour(1), was_in_time: none))
+  expect not is_allowed("bo", now: hour(3), db => put_post(edit db, 3, "bo", hour(3)))
+  expect is_allowed(
+    "bo",
+    now: hour(3),
+    db => put_post(edit db, 3, "bo", hour(3), was_in_time: false),
+  )
+}
+
 test "a post is never edited or removed" {
   expect not is_allowed("bo", db => put_post(edit db, 2, "bo", hour(1)))
   expect not is_allowed(each("bo", "lee"), db => db.posts.remove(("snow", 2)))
@@ -230,10 +241,11 @@ test "a revision credits a colleague's post" {
 
 test "a post from after the cutoff earns no credit, even if the clock is set back" {
   var sample = sample_state()
-  put_post(edit sample, 3, "bo", hour(3) - 1ms)
-  put_post(edit sample, 4, "bo", hour(3))
+  put_post(edit sample, 3, "bo", hour(3) - 1ms, was_in_time: none)
+  put_post(edit sample, 4, "bo", hour(3), was_in_time: none)
+  put_post(edit sample, 5, "bo", hour(0), was_in_time: false)
   expect is_allowed("ann", before: sample, db => revise(edit db, 3, hour(1)))
-  expect not is_allowed("ann", before: sample, db => revise(edit db, 4, hour(1)))
+  expect not is_allowed("ann", before: sample, db => revise(edit db, each(4, 5), hour(1)))
 }
 
 // Returns whether Ann, who has that path, may revise it to `percent`.

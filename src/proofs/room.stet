@@ -13,6 +13,7 @@ spec fn shows_debate(room: Room, debate: Debate) -> Bool {
 
 spec fn shows_post(shown: ShownPost, saved: Post, debate: Debate) -> Bool {
   (shown.number, shown.author_id, shown.text) == (saved.number, saved.author_id, saved.text)
+    and shown.is_late == credit.is_late(saved, debate.question)
     and are_moves_of(shown.moves, saved.number, debate)
 }
 
