@@ -98,3 +98,15 @@ test "a post is late for good, and can't be credited, just if its question wasn'
     }
   })
 }
+
+test "a question that a lead has closed stays closed" {
+  play(() => {
+    office = staffed()
+    id = debated(office)
+    office.lee.send(Server.questions.close(id))
+    move_clock(-10m)
+    expect revise(office.ann, id, 100, crediting: 2) fails e and e.message.contains("are final")
+    expect say(office.lee, id, 100) fails e and e.message.contains("are final")
+    expect office.ann.send(Server.room.get(id)).phase is :waiting
+  })
+}
