@@ -75,6 +75,7 @@ export mutation close(_: Staff, edit db: State, edit tx: Tx, id: Text) {
   claim succeeds == rows.is_open(old db, id, tx.now)
   claim if succeeds { db.questions.row(id)?.cutoff == tx.now }
   claim db.questions.differs_only_at(old db.questions, id)
+  claim if succeeds { is_closed_for_good(db, id) }
 
   var question = open_question(db, id, tx.now)
   question.cutoff = tx.now
@@ -105,6 +106,7 @@ export mutation settle(
   }
 
   claim db.questions.differs_only_at(old db.questions, id)
+  claim if succeeds { is_closed_for_good(db, id) }
 
   // So the screen says when the forecasting really ended.
   claim if succeeds and seen.value == 0 {
@@ -146,6 +148,11 @@ fn check_cutoff(cutoff: Moment, now: Moment) {
   if cutoff > now + 24h * 366 {
     fail calls.invalid("Choose a cutoff within the next year.", field: "cutoff")
   }
+}
+
+// It takes no number and no edit, whatever the clock may say later.
+spec fn is_closed_for_good(db: State, id: Str) -> Bool {
+  every time: Moment { not rows.is_open(db, id, time) }
 }
 
 spec fn is_within_a_year(cutoff: Moment, now: Moment) -> Bool { now < cutoff <= now + 24h * 366 }
