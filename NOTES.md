@@ -3,7 +3,7 @@
 ## Open questions about the spec
 - **What if the weather moved someone, and not a post?** The brief says that every change names a colleague's post, so a forecaster who has only seen a new model run can't revise until a colleague has written something to credit. We kept to that.
 - **What if the weather arrives before the cutoff?** A lead can record the outcome early, which ends the forecasting at that moment. Numbers that changed between the first snowflake and the record still count, since dropping them would change people's last numbers.
-- **What if the server's clock is set back across a cutoff?** We go by the clock, since it may have been fast, so the question is open again until the cutoff comes round. That's the one way in which a closed question can reopen. A recorded outcome keeps it closed, and a post that's marked as late still earns no credit.
+- **What if the server's clock is set back across a cutoff?** We go by the clock, since it may have been fast, so the question is open again until the cutoff comes round. That's the one way in which a closed question can reopen, and by then everyone may have read a blind one. Close now or a recorded outcome keeps it closed, and a late post still earns no credit. The alternative is to close it for good the first time that the clock passes its cutoff, and then a clock that jumped ahead would end every open question.
 - **Can friends inflate a post?** Someone can go down while crediting one post, and back up while crediting another. Their own credits still add up, but the two posts gain and lose the same amount. Every move is shown with its forecaster's name, and nothing else prevents it.
 - **May a lead forecast on a question that they will settle?** We let them, since a shift lead is a forecaster too. Each record of an outcome shows who made it.
 
@@ -34,7 +34,7 @@
 - Only a lead poses or changes a question, or records its outcome. A question is never removed.
 - Once a cutoff has passed, it never moves, so a closed question never reopens. A cutoff is never set in the past.
 - A question's wording doesn't change once anyone has given a number, or once it has closed.
-- No number changes once an outcome has been recorded.
+- No number changes once a lead has closed the question or recorded its outcome, whatever the clock says.
 - A wrong outcome can be corrected, and the earlier record stays on show.
 - A blind start can't be added or lifted once the question is posed, and who posed it never changes.
 - While a question with a blind start is open, you see nobody's numbers or posts until you've given a number of your own, unless you posed it.

@@ -20,22 +20,23 @@ The proofs are about the server, and about calls that return. They take Stet's s
 
 ### What can't be saved
 No call to the server can do any of these. They're also checked before each change is saved.
-- Give or change a number at or after the cutoff, or once an outcome is recorded.
-- Save a revision that leaves the number as it was, or that credits the forecaster's own post, a post from after the cutoff, or one that isn't in that thread.
+- Give or change a number at or after the cutoff, or once a lead has closed the question or recorded its outcome.
+- Save a revision that leaves the number as it was, or that credits the forecaster's own post, a late post, or one that isn't in that thread.
+- Save a post as in time if its question has closed, or as late if it's open.
 - Give a number, write a post or pose a question in someone else's name.
 - Edit or remove an earlier number, a post or a recorded outcome, or remove a question.
 - Move a cutoff that has passed, set one in the past, or reword a question that has a number or has closed.
 - Add or lift a question's blind start, or change who posed it.
 - Pose, change or settle a question, or set someone else's name, unless the caller is a lead or an admin.
 
-These go by the server's clock. If that's set back across a cutoff, the question is open again until the cutoff comes round, unless its outcome has been recorded. They're rules about changes, so nothing checks rows that were saved some other way.
+These go by the server's clock. If that's set back across a cutoff, the question is open again until the cutoff comes round, unless a lead has closed it or recorded its outcome. They're rules about changes, so nothing checks rows that were saved some other way.
 
 ### What a call does
 - Giving a number, revising, posting, and posing, editing, closing and settling a question are each accepted just when the rules in NOTES.md allow it, and save what was asked for. So a revision credits the very post that was named. Refusing an edit from a screen that's behind is only tested.
 - Withdrawing an invitation removes that person's name, and nobody else's.
 
 ### The scoring, from the saved rows to the reply
-- **A question's screen** is sent all of that question's saved numbers and posts, and no others. Each revision is one credit, for the post that it named. Whether the answer is yes or no, a forecaster's credits add up to the net distance between their first and last numbers.
+- **A question's screen** is sent all of that question's saved numbers and posts, and no others, with the late posts marked. Each revision is one credit, for the post that it named. Whether the answer is yes or no, a forecaster's credits add up to the net distance between their first and last numbers.
 - **Its ranking** has just the posts that were credited, once each, with the points of just the moves that named them. Together they have all that the forecasters gained or lost. They're in order, and those that tie share a place, with the earlier first. There's no ranking without a yes or a no.
 - **The office's number** there is the median, with a half rounded up.
 - **The standings** take in every question that was first settled in the period, and no other. Each person has the points of their own posts, their place, and the count and net gain of their own forecasts. The authors have between them all that the forecasters gained, and "Who moved you" adds up to what you gained. That no question is counted twice, and how long each period is, are only tested.

@@ -9,6 +9,7 @@ import ./debate { Debate }
 import ./path { Path }
 import ./question { Question }
 import ./roles { Role }
+import ./rows
 import ./state { Post, State }
 
 pub fn is_lead(user: User) -> Bool { user.role >= Role.lead.rank() }
@@ -31,8 +32,7 @@ pub check Viewer { reader: Reader, user_id: Text }
 pub spec fn is_hidden(db: State, user_id: Str, now: Moment, question_id: Str) -> Bool {
   db.questions.row(question_id) is some(asked)
     and asked.is_blind
-    and now < asked.cutoff
-    and asked.verdicts.is_empty()
+    and rows.is_open(db, question_id, now)
     and asked.asker_id != user_id
     and db.paths.row((question_id, user_id)) is none
 }

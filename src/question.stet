@@ -16,14 +16,17 @@ pub data Question {
 
   // The last one stands, and any before it have been corrected.
   verdicts: List<Verdict> = [],
+
+  // A lead has pressed Close now. The cutoff says when, but a clock can be set back across that.
+  is_closed_by_lead: Bool = false,
 }
 
 // Whether numbers can still be given and revised. The cutoff itself is already too late.
 pub fn Question.is_open(self, now: Moment) -> Bool {
-  // Not even a clock that's set back reopens a question whose outcome is known.
-  claim result == (now < @cutoff and @outcome() is none)
+  // Not even a clock that's set back reopens a question that a lead has closed or settled.
+  claim result == (now < @cutoff and not @is_closed_by_lead and @outcome() is none)
 
-  now < @cutoff and @verdicts.is_empty()
+  now < @cutoff and not @is_closed_by_lead and @verdicts.is_empty()
 }
 
 pub fn Question.outcome(self) -> Outcome? { @verdicts.last()?.outcome }

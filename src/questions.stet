@@ -79,6 +79,7 @@ export mutation close(_: Staff, edit db: State, edit tx: Tx, id: Text) {
 
   var question = open_question(db, id, tx.now)
   question.cutoff = tx.now
+  question.is_closed_by_lead = true
   db.questions.put(id, question)
 }
 
@@ -109,9 +110,7 @@ export mutation settle(
   claim if succeeds { is_closed_for_good(db, id) }
 
   // So the screen says when the forecasting really ended.
-  claim if succeeds and seen.value == 0 {
-    db.questions.row(id) is some(saved) and saved.cutoff <= tx.now
-  }
+  claim if succeeds and rows.is_open(old db, id, tx.now) { db.questions.row(id)?.cutoff == tx.now }
 
   var question = access.question(db, id)
   seen.check_unchanged(

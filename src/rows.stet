@@ -13,5 +13,8 @@ pub spec fn post(db: State, question_id: Str, number: Int) -> Post? {
 }
 
 pub spec fn is_open(db: State, question_id: Str, now: Moment) -> Bool {
-  db.questions.row(question_id) is some(asked) and now < asked.cutoff and asked.verdicts.is_empty()
+  db.questions.row(question_id) is some(asked)
+    and now < asked.cutoff
+    and not asked.is_closed_by_lead
+    and asked.verdicts.is_empty()
 }

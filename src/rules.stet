@@ -2,6 +2,7 @@
 // look only at the rows that changed.
 import server/members { Members }
 import server/private_rows { Private }
+import ./question { Question }
 import ./roles { Role }
 import ./state { State }
 
@@ -10,9 +11,9 @@ pub data Change { before: read State, after: read State, user_id: Text, role: In
 fn Change.is_by_lead(self) -> Bool { @role >= Role.lead.rank() }
 
 // This doesn't call `Question.is_open`, so that a slip there can't change the rules too.
-fn Change.is_open(self, question_id: Str) -> Bool {
-  question = @after.questions.get(question_id) else return false
-  @now < question.cutoff and question.verdicts.is_empty()
+fn Change.is_open(self, question: Question?) -> Bool {
+  asked = question else return false
+  @now < asked.cutoff and not asked.is_closed_by_lead and asked.verdicts.is_empty()
 }
 
 // The rules may read every row, since they show none of it.
@@ -66,11 +67,11 @@ pub fn Change.cutoffs_hold(self) -> Bool {
   )
 }
 
-// This looks at the outcome as well as the time, since a clock can be set back.
 pub fn Change.closed_questions_hold(self) -> Bool {
   @after.questions.all_changes(@before.questions, (_, was, new) => match (was, new) {
-    (some(earlier), some(question)) if @now >= earlier.cutoff or not earlier.verdicts.is_empty() =>
-      question.cutoff == earlier.cutoff and question.wording == earlier.wording
+    (some(earlier), some(question)) if not @is_open(was) => question.cutoff == earlier.cutoff
+      and question.wording == earlier.wording
+      and question.is_closed_by_lead == earlier.is_closed_by_lead
     else => true
   })
 }
@@ -110,7 +111,7 @@ pub fn Change.posts_are_own(self) -> Bool {
 pub fn Change.posts_are_marked(self) -> Bool {
   @after.posts.all_changes(@before.posts, ((question_id, _), _, row) => {
     post = inside(row) else return true
-    post.was_in_time == @is_open(question_id)
+    post.was_in_time == @is_open(@after.questions.get(question_id))
   })
 }
 
@@ -126,7 +127,9 @@ pub fn Change.paths_are_own(self) -> Bool {
 }
 
 pub fn Change.paths_are_in_time(self) -> Bool {
-  @after.paths.all_changes(@before.paths, ((question_id, _), _, _) => @is_open(question_id))
+  @after.paths.all_changes(@before.paths, ((question_id, _), _, _) => {
+    @is_open(@after.questions.get(question_id))
+  })
 }
 
 // A path begins with one number and gains one revision at a time, each with the time of its change.

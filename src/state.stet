@@ -113,7 +113,7 @@ pub State is saved_state.Stored {
     proved require fixed_cutoffs
 
     fixed_when_closed = tx.keeps_rule(
-      "a closed question keeps its cutoff and wording",
+      "a closed question stays closed, and keeps its cutoff and wording",
       change.closed_questions_hold(),
     )
     proved require fixed_when_closed

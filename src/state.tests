@@ -163,6 +163,13 @@ test "a closed question keeps its cutoff and wording, even if the clock is set b
   expect not is_allowed("lee", before: settled, db => db.questions.put("snow", extended))
 }
 
+test "a question that a lead has closed takes no number, and can't be reopened" {
+  var closed = sample_state()
+  closed.questions.put("snow", Question { ..snow_question, is_closed_by_lead: true })
+  expect not is_allowed("ann", before: closed, db => revise(edit db, 2, hour(1)))
+  expect not is_allowed("lee", before: closed, db => db.questions.put("snow", snow_question))
+}
+
 test "an outcome stays on the record, and no number changes after it" {
   expect is_allowed("lee", db => record(edit db, [it_snowed]))
   expect not is_allowed("lee", db => record(edit db, [Verdict { ..it_snowed, lead_id: "di" }]))
