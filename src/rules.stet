@@ -2,6 +2,7 @@
 // look only at the rows that changed.
 import server/members { Members }
 import server/private_rows { Private }
+import ./names
 import ./question { Question }
 import ./roles { Role }
 import ./state { State }
@@ -31,6 +32,14 @@ pub fn Change.members_keep_names(self, members: Members) -> Bool {
   @after.names.all_changes(@before.names, (id, _, name) => {
     member = members.get(id) else return true
     name is not none and (id == @user_id or member.invited)
+  })
+}
+
+// Two people who already share a name keep it, until either changes theirs.
+pub fn Change.names_are_distinct(self) -> Bool {
+  @after.names.all_changes(@before.names, (id, was, new) => {
+    name = new else return true
+    was == name or not (names.as_read(name).is_empty() or names.is_taken(@after, id, name))
   })
 }
 

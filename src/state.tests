@@ -77,6 +77,14 @@ test "only a lead can set someone else's name" {
   expect not is_allowed("bo", db => db.names.put("ann", "Ann"))
 }
 
+test "a name says who someone is" {
+  var named = sample_state()
+  named.names.put("ann", "Ann")
+  named.names.put("bo", "Bo")
+  expect is_allowed("ann", before: named, db => db.names.put("ann", each("ANN", "Bo K")))
+  expect not is_allowed("ann", before: named, db => db.names.put("ann", each("bo", "\u{200e}")))
+}
+
 // Returns whether Lee, the lead, may give that name to Ann's account, or else remove her name.
 fn may_name_ann(name: UserName?, has_accepted: Bool) -> Bool {
   var tx = saved_state.fake_tx("lee", hour(1), Role.lead.rank())
