@@ -15,7 +15,7 @@
 - A **shift lead** can also pose a question, change or close any open one, record what happened, and invite or disable forecasters.
 - An **admin** can do all that a lead can, and gives out the roles.
 - Only leads and admins see email addresses.
-- Every account has a name. Once someone has accepted their invitation, only they can change it.
+- Every account has a name that can be seen, and nobody can take a colleague's, whatever its case or spacing. Once someone has accepted their invitation, only they can change it.
 
 ### Numbers and credit
 - Nobody can credit their own post.

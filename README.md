@@ -27,6 +27,7 @@ No call to the server can do any of these. They're also checked before each chan
 - Edit or remove an earlier number, a post or a recorded outcome, or remove a question.
 - Move a cutoff that has passed, set one in the past, or reword a question that has a number or has closed.
 - Add or lift a question's blind start, or change who posed it.
+- Give someone a name that's invisible, or that a colleague has. When two names count as the same is only tested, and letters from another alphabet that merely look alike aren't caught.
 - Pose, change or settle a question, or set someone else's name, unless the caller is a lead or an admin.
 
 These go by the server's clock. If that's set back across a cutoff, the question is open again until the cutoff comes round, unless a lead has closed it or recorded its outcome. They're rules about changes, so nothing checks rows that were saved some other way.

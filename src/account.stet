@@ -4,6 +4,7 @@ import server/backend { Password, Session, Tx, User }
 import ../share/joining { anyone_may_join }
 import ./access
 import ./account_mail
+import ./names
 import ./state { database, State }
 
 pub type UserName = state.UserName
@@ -24,7 +25,7 @@ export query me(user: User, db: State) -> Me {
 // The first admin needs this, since they start out as "Admin".
 export mutation rename(_: User, edit db: State, edit tx: Tx, name: Edit<UserName>) -> UserName {
   new_name = name.over(own_name(db, tx.user_id))
-  db.names.put(tx.user_id, new_name)
+  names.set(edit db, tx.user_id, new_name)
   new_name
 }
 
@@ -48,7 +49,7 @@ export mutation join(
   if not anyone_may_join { fail calls.forbidden("You need an invitation to join.") }
   account_mail.check_can_send()
   backend.sign_up_with_code(edit session, email, password, code, database, (draft, user) => {
-    draft.state.names.insert(user.id, name)
+    names.set(edit draft.state, user.id, name)
   })
 }
 

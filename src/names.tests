@@ -1,13 +1,15 @@
 import calls { Edit }
-import server/scenarios { TestClient }
-import ./account
+import tasks
+import test_tabs
+import server/scenarios { TestClient, kill, start }
+import ./account { signed_in }
 import ./main { play }
 import ./office { ask, post, room_of, staffed }
 import ./people
 
 with scenarios
 
-fn rename(person: TestClient, name: account.UserName) {
+fn rename(person: TestClient, name: UserName) {
   _ = person.send(Server.account.rename(Edit.of(person.send(Server.account.me()).name, name)))
 }
 
@@ -32,5 +34,40 @@ test "a lead can't invite someone under a colleague's name" {
 test "nobody can post with no name on show" {
   play(() => {
     expect rename(staffed().ann, "\u{200e}") fails e and e.message.contains("Enter a name")
+  })
+}
+
+test "your own name is yours to respell, and the form says when one is taken" with test_tabs {
+  play(() => {
+    tab = staffed().ann.open_tab("/account")
+    tab.type("Your name", "Bo")
+    tab.click("Change name")
+    expect tab.is_visible("A colleague already has that name. Add a surname or an initial.")
+    tab.type("Your name", "ANN")
+    tab.click("Change name")
+    expect tab.is_visible("Your name has been changed.")
+  })
+}
+
+test "of two people who take a name at the same moment, just one gets it" {
+  play(() => {
+    office = staffed()
+    rivals = [(copy office.ann, "Ann"), (copy office.bo, "Bo")]
+    simulate(only: [], () => {
+      statuses = tasks.map_index(2, i => {
+        rivals[i].0.post_call(Server.account.rename(Edit.of(UserName(rivals[i].1), "Sam"))).status()
+      })
+
+      expect statuses.sorted() == [200, 400]
+    })
+  })
+}
+
+test "an admin who is added to recover the office gets a name of their own" {
+  play(() => {
+    _ = signed_in("admin")
+    kill()
+    start(["ADMIN_EMAIL=second@example.com"])
+    expect signed_in("second").send(Server.account.me()).name == "Admin 2"
   })
 }
