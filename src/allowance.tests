@@ -1,0 +1,61 @@
+import calls { Seen }
+import server/scenarios { Reply, kill, start, wait }
+import ../share/terms { Percent }
+import ./account { signed_in }
+import ./forecasts
+import ./main { play }
+import ./office { Office, ask, hour, post, room_of, say, snow, staffed }
+import ./people
+import ./posts
+import ./questions
+
+with scenarios
+
+// Each call that someone could go on making, and that adds to what's saved.
+type Repeatable = posting | revising | asking | correcting | inviting
+
+// Has Lee make that call, which he has made `count` times before.
+fn repeat(office: Office, kind: Repeatable, count: Int, open: Text, settled: Text) -> Reply {
+  lee = office.lee
+  match kind {
+    :posting => lee.post_call(Server.posts.add(open, none, "Colder."))
+    :revising => lee.post_call(Server.forecasts.revise(open, Seen.of(count), 1, Percent(count % 2)))
+    :asking => lee.post_call(Server.questions.ask(snow, hour(99), false))
+    :correcting =>
+      lee.post_call(Server.questions.settle(settled, Seen.of(count), :yes, "{count} mm"))
+    :inviting =>
+      lee.post_call(Server.people.invite("Guest {count}", "guest{count}@example.com", :forecaster))
+  }
+}
+
+// The busiest shift that we can imagine has a save every minute and a half, for twelve hours.
+test "one person can save 500 changes a day, of any mix of kinds, and no more" {
+  set_time_limit(5m)
+  play(() => {
+    office = staffed()
+    (open, settled) = (ask(office.lee, cutoff: hour(99)), ask(office.lee))
+    say(office.lee, open, 50)
+    _ = post(office.bo, open, "Wetter.")
+    wait(24h)
+
+    kinds = each(Repeatable.all.map(kind => List.filled(1, kind)) + [copy Repeatable.all])
+    for turn in 0..500 {
+      expect repeat(office, kinds[turn % kinds.size], turn / kinds.size, open, settled).status()
+        == 200
+    }
+
+    kill()
+    start([])
+    for kind in kinds {
+      expect repeat(office, kind, 500 / kinds.size, open, settled).contains("the most for one day")
+    }
+
+    // He can still sign in and read, nobody else is held up, and tomorrow is a new day.
+    expect room_of(signed_in("Lee"), open).forecasters.size == 1
+    _ = post(office.ann, open, "Slow down.")
+    wait(15h)
+    for kind in kinds {
+      expect repeat(office, kind, 500 / kinds.size, open, settled).status() == 200
+    }
+  })
+}
