@@ -52,5 +52,6 @@
 - Of the best posts in the standings, those that tie are listed with the most recently settled question first. People who tie are listed by name.
 - A question belongs to a period of the standings by when its outcome was first recorded.
 - A question can have 160 characters, what counts as a yes 1,000, a post 4,000 and an observation 500.
+- One person can save 500 changes in a day, counted from midnight UTC. Posts, numbers, changes to questions and names all count, and so do invitations. Signing in, giving a role and disabling someone don't.
 - Someone who has been disabled keeps their posts, numbers and points.
 - An invitation can be withdrawn until it's accepted, which ends its link and frees the address. Only an admin can withdraw one to be a lead or an admin.

@@ -46,7 +46,7 @@ These go by the server's clock. If that's set back across a cutoff, the question
 A question's numbers and posts are hidden from just the people whom NOTES.md names, and the compiler checks that no query can read one except through that decision. For those people, the question's screen and its card on the board are the same whatever the numbers and posts are, and so are the refusals if they try to post or revise. The proof says nothing of timing, and leaves the other replies to a test.
 
 ## What's checked as it runs
-A change is refused if it would leave an account without a name, or let someone rename a colleague who has accepted their invitation. That isn't proved.
+A change is refused if it would leave an account without a name, or let someone rename a colleague who has accepted their invitation. So is one that would take someone past a day's allowance of changes, even if its call would otherwise be accepted. Neither is proved.
 
 ## What's only tested
 - Brier scores, the best posts in the standings, the board and the archive, and people's names wherever they're shown. A test plays random seasons of some twenty questions against the server and a plain model, and compares what they say.

@@ -1,4 +1,6 @@
 import calls { Seen }
+import tasks
+import test_tabs
 import server/scenarios { Reply, kill, start, wait }
 import ../share/terms { Percent }
 import ./account { signed_in }
@@ -57,5 +59,33 @@ test "one person can save 500 changes a day, of any mix of kinds, and no more" {
     for kind in kinds {
       expect repeat(office, kind, 500 / kinds.size, open, settled).status() == 200
     }
+  })
+}
+
+test "a post that's over the limit is explained, and what was typed stays" with test_tabs {
+  play(() => {
+    office = staffed()
+    id = ask(office.lee)
+    for _ in 0..500 { _ = post(office.bo, id, "Colder.") }
+    other = ask(office.lee, title: "Fog?")
+    tab = office.bo.open_tab("/questions/{other}")
+    tab.type("Make your case", "One more thing.")
+    tab.click("Post")
+    expect tab.is_visible(
+      "You've saved 500 changes today, which is the most for one day. You can go on after midnight UTC."
+    )
+    expect tab.value("Make your case") == "One more thing."
+      and tab.count(test_tabs.css(".post")) == 0
+  })
+}
+
+test "of several posts that race for the last of a day's allowance, just one is saved" {
+  play(() => {
+    office = staffed()
+    id = ask(office.lee)
+    for _ in 0..499 { _ = post(office.bo, id, "Colder.") }
+    statuses =
+      tasks.map_index(3, _ => office.bo.post_call(Server.posts.add(id, none, "Me!")).status())
+    expect statuses.sorted() == [200, 409, 409]
   })
 }

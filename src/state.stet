@@ -5,6 +5,7 @@ import server/private_rows { Private }
 import server/saved_state
 import server/store
 import ../share/terms { PostText }
+import ./allowance { Usage }
 import ./credit
 import ./path { Path }
 import ./question { Question }
@@ -59,6 +60,9 @@ pub type State {
 
   // By question and number, and private in the same way.
   pub posts: store.Table<(Text, Int), Private<Post>> = store.Table(),
+
+  // by user id
+  pub usage: store.Table<Text, Usage> = store.Table(),
 }
 
 pub State is store.Tables
@@ -81,13 +85,25 @@ pub State is saved_state.Stored {
   keeps_jobs = true
   staff_role = Role.lead.rank()  // The lowest rank for an export that takes `Staff`.
 
+  fn add_to_change(before: State, edit after: State, edit tx: saved_state.Tx) {
+    allowance.count_change(before, edit after, tx.user_id, tx.now)
+  }
+
   // This runs after every change, whichever mutation, job or sign-up made it. If a rule is broken,
   // nothing is saved, and `stet prove` shows that no mutation ever breaks a `keeps_rule`.
   // rules.stet spells each out, and state.tests breaks each on purpose.
   fn rules(before: State, after: State, edit tx: saved_state.Tx) {
-    // A new table won't compile until it's listed here, which is a reminder to give it a rule.
-    State { names: _, questions: _, paths: _, posts: _ } = after
+    // A new table won't compile until it's listed here, which is a reminder to give it a rule,
+    // and to have `allowance.count_change` look at it.
+    State { names: _, questions: _, paths: _, posts: _, usage: _ } = after
     change = rules.Change { before, after, user_id: tx.user_id, role: tx.role, now: tx.now }
+
+    // This one has a message, since it does the refusing for every mutation.
+    tx.guard_rule(
+      "nobody saves more than a day's allowance",
+      allowance.is_kept(before, after),
+      message: "You've saved 500 changes today, which is the most for one day. You can go on after midnight UTC.",
+    )
 
     own_names = tx.keeps_rule("only a lead can set someone else's name", change.names_are_own())
     proved require own_names

@@ -32,8 +32,6 @@ async function withServer(run) {
       await sleep(100);
     }
 
-    const signedIn = await post("account/sign_in", login);
-    cookie = signedIn.headers.getSetCookie().map((line) => line.split(";")[0]).join("; ");
     return await run();
   } finally {
     server.kill();
@@ -61,6 +59,9 @@ async function openScreens(id, postCount) {
 }
 
 const [id, postCount] = await withServer(async () => {
+  const signedIn = await post("account/sign_in", login);
+  cookie = signedIn.headers.getSetCookie().map((line) => line.split(";")[0]).join("; ");
+
   const wording = { title: "Snow by Friday?", criteria: "" };
   const cutoff = new Date(Date.now() + 3_600_000).toISOString();
   const id = await call("questions/ask", { wording, cutoff, is_blind: false });
