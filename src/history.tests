@@ -1,0 +1,53 @@
+// An office's history only grows, and one request has much less memory than the store.
+import tasks
+import server/backend { fake_user }
+import server/private_rows { Private }
+import ../share/terms { Outcome, Percent }
+import ./office { hour, snow }
+import ./path { path_of }
+import ./question { Question, Verdict }
+import ./standings
+import ./state { Post, State }
+
+// Adds a question with that many of the longest posts. Bo wrote them, and each has moved Ann.
+fn add_question(edit db: State, post_count: Int, outcome: Outcome?) {
+  id = "question {db.questions.size()}"
+  var question = Question {
+    wording: snow,
+    asker_id: "lee",
+    asked_at: hour(0),
+    cutoff: hour(99),
+    is_blind: false,
+  }
+
+  if outcome is some(known) {
+    question.verdicts.push(Verdict {
+      outcome: known,
+      observation: "",
+      lead_id: "lee",
+      at: hour(99),
+    })
+  }
+
+  db.questions.insert(id, question)
+  for number in 1..=post_count {
+    post = Post { number, author_id: "bo", text: "🌨".repeat(4_000), reply_to: none, at: hour(0) }
+    db.posts.insert((id, number), Private(id, post))
+  }
+
+  path = path_of("ann", 0, List.filled_by(post_count, i => (Percent(i + 1), i + 1)))
+  db.paths.insert((id, "ann"), Private(id, path))
+}
+
+// Enough for a few threads of twenty posts, at 16 KB each.
+const request_limits = tasks.Limits { memory: 4 << 20 }
+
+test "the standings open when the threads together are larger than a request's memory" {
+  var db = State {}
+  for _ in 0..50 { add_question(edit db, 20, :yes) }
+  shown = tasks.isolated(
+    limits: request_limits,
+    () => standings.get(fake_user("ann"), hour(100), db, :all_time),
+  )
+  expect shown.people.map(it => (it.id, it.net)) == [("bo", 1_000), ("ann", 0)]
+}
