@@ -2,7 +2,8 @@
 import tasks
 import server/backend { fake_user }
 import server/private_rows { Private }
-import ../share/terms { Outcome, Percent }
+import ../share/terms { Outcome, Percent, Period }
+import ./board
 import ./office { hour, snow }
 import ./path { path_of }
 import ./question { Question, Verdict }
@@ -50,4 +51,27 @@ test "the standings open when the threads together are larger than a request's m
     () => standings.get(fake_user("ann"), hour(100), db, :all_time),
   )
   expect shown.people.map(it => (it.id, it.net)) == [("bo", 1_000), ("ann", 0)]
+}
+
+type Length = Int where 0 <= it <= 20
+
+test "no screen that lists questions needs more than a few threads in memory" (
+  post_counts: (Length, Length),
+  outcomes: (Outcome?, Outcome?),
+) {
+  var db = State {}
+  for _ in 0..25 {
+    add_question(edit db, post_counts.0, outcomes.0)
+    add_question(edit db, post_counts.1, outcomes.1)
+  }
+
+  (ann, now) = (fake_user("ann"), hour(100))
+  unsettled_count = tasks.isolated(limits: request_limits, () => {
+    for period in Period.all { _ = standings.get(ann, now, db, period) }
+    board.get(ann, now, db).unsettled.size
+  })
+
+  expect unsettled_count
+      + tasks.isolated(limits: request_limits, () => board.archive(ann, now, db)).size
+    == 50
 }
