@@ -52,6 +52,7 @@ A change is refused if it would leave an account without a name, or let someone 
 - Brier scores, the best posts in the standings, the board and the archive, and people's names wherever they're shown. A test plays random seasons of some twenty questions against the server and a plain model, and compares what they say.
 - That a refusal says why, and that no sequence of calls panics.
 - That no other reply gives away a blind question's numbers and posts, or an email address. A test changes the secret, and compares all that outsiders are sent.
+- Size. A script floods the built server with the largest posts, and a test checks that no list of questions holds more than a few threads in memory. The standings still keep every revision of their period. With twelve people and 36 revisions on each, 4,400 questions took 0.4 s and 38 MB, out of the 256 MB that a request may use.
 - Everything on the page, including the chart.
 - Accounts, invitations and roles, people acting at once, lost replies, crashes and restarts.
 

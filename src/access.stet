@@ -107,41 +107,30 @@ spec fn are_rows_of<K: store.SavedKey, T: Copy + Owned + Equal>(
     }
 }
 
-// The most recently settled comes first. Nothing about them is hidden.
-pub fn settled_debates(
+// The most recently settled comes first. Read their debates one at a time, since together they may
+// not fit in a request's memory.
+pub fn settled_ids(
   db: State,
-  user: User,
-  now: Moment,
   since: Moment = Moment.epoch(),
   limit: Int = system.no_limit,
-) -> List<Debate> {
-  claim succeeds and every debate in result {
-    is_as_saved(debate, db) and is_settled_since(db, debate.id, since)
-  }
-
-  claim if succeeds and result.size < limit {
+) -> List<Text> {
+  claim every id in result { is_settled_since(db, id, since) }
+  claim if result.size < limit {
     every id: Text {
-      if is_settled_since(db, id, since) { result.any(it => it.id == id) }
+      if is_settled_since(db, id, since) { result.has(id) }
     }
   }
 
-  ids = db.questions.all_by(it => it.settled).from(since).reversed().limit(limit).keys()
-  prove every id in ids { is_settled_since(db, id, since) }
-  prove if ids.size < limit {
-    every id: Text {
-      if is_settled_since(db, id, since) { ids.has(id) }
-    }
-  }
+  db.questions.all_by(it => it.settled).from(since).reversed().limit(limit).keys()
+}
 
-  var debates = List<Debate>()
-  for done, id in ids {
-    invariant debates.size == done
-    invariant every i, debate in debates { debate.id == ids[i] and is_as_saved(debate, db) }
+// Returns none unless that question has been settled, and then nothing about it is hidden.
+pub fn settled_debate(db: State, user: User, now: Moment, id: Str) -> Debate? {
+  claim (result is none) == (db.questions.row(id)?.verdicts.first() is none)
+  claim if result is some(debate) { debate.id == id and is_as_saved(debate, db) }
 
-    debates.push(read_debate(db, user, now, id) else panic("nothing settled is hidden"))
-  }
-
-  debates
+  _ = try db.questions.get(id)?.settled_at()
+  read_debate(db, user, now, id) catch _ { panic("the question was just found") }
 }
 
 // A question counts from when its outcome was first recorded.

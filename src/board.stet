@@ -41,13 +41,13 @@ const settled_on_board = 5
 export query get(user: User, now: Now, db: State) -> Board {
   Board {
     unsettled: access.unsettled_ids(db).map(id => show_card(db, user, now, id)),
-    settled: access.settled_debates(db, user, now, limit: settled_on_board)
-      .map(it => show_settled(db, user, it)),
+    settled: access.settled_ids(db, limit: settled_on_board)
+      .map(id => show_settled(db, user, now, id)),
   }
 }
 
 export query archive(user: User, now: Now, db: State) -> List<SettledQuestion> {
-  access.settled_debates(db, user, now).map(it => show_settled(db, user, it))
+  access.settled_ids(db).map(id => show_settled(db, user, now, id))
 }
 
 pub fn show_card(db: State, user: User, now: Moment, id: Str) -> Card {
@@ -75,7 +75,8 @@ fn show_glimpse(user: User, debate: Debate) -> Glimpse {
   }
 }
 
-fn show_settled(db: State, user: User, debate: Debate) -> SettledQuestion {
+fn show_settled(db: State, user: User, now: Moment, id: Str) -> SettledQuestion {
+  debate = access.settled_debate(db, user, now, id) else panic("it's settled")
   SettledQuestion {
     id: debate.id,
     title: debate.question.wording.title,

@@ -48,48 +48,62 @@ data Credit { author_id: Text, forecaster_id: Text, points: Int }
 // One forecaster's path on one question, and the truth that it's judged by.
 data Attempt { path: Path, truth: Percent }
 
+// What's kept of each debate once it has been read, which leaves out the text of its posts.
+data Totals {
+  question_count: Int = 0,
+  credits: List<Credit> = [],
+  attempts: List<Attempt> = [],
+  best_posts: List<RankedPost> = [],
+}
+
 const best_post_count = 5
 
 export query get(user: User, now: Now, db: State, period: Period) -> Standings {
   spec start = if period.length is some(length) { now - length } else { Moment.epoch() }
-  claim succeeds
-    and are_standings_of(result, access.settled_debates(db, user, now, since: start), user.id)
+  spec debates = debates_of(db, user, now, access.settled_ids(db, since: start))
+  claim succeeds and are_standings_of(result, debates, user.id)
   claim succeeds and add_up(result, user.id)
 
   since = period.length.map(length => now - length) else Moment.epoch()
-  work_out(db, user.id, access.settled_debates(db, user, now, since: since))
+  work_out(db, user, now, access.settled_ids(db, since: since))
 }
 
-// A question that was called off adds nothing to any of these.
-fn work_out(db: State, user_id: Str, debates: [Debate]) -> Standings {
-  claim are_standings_of(result, debates, user_id)
-  claim add_up(result, user_id)
+fn work_out(db: State, user: User, now: Moment, ids: [Text]) -> Standings {
+  spec debates = debates_of(db, user, now, ids)
+  claim are_standings_of(result, debates, user.id)
+  claim add_up(result, user.id)
 
-  (credits, attempts) = (all_credits(debates), all_attempts(debates))
-  proof credits_add_up(debates, user_id)
+  Totals { question_count, credits, attempts, best_posts } = gather(db, user, now, ids)
+  proof credits_add_up(debates, user.id)
   Standings {
-    question_count: debates.count(it => it.question.truth() is not none),
+    question_count,
     people: rank_people(db, credits, attempts),
-    best_posts: best_posts(db, debates),
-    moved_me: influences(db, credits.filter(it => it.forecaster_id == user_id), it => it.author_id),
+    best_posts,
+    moved_me: influences(db, credits.filter(it => it.forecaster_id == user.id), it => it.author_id),
     moved_by_me: influences(
       db,
-      credits.filter(it => it.author_id == user_id),
+      credits.filter(it => it.author_id == user.id),
       it => it.forecaster_id,
     ),
   }
 }
 
-fn all_credits(debates: [Debate]) -> List<Credit> {
-  claim is_permutation(result, debates.flat_map(it => credits_of(it)))
+// A question that was called off adds nothing.
+fn gather(db: State, user: User, now: Moment, ids: [Text]) -> Totals {
+  claim are_totals_of(result, debates_of(db, user, now, ids))
 
-  debates.flat_map(credits_in)
-}
+  var totals = Totals {}
+  for done, id in ids {
+    invariant are_totals_of(totals, debates_of(db, user, now, ids[..done]))
 
-fn all_attempts(debates: [Debate]) -> List<Attempt> {
-  claim identical(result, debates.flat_map(it => attempts_of(it)))
+    debate = access.settled_debate(db, user, now, id) else panic("it's settled")
+    if debate.question.truth() is not none { totals.question_count += 1 }
+    totals.credits.append(credits_in(debate))
+    totals.attempts.append(attempts_in(debate))
+    totals.best_posts = best_of(totals.best_posts + ranking.of_posts(db, debate))
+  }
 
-  debates.flat_map(attempts_in)
+  totals
 }
 
 fn credits_in(debate: Debate) -> List<Credit> {
@@ -212,9 +226,9 @@ fn show_standing(db: State, id: Str, tally: Tally, nets: [Int], attempts: [Attem
   }
 }
 
-// Only posts that helped. Their places are among the whole period's.
-fn best_posts(db: State, debates: [Debate]) -> List<RankedPost> {
-  var posts = debates.flat_map(it => ranking.of_posts(db, it)).filter(post => post.net > 0)
+// Only posts that helped, with their places among these. Those that tie keep their order.
+fn best_of(ranked: [RankedPost]) -> List<RankedPost> {
+  var posts = ranked.filter(post => post.net > 0)
   posts.sort_by(post => -post.net)
   posts.truncate(best_post_count)
   nets = posts.map(post => post.net)

@@ -1,6 +1,18 @@
 // What the standings have to be, which standings.stet claims that they are.
 part of standings
 
+spec fn debates_of(db: State, user: User, now: Moment, ids: [Text]) -> [Debate] {
+  claim every debate in result { access.is_as_saved(debate, db) and ids.has(debate.id) }
+
+  ids.filter_map(id => access.settled_debate(db, user, now, id))
+}
+
+spec fn are_totals_of(totals: Totals, debates: [Debate]) -> Bool {
+  totals.question_count == debates.count(it => credit.truth_of(it.question) is not none)
+    and is_permutation(totals.credits, debates.flat_map(it => credits_of(it)))
+    and identical(totals.attempts, debates.flat_map(it => attempts_of(it)))
+}
+
 spec fn are_standings_of(shown: Standings, debates: [Debate], user_id: Str) -> Bool {
   credits = debates.flat_map(it => credits_of(it))
   attempts = debates.flat_map(it => attempts_of(it))
