@@ -80,6 +80,8 @@ export query get(user: User, now: Now, db: State, id: Text) -> QuestionPage {
     access.read_debate(db, user, now, id) is some(debate) and shows_debate(room, debate)
   }
 
+  claim if succeeds and result.room is some(room) { has_medians(room) }
+
   question = access.question(db, id)
   QuestionPage {
     id,
@@ -101,8 +103,7 @@ fn show_verdict(db: State, saved: Verdict) -> ShownVerdict {
 
 fn show_room(db: State, user: User, debate: Debate) -> Room {
   claim shows_debate(result, debate)
-  claim result.median == path.median(result.forecasters.map(it => it.last))
-  claim result.first_median == path.median(result.forecasters.map(it => it.first))
+  claim has_medians(result)
 
   in_order = debate.moves()
   moves = in_order.map(move => show_move(db, debate, move))
@@ -112,8 +113,11 @@ fn show_room(db: State, user: User, debate: Debate) -> Room {
     filtering_finds_moves(moves, in_order, post.number, debate)
   }
 
+  forecasters = debate.paths.map(it => show_path(db, user, debate, it))
+  prove identical(forecasters.map(it => it.last), debate.paths.map(it => it.last()))
+  prove identical(forecasters.map(it => it.first), debate.paths.map(it => it.first))
   Room {
-    forecasters: debate.paths.map(it => show_path(db, user, debate, it)),
+    forecasters,
     median: debate.median(),
     first_median: debate.first_median(),
     posts: debate.posts.map(post => show_post(db, user, debate, moves, post)),

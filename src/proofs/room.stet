@@ -11,6 +11,11 @@ spec fn shows_debate(room: Room, debate: Debate) -> Bool {
     and ranking.is_ranking_of(room.ranking, debate)
 }
 
+spec fn has_medians(room: Room) -> Bool {
+  room.median == path.median(room.forecasters.map(it => it.last))
+    and room.first_median == path.median(room.forecasters.map(it => it.first))
+}
+
 spec fn shows_post(shown: ShownPost, saved: Post, debate: Debate) -> Bool {
   (shown.number, shown.author_id, shown.text) == (saved.number, saved.author_id, saved.text)
     and shown.is_late == credit.is_late(saved, debate.question)
