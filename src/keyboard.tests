@@ -1,0 +1,31 @@
+// Whatever a pointer can find out, a keyboard can too.
+import test_tabs { BrowserTab, css, role }
+import server/scenarios { wait }
+import ./main { play }
+import ./office { debated, settle, staffed }
+
+with scenarios, test_tabs
+
+// The tooltips that someone sees as they press Tab through the screen.
+fn tips_by_keyboard(tab: BrowserTab) -> List<Text> {
+  var tips = List<Text>()
+  for _ in 0..60 {
+    tab.press("tab")
+    wait(500ms)
+    tips.append(tab.texts(role(:tooltip)))
+  }
+
+  tips
+}
+
+test "a keyboard finds a person's points each way, and when a number or a post was given" {
+  play(() => {
+    office = staffed()
+    id = debated(office)
+    settle(office.lee, id, :yes)
+    expect tips_by_keyboard(office.ann.open_tab("/standings")).has("15 toward the truth, 10 away")
+    tips = tips_by_keyboard(office.ann.open_tab("/questions/{id}"))
+    expect tips.any(it => it.starts_with("Bo began at 70% on Mon, Mar 1, 9:00"))
+    expect tips.any(it => it.starts_with("Written on Mon, Mar 1, 9:00"))
+  })
+}
