@@ -2,7 +2,7 @@
 import test_tabs { BrowserTab, css, role }
 import server/scenarios { wait }
 import ./main { play }
-import ./office { debated, settle, staffed }
+import ./office { debated, hour, settle, staffed }
 
 with scenarios, test_tabs
 
@@ -27,5 +27,17 @@ test "a keyboard finds a person's points each way, and when a number or a post w
     tips = tips_by_keyboard(office.ann.open_tab("/questions/{id}"))
     expect tips.any(it => it.starts_with("Bo began at 70% on Mon, Mar 1, 9:00"))
     expect tips.any(it => it.starts_with("Written on Mon, Mar 1, 9:00"))
+  })
+}
+
+test "on every screen, Tab reaches everything that has a tooltip" {
+  play(() => {
+    office = staffed()
+    (settled, open) = (debated(office), debated(office, cutoff: hour(9)))
+    settle(office.lee, settled, :yes)
+    screens: List<Text> = ["/", "/standings", "/archive", "/people", "/ask", "/account"]
+    tab = office.lee.open_tab(each(screens + ["/questions/{settled}", "/questions/{open}"]))
+    expect tab.count(css("[data-tip]"))
+      == tab.count(css("a[data-tip], button[data-tip], [data-tip][tabindex='0']"))
   })
 }
