@@ -81,6 +81,7 @@ view Line(forecaster: Forecaster, axis: Axis) {
   <span
     class="start"
     role="img"
+    tabindex="0"
     aria-label={began}
     data-tip="{began} on {day_and_time(forecaster.began_at)}"
     style.left="{axis.x(forecaster.began_at)}%"

@@ -20,7 +20,7 @@ pub view Points(points: Int) {
 pub view PullBar(toward: Int, away: Int, scale: Int) {
   summary = "{toward} toward the truth, {away} away"
 
-  <div class="pull" role="img" aria-label={summary} data-tip={summary}>
+  <div class="pull" role="img" tabindex="0" aria-label={summary} data-tip={summary}>
     <div><span class="away" style.width="{away * 100 / max(scale, 1)}%"></span></div>
     <div><span class="toward" style.width="{toward * 100 / max(scale, 1)}%"></span></div>
   </div>

@@ -5,6 +5,7 @@ import widgets/relative_time { RelativeTime }
 import ../../share/excerpts { excerpt }
 import ../../src/posts
 import ../../src/room { Room, ShownMove, ShownPost }
+import ./clock { day_and_time }
 import ./figures { Points }
 
 pub view Thread(question_id: Text, room: Room, is_open: Bool, may_revise: Bool, on.credit: Int) {
@@ -44,13 +45,17 @@ view PostCard(post: ShownPost, parent: ShownPost?, may_credit: Bool, on.credit, 
       <Avatar name={post.author}/>
       <strong>{post.author}</strong>
       if post.author_percent is some(percent) {
-        <span class="badge" data-tip="Their number when they wrote this">"at {percent}%"</span>
+        <span class="badge" tabindex="0" data-tip="Their number when they wrote this">
+          "at {percent}%"
+        </span>
       }
       if post.is_late { <span class="badge warning">"After the cutoff"</span> }
       <small class="muted end">
         <RelativeTime at={post.at} is_past={true}/>
         " · "
-        <a href="#post-{post.number}">"#{post.number}"</a>
+        <a href="#post-{post.number}" data-tip="Written on {day_and_time(post.at)}">
+          "#{post.number}"
+        </a>
       </small>
     </header>
     if parent is some(quoted) { <Quote post={quoted}/> }
