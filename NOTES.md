@@ -1,11 +1,17 @@
 # Notes
 
 ## Open questions about the spec
+The first four let someone bend the scores, so the owner should settle them before a release.
+- **May one forecaster pile points onto a post?** Someone who expects snow can go to 0% while crediting one post, back to 100% while crediting another, and repeat. Five rounds gave one post 500 points and took 455 from the other. Their own credits still add up, as the brief asks. Every move is shown with its forecaster's name, and nothing else prevents it. The alternative is to limit each person's revisions on a question, or the points that they can give one post.
+- **May a lead credit their own post, through a second account?** The brief says that nobody can, but a lead can invite another address of their own, and nothing can tell. The alternative is that only admins invite, or that a lead's posts earn nothing from people whom they invited.
+- **May a lead forecast on a question that they will settle?** We let them, since a shift lead is a forecaster too. They can revise once they've seen the weather begin and only then close it, move its cutoff, or call it off. Each record of an outcome shows who made it. The alternative is that another lead has to do those things.
+- **Should a blind start bind whoever posed the question?** They can read everyone's numbers and then give a first number, which is scored like the blind ones. The alternative is to hide it from them too, and then they couldn't write an opening post without giving a number.
 - **What if the weather moved someone, and not a post?** The brief says that every change names a colleague's post, so a forecaster who has only seen a new model run can't revise until a colleague has written something to credit. We kept to that.
 - **What if the weather arrives before the cutoff?** A lead can record the outcome early, which ends the forecasting at that moment. Numbers that changed between the first snowflake and the record still count, since dropping them would change people's last numbers.
 - **What if the server's clock is set back across a cutoff?** We go by the clock, since it may have been fast, so the question is open again until the cutoff comes round. That's the one way in which a closed question can reopen, and by then everyone may have read a blind one. Close now or a recorded outcome keeps it closed, and a late post still earns no credit. The alternative is to close it for good the first time that the clock passes its cutoff, and then a clock that jumped ahead would end every open question.
-- **Can friends inflate a post?** Someone can go down while crediting one post, and back up while crediting another. Their own credits still add up, but the two posts gain and lose the same amount. Every move is shown with its forecaster's name, and nothing else prevents it.
-- **May a lead forecast on a question that they will settle?** We let them, since a shift lead is a forecaster too. Each record of an outcome shows who made it.
+- **May a question be reworded once it has a post?** It may until it has a number, so a post can end up under a question that it didn't answer, and it can't be edited. The alternative is to fix the wording at the first post.
+- **Should names be left to their owners?** Nobody can take a colleague's name, so two people who really share one need an initial. A look-alike from another alphabet still gets through. The alternative is that only a lead can change a name.
+- **Is 500 changes a day the right allowance?** The brief has no limit, but with none, one account could stop the board for good in seconds. With it, an account can add 8 MB a day, so about three weeks of that in one thread would do the same. A lead has that long to disable them. The alternative is to let an admin hide posts.
 
 ## Rules that must always hold
 
@@ -53,5 +59,6 @@
 - A question belongs to a period of the standings by when its outcome was first recorded.
 - A question can have 160 characters, what counts as a yes 1,000, a post 4,000 and an observation 500.
 - One person can save 500 changes in a day, counted from midnight UTC. Posts, numbers, changes to questions and names all count, and so do invitations. Signing in, giving a role and disabling someone don't.
+- An admin whom the settings add is called Admin, or Admin 2 and so on if that's taken, until they change it.
 - Someone who has been disabled keeps their posts, numbers and points.
 - An invitation can be withdrawn until it's accepted, which ends its link and frees the address. Only an admin can withdraw one to be a lead or an admin.

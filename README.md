@@ -12,7 +12,7 @@ It's written in Stet, and its tests need Node 22.15 or later.
 Open http://127.0.0.1:8080, sign in with those, and invite your shift leads and forecasters under People. `stet run` prints each invitation's link instead of mailing it. The server also starts with no settings, but accounts are by invitation only, so nobody can sign in until there's an admin. Admins can demote or disable each other.
 
     stet prove             # proves the claims
-    stet test --scripts    # runs the tests, and opens the built server's page in Chromium
+    stet test --scripts    # runs the tests, floods the built server, and opens its page in Chromium
     stet accept            # records the saved types, after they change
 
 ## What's proved
@@ -27,13 +27,13 @@ No call to the server can do any of these. They're also checked before each chan
 - Edit or remove an earlier number, a post or a recorded outcome, or remove a question.
 - Move a cutoff that has passed, set one in the past, or reword a question that has a number or has closed.
 - Add or lift a question's blind start, or change who posed it.
-- Give someone a name that's invisible, or that a colleague has. When two names count as the same is only tested, and letters from another alphabet that merely look alike aren't caught.
+- Give someone a name that's invisible, or that a colleague has. Which names count as invisible, or as the same, is only tested. Characters that merely look alike, such as a Latin and a Cyrillic o, aren't caught.
 - Pose, change or settle a question, or set someone else's name, unless the caller is a lead or an admin.
 
 These go by the server's clock. If that's set back across a cutoff, the question is open again until the cutoff comes round, unless a lead has closed it or recorded its outcome. They're rules about changes, so nothing checks rows that were saved some other way.
 
 ### What a call does
-- Giving a number, revising, posting, and posing, editing, closing and settling a question are each accepted just when the rules in NOTES.md allow it, and save what was asked for. So a revision credits the very post that was named. Refusing an edit from a screen that's behind is only tested.
+- Giving a number, revising, posting, and posing, editing, closing and settling a question are each accepted just when the rules in NOTES.md allow it, apart from the day's allowance (below), and save what was asked for. So a revision credits the very post that was named. Refusing an edit from a screen that's behind is only tested.
 - Withdrawing an invitation removes that person's name, and nobody else's.
 
 ### The scoring, from the saved rows to the reply
@@ -43,7 +43,7 @@ These go by the server's clock. If that's set back across a cutoff, the question
 - **The standings** take in every question that was first settled in the period, and no other. Each person has the points of their own posts, their place, and the count and net gain of their own forecasts. The authors have between them all that the forecasters gained, and "Who moved you" adds up to what you gained. That no question is counted twice, and how long each period is, are only tested.
 
 ### A blind start
-A question's numbers and posts are hidden from just the people whom NOTES.md names, and the compiler checks that no query can read one except through that decision. For those people, the question's screen and its card on the board are the same whatever the numbers and posts are, and so are the refusals if they try to post or revise. The proof says nothing of timing, and leaves the other replies to a test.
+A question's numbers and posts are hidden from just the people whom NOTES.md names, and the compiler checks that no query can read one except through that decision. It doesn't check that a query asks about its own caller. For those people, the question's screen and its card on the board are the same whatever the numbers and posts are, and so are the refusals if they try to post or revise. The proof says nothing of timing, and leaves the other replies to a test.
 
 ## What's checked as it runs
 A change is refused if it would leave an account without a name, or let someone rename a colleague who has accepted their invitation. So is one that would take someone past a day's allowance of changes, even if its call would otherwise be accepted. Neither is proved.
@@ -56,7 +56,7 @@ A change is refused if it would leave an account without a name, or let someone 
 - Everything on the page, including the chart.
 - Accounts, invitations and roles, people acting at once, lost replies, crashes and restarts.
 
-Nothing can tell that two accounts belong to one person, so that's up to the leads who invite them.
+Nothing can tell that two accounts belong to one person, so that's up to the leads who invite them. The rule against crediting your own post is about accounts.
 
 ## Finding your way
 - src/ is the server. Start at state.stet and rules.stet for what's saved, access.stet for who may see it, and path.stet and scoring.stet for the points.
