@@ -1,0 +1,169 @@
+// One forecaster can credit one post with 100 points either way, and no more.
+import calls { Seen }
+import test_tabs { css }
+import server/backend { fake_user }
+import server/private_rows { Private }
+import server/saved_state
+import server/scenarios
+import ../share/terms { Percent }
+import ./forecasts
+import ./main { play }
+import ./office { Office, ask, hour, post, revise, room_of, say, settle, snow, staffed }
+import ./path { path_of }
+import ./question { Question, Verdict }
+import ./room { Room }
+import ./standings
+import ./state { Post, State }
+
+// Bo writes post 1, and Cy post 2.
+fn open_thread(office: Office) -> Text {
+  id = ask(office.lee)
+  _ = post(office.bo, id, "Plenty cold.")
+  _ = post(office.cy, id, "Too warm.")
+  id
+}
+
+// Ann goes from 50 to 0 to 100, which leaves post 1 at its limit.
+fn swing(office: Office) -> Text {
+  id = open_thread(office)
+  say(office.ann, id, 50)
+  revise(office.ann, id, 0, crediting: 2)
+  revise(office.ann, id, 100, crediting: 1)
+  id
+}
+
+fn too_far(how_far: Str) -> Text {
+  "That post would then have moved you {how_far} points in all. The most for one post is 100 either way."
+}
+
+fn points_by_post(shown: Room) -> List<(Int, Int)> { shown.ranking.map(it => (it.number, it.net)) }
+
+test "a move is refused if it takes a post's total past 100, and exactly 100 is allowed"
+    with scenarios {
+  play(() => {
+    office = staffed()
+    id = swing(office)
+    before = room_of(office.ann, id)
+    expect revise(office.ann, id, 0, crediting: 2) fails e and e.message == too_far("down 150")
+    expect revise(office.ann, id, 49, crediting: 2) fails e and e.message == too_far("down 101")
+    expect room_of(office.ann, id) == before and before.forecasters[0].last == 100
+    revise(office.ann, id, 50, crediting: 2)
+    expect revise(office.ann, id, 51, crediting: 1) fails e and e.message == too_far("up 101")
+
+    settle(office.lee, id, :yes)
+    shown = room_of(office.ann, id)
+    expect points_by_post(shown) == [(1, 100), (2, -100)] and shown.forecasters[0].net == 0
+  })
+}
+
+test "the limit is for each post, and not for its author" with scenarios {
+  play(() => {
+    office = staffed()
+    id = swing(office)
+    revise(office.ann, id, 50, crediting: 2)
+    revise(office.ann, id, 100, crediting: post(office.bo, id, "Colder still."))
+
+    settle(office.lee, id, :yes)
+    shown = room_of(office.ann, id)
+    expect points_by_post(shown) == [(1, 100), (3, 50), (2, -100)]
+    expect shown.forecasters[0].net == 50
+    expect office.ann.send(Server.standings.get(:all_time)).people.map(it => (it.name, it.net))
+      == [("Bo", 150), ("Ann", 0), ("Cy", -100)]
+  })
+}
+
+test "moves up and down cancel out, and each forecaster has a total of their own" with scenarios {
+  play(() => {
+    office = staffed()
+    id = open_thread(office)
+    say(office.ann, id, 0)
+    for percent in [Percent(100), 0, 100] { revise(office.ann, id, percent, crediting: 1) }
+    say(office.cy, id, 20)
+    revise(office.cy, id, 90, crediting: 1)
+
+    settle(office.lee, id, :yes)
+    expect room_of(office.ann, id).ranking.map(it => (it.number, it.toward, it.away, it.net))
+      == [(1, 270, 100, 170)]
+  })
+}
+
+test "the dialog says why a move is too far, and keeps what was typed" with scenarios, test_tabs {
+  play(() => {
+    office = staffed()
+    id = swing(office)
+    tab = office.ann.open_tab("/questions/{id}")
+    tab.click("This moved me: #2")
+    tab.type("Your new number", "49")
+    tab.click("Move my number")
+    expect tab.has_text(css("dialog"), too_far("down 101"))
+    expect tab.value("Your new number") == "49" and tab.value("The post that moved you") == "2"
+    expect room_of(office.ann, id).forecasters[0].last == 100
+
+    tab.type("The post that moved you", "1")
+    tab.click("Move my number")
+    expect tab.count(css("dialog")) == 0
+    expect tab.texts(css("#post-1 .moves li")) == ["Ann 0% → 100%", "Ann 100% → 49%"]
+  })
+}
+
+// ## Revisions that were saved with no limit
+
+// An open question with two posts by Bo, on which Ann has saved these numbers.
+fn saved_with(first: Percent, steps: [(Percent, Int)]) -> State {
+  var db = State {}
+  db.questions.insert("snow", Question {
+    wording: snow,
+    asker_id: "lee",
+    asked_at: hour(0),
+    cutoff: hour(999),
+    is_blind: false,
+  })
+
+  for number in 1..=2 {
+    saved = Post { number, author_id: "bo", text: "Colder.", reply_to: none, at: hour(0) }
+    db.posts.insert(("snow", number), Private("snow", saved))
+  }
+
+  db.paths.insert(("snow", "ann"), Private("snow", path_of("ann", first, steps)))
+  db
+}
+
+fn anns_room(db: State) -> Room {
+  room.get(fake_user("ann"), hour(500), db, "snow").room else panic("it isn't blind")
+}
+
+// Returns whether Ann's revision is accepted. It then has to pass the rules too.
+fn moves(edit db: State, percent: Percent, crediting: Int) -> Bool {
+  (before, seen) = (copy db, Seen.of(Int(anns_room(db).forecasters[0].moves.size)))
+  var tx = saved_state.fake_tx("ann", hour(500))
+  forecasts.revise(fake_user("ann"), edit db, edit tx, "snow", seen, crediting, percent) catch _ {
+    expect anns_room(db) == anns_room(before)
+    return false
+  }
+
+  saved_state.run_rules(before, db, edit tx)
+  expect tx.broken_rule is none
+  true
+}
+
+fn after_a_yes(db: State) -> Room {
+  var settled = copy db
+  it_snowed = Verdict { outcome: :yes, observation: "", lead_id: "lee", at: hour(500) }
+  expect settled.questions.update("snow", it => it.verdicts.push(it_snowed))
+  anns_room(settled)
+}
+
+test "a total that's already past the limit keeps its points, and can only come back" {
+  var db = saved_with(50, List.filled_by(10, i => if i % 2 == 0 {
+    (Percent(0), 2)
+  } else {
+    (Percent(100), 1)
+  }))
+
+  expect not moves(edit db, 90, crediting: 2)
+  expect moves(edit db, 90, crediting: 1)
+  expect not moves(edit db, 100, crediting: 1)
+
+  shown = after_a_yes(db)
+  expect points_by_post(shown) == [(1, 490), (2, -450)] and shown.forecasters[0].net == 40
+}
