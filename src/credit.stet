@@ -63,6 +63,12 @@ pub spec fn points_for(post_number: Int, move: Move, truth: Int) -> Int {
   if move.post_number == post_number { points(move, truth) } else { 0 }
 }
 
+// The net points that one forecaster's revisions give a post. With a truth of 100, a move up is
+// plus and a move down is minus.
+pub spec fn given(path: Path, post_number: Int, truth: Int) -> Int {
+  moves_of(path).sum(it => points_for(post_number, it, truth))
+}
+
 // ## Lemmas
 
 // The brief's promise, whether it happened or not.

@@ -60,12 +60,25 @@ export mutation revise(
       and rows.post(old db, question_id, post_number) is some(named)
       and named.author_id != tx.user_id
       and (old db).questions.row(question_id) is some(asked)
-      and not credit.is_late(named, asked))
+      and not credit.is_late(named, asked)
+      and is_within_limit(earlier, post_number, percent))
 
   // The credit goes to the post that they named.
   claim if succeeds {
     rows.path(db, question_id, tx.user_id)?.revisions.last()
       == Revision { percent, post_number, at: tx.now }
+  }
+
+  // Whatever the weather does, one person can't make or cost any post more than 100 points, or add
+  // to more than that.
+  claim if rows.path(old db, question_id, tx.user_id) is some(earlier)
+      and rows.path(db, question_id, tx.user_id) is some(later) {
+    every number: Int {
+      every truth in [0, 100] {
+        had = credit.given(earlier, number, truth)
+        min(-100, had) <= credit.given(later, number, truth) <= max(100, had)
+      }
+    }
   }
 
   claim db.paths.differs_only_at(old db.paths, (question_id, tx.user_id))
@@ -105,3 +118,10 @@ fn open_question(db: State, id: Str, now: Moment) -> Question {
 }
 
 fn no_number_yet() -> calls.CallError { calls.invalid("Give a first number before you revise it.") }
+
+// Only the limit that the move heads toward applies.
+spec fn is_within_limit(earlier: Path, post_number: Int, percent: Int) -> Bool {
+  change = percent - credit.last_number(earlier)
+  total = credit.given(earlier, post_number, 100) + change
+  if change > 0 { total <= 100 } else { total >= -100 }
+}

@@ -52,6 +52,12 @@ fn Asked.number_of(self, who: Str) -> Int? {
   @firsts.get(who)
 }
 
+// Whether a move keeps that person's total for the post to 100, in the direction that it goes.
+fn Asked.has_room(self, who: Str, post: Int, change: Int) -> Bool {
+  total = @steps.filter(it => it.who == who and it.post == post).sum(it => it.to - it.from) + change
+  not (change > 0 and total > 100) and not (change < 0 and total < -100)
+}
+
 fn Asked.is_scored(self) -> Bool { @outcomes.last() is some(:yes | :no) }
 
 fn Asked.truth(self) -> Int {
@@ -146,6 +152,7 @@ fn take_turn(edit season: Season, edit rng: Rng, clients: [TestClient]) {
         and number != percent
         and author is some(name)
         and name != who
+        and asked.has_room(who, post, percent - number)
       seen = Seen.of(Int(asked.steps.count(it => it.who == who)))
       expect is_accepted(me.post_call(Server.forecasts.revise(id, seen, post, percent))) == is_fair
       if is_fair and from is some(number) and author is some(name) {

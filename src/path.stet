@@ -69,6 +69,13 @@ pub fn Path.moves(self) -> List<Move> {
   moves
 }
 
+// The sum of the moves that they've credited to that post, with up as plus and down as minus.
+pub fn Path.total_for(self, post_number: Int) -> Int {
+  claim result == credit.given(self, post_number, 100)
+
+  @moves().sum(move => if move.post_number == post_number { move.to - move.from } else { 0 })
+}
+
 // The middle of the forecasters' numbers. Halfway between two of them is rounded up.
 pub fn median(numbers: [Percent]) -> Int? {
   claim (result is none) == numbers.is_empty()

@@ -184,3 +184,12 @@ pub fn Change.revisions_change_numbers(self) -> Bool {
     newest.percent != (if count == 1 { path.first } else { path.revisions[count - 2].percent })
   })
 }
+
+// A total that was saved before there was a limit may be past it, and can then only come back.
+pub fn Change.totals_are_limited(self) -> Bool {
+  @after.paths.all_changes(@before.paths, (_, was, new) => {
+    (some(earlier), some(path)) = (inside(was), inside(new)) else return true
+    named = path.revisions.last()?.post_number else return true
+    path.total_for(named).abs() <= max(100, earlier.total_for(named).abs())
+  })
+}

@@ -177,5 +177,11 @@ pub State is saved_state.Stored {
     real_revisions =
       tx.keeps_rule("a revision changes the number", change.revisions_change_numbers())
     proved require real_revisions
+
+    limited_totals = tx.keeps_rule(
+      "nobody credits one post with over 100 points either way",
+      change.totals_are_limited(),
+    )
+    proved require limited_totals
   }
 }

@@ -271,6 +271,15 @@ fn may_move(path: Path, percent: Percent) -> Bool {
   is_allowed("ann", before: sample, db => put_path(edit db, revised))
 }
 
+test "nobody credits one post with over 100 points either way, or adds to more than that" {
+  raised = path_of("ann", 0, [(99, 2), (50, 1)])
+  expect may_move(raised, 51) and not may_move(raised, 52)
+  lowered = path_of("ann", 100, [(1, 2), (50, 1)])
+  expect may_move(lowered, 49) and not may_move(lowered, 48)
+  piled_up = path_of("ann", 0, [(100, 2), (0, 1), (100, 2), (50, 1)])
+  expect may_move(piled_up, 49) and not may_move(piled_up, 51)
+}
+
 test "a revision changes the number, though it may go back to an earlier one" {
   expect may_move(path_of("ann", 30, []), 31) and not may_move(path_of("ann", 30, []), 30)
   twice_moved = path_of("ann", 30, [(40, 2), (50, 2)])

@@ -167,3 +167,30 @@ test "a total that's already past the limit keeps its points, and can only come 
   shown = after_a_yes(db)
   expect points_by_post(shown) == [(1, 490), (2, -450)] and shown.forecasters[0].net == 40
 }
+
+// A number and a post. Numbers near the ends and the middle often bring a total to 100 or 101.
+type Step = (Level, PostNumber)
+type PostNumber = Int where 1 <= it <= 2
+
+table Level | percent: Percent {
+  zero      | 0
+  one       | 1
+  half      | 50
+  nearly    | 99
+  sure      | 100
+}
+
+test "whatever was saved before, a move is refused just if its post would end up too far out" (
+  first: Percent,
+  saved: List<Step>,
+  tried: List<Step>,
+) {
+  var db = saved_with(first, saved.map(((level, number)) => (level.percent, number)))
+  for (level, number) in tried {
+    shown = anns_room(db)
+    change = level.percent - shown.forecasters[0].last
+    had = shown.posts[number - 1].moves.sum(it => it.to - it.from)
+    is_fair = change != 0 and min(-100, had) <= had + change <= max(100, had)
+    expect moves(edit db, level.percent, crediting: number) == is_fair
+  }
+}
