@@ -1,8 +1,7 @@
 # Notes
 
 ## Open questions about the spec
-The first four let someone bend the scores, so the owner should settle them before a release.
-- **May one forecaster pile points onto a post?** Someone who expects snow can go to 0% while crediting one post, back to 100% while crediting another, and repeat. Five rounds gave one post 500 points and took 455 from the other. Their own credits still add up, as the brief asks. Every move is shown with its forecaster's name, and nothing else prevents it. The alternative is to limit each person's revisions on a question, or the points that they can give one post.
+The first three let someone bend the scores, so the owner should settle them before a release.
 - **May a lead credit their own post, through a second account?** The brief says that nobody can, but a lead can invite another address of their own, and nothing can tell. The alternative is that only admins invite, or that a lead's posts earn nothing from people whom they invited.
 - **May a lead forecast on a question that they will settle?** We let them, since a shift lead is a forecaster too. They can revise once they've seen the weather begin and only then close it, move its cutoff, or call it off. Each record of an outcome shows who made it. The alternative is that another lead has to do those things.
 - **Should a blind start bind whoever posed the question?** They can read everyone's numbers and then give a first number, which is scored like the blind ones. The alternative is to hide it from them too, and then they couldn't write an opening post without giving a number.
@@ -29,6 +28,7 @@ The first four let someone bend the scores, so the owner should settle them befo
 - Each revision changes the number, and credits exactly one post, which is in the same thread.
 - A post that was written after the cutoff earns no credit.
 - A forecaster's credits add up to the net distance between their first and last numbers.
+- No new revision takes one forecaster's total for one post beyond 100 either way, or further beyond it. That total is the sum of the moves that they've credited to the post, with up as plus and down as minus, whatever the outcome.
 - Nobody gives or changes a number for someone else.
 - A number that has been given stays on the record. Revising adds to it.
 
@@ -49,6 +49,7 @@ The first four let someone bend the scores, so the owner should settle them befo
 - A number is a whole percentage from 0 to 100. A mistyped first number can only be put right by a revision.
 - A move earns a point for each percentage point that it went toward what happened, and loses one for each that it went away.
 - A post can be credited any number of times, by the same person too, and its author needn't have given a number.
+- A move that would take a total past 100 is refused whole, and never trimmed. A total that was saved past 100 keeps its points, and a move that brings it back is accepted.
 - Only posts that moved someone are ranked. Those that tie share a place, and the earlier is listed first.
 - A lead can call a question off. It then has no ranking, and doesn't count in the standings.
 - A cutoff has to be within the next year, and the moment of the cutoff is already too late.

@@ -2,6 +2,8 @@
 
 A discussion board for a forecast office. A shift lead poses a question, and forecasters give a percentage and argue their case. Whenever they change their number, they name the colleague's post that moved them. Once the lead has recorded what happened, the posts are ranked by how many points they moved people toward the truth or away from it.
 
+One forecaster can credit one post with a net 100 points at most, up or down. That limit is for each post, so swings that are spread over several posts are allowed, since an honest week can look like that. One person can therefore still give a colleague, or cost them, more than 100 points on a question.
+
 Each question has a chart of everyone's path, and can have a *blind start*, which hides the others' numbers and posts until you've given your own. The standings add up the points across questions, beside each forecaster's Brier score. [NOTES.md](NOTES.md) has the rules.
 
 ## Starting it
@@ -22,6 +24,7 @@ The proofs are about the server, and about calls that return. They take Stet's s
 No call to the server can do any of these. They're also checked before each change is saved.
 - Give or change a number at or after the cutoff, or once a lead has closed the question or recorded its outcome.
 - Save a revision that leaves the number as it was, or that credits the forecaster's own post, a late post, or one that isn't in that thread.
+- Save a revision that takes one forecaster's total for one post beyond 100 either way, or further beyond it.
 - Save a post as in time if its question has closed, or as late if it's open.
 - Give a number, write a post or pose a question in someone else's name.
 - Edit or remove an earlier number, a post or a recorded outcome, or remove a question.

@@ -1,7 +1,7 @@
 // What the brief says about credit, written from the saved numbers alone. Claims measure the code
 // against these, so they call none of it, and nothing here is built.
 import ../share/terms { Percent }
-import ./path { Move, Path }
+import ./path { Move, Path, Revision }
 import ./question { Question }
 import ./state { Post }
 
@@ -110,5 +110,17 @@ pub proof fn own_add_up(paths: [Path], id: Str, truth: Percent) {
     add_up(last, truth)
     prove moves_of(last).filter(it => it.forecaster_id == id).sum(it => points(it, truth))
       == if last.forecaster_id == id { net_gain(last, truth) } else { 0 }
+  }
+}
+
+// A revision changes only its own post's total, and a no scores each total the other way.
+pub proof fn revision_adds_its_move(earlier: Path, later: Path, newest: Revision) {
+  require later.first == earlier.first, later.revisions == earlier.revisions + [newest]
+
+  claim every number: Int {
+    change = if number == newest.post_number { newest.percent - last_number(earlier) } else { 0 }
+    given(later, number, 100) == given(earlier, number, 100) + change
+      and given(earlier, number, 0) == -given(earlier, number, 100)
+      and given(later, number, 0) == -given(later, number, 100)
   }
 }

@@ -10,6 +10,9 @@ import ./credit
 import ./rows
 import ./state { State }
 
+// The most that one forecaster can credit to one post, up or down.
+const max_total = 100
+
 // Gives a first number, which is the only one that credits no post. `seen` is the wording that it
 // answers, which a lead can change until the first number is in.
 export mutation begin(
@@ -104,7 +107,11 @@ export mutation revise(
     fail calls.invalid("You're already at {percent}%. Enter your new number.", field: "percent")
   }
 
-  path.revisions.push(Revision { percent, post_number, at: tx.now })
+  check_total(path, post_number, percent)
+  spec so_far = path
+  revision = Revision { percent, post_number, at: tx.now }
+  path.revisions.push(revision)
+  proof credit.revision_adds_its_move(so_far, path, revision)
   db.paths.put((question_id, tx.user_id), Private(question_id, path))
 }
 
@@ -115,6 +122,18 @@ fn open_question(db: State, id: Str, now: Moment) -> Question {
   }
 
   question
+}
+
+// A total that's already past the limit may still come back.
+fn check_total(path: Path, post_number: Int, percent: Percent) {
+  change = percent - path.last()
+  total = path.total_for(post_number) + change
+  if (change > 0 and total > max_total) or (change < 0 and total < -max_total) {
+    direction = if change > 0 { "up" } else { "down" }
+    fail calls.invalid(
+      "That post would then have moved you {direction} {total.abs()} points in all. The most for one post is {max_total} either way."
+    )
+  }
 }
 
 fn no_number_yet() -> calls.CallError { calls.invalid("Give a first number before you revise it.") }
