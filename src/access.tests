@@ -157,17 +157,18 @@ test "moving a blind question's cutoff keeps it hidden, even from the lead who m
     scenarios.wait(4h)
     expect office.cy.send(Server.room.get(id)).room is none
     expect di.send(Server.room.get(id)).room is none
-    expect office.lee.send(Server.room.get(id)).room is not none
+    expect office.lee.send(Server.room.get(id)).room is none
   })
 }
 
-test "a blind start hides nothing from the lead who posed it, or after the cutoff" with scenarios {
+test "a blind start hides nothing after the cutoff" with scenarios {
   play(() => {
     office = staffed()
     id = ask(office.lee, is_blind: true)
-    expect office.lee.send(Server.room.get(id)).room is not none
+    expect office.lee.send(Server.room.get(id)).room is none
     expect office.cy.send(Server.room.get(id)).room is none
     scenarios.wait(3h)
+    expect office.lee.send(Server.room.get(id)).room is not none
     expect office.cy.send(Server.room.get(id)).room is not none
   })
 }
