@@ -33,7 +33,6 @@ pub spec fn is_hidden(db: State, user_id: Str, now: Moment, question_id: Str) ->
   db.questions.row(question_id) is some(asked)
     and asked.is_blind
     and rows.is_open(db, question_id, now)
-    and asked.asker_id != user_id
     and db.paths.row((question_id, user_id)) is none
 }
 

@@ -60,7 +60,7 @@ test "until you've given a blind first number, nothing tells you the others' num
       _ = post(office.bo, id, "It's a toss-up.")
       _ = worlds.secretly_either(
         owner: office.ann,
-        outsiders: [copy office.cy, copy other_lead, anonymous()],
+        outsiders: [copy office.cy, copy office.lee, copy other_lead, anonymous()],
         () => {
           say(office.ann, id, 10)
           revise(office.ann, id, 20, crediting: 1)
@@ -73,7 +73,7 @@ test "until you've given a blind first number, nothing tells you the others' num
         },
       )
 
-      for outsider in [copy office.cy, copy other_lead] {
+      for outsider in [copy office.cy, copy office.lee, copy other_lead] {
         expect outsider.send(Server.forecasts.revise(id, Seen.of(0), 2, 20)) fails e
           and e.kind is :invalid
       }

@@ -29,6 +29,12 @@ export mutation begin(
       and (old db).questions.row(question_id)?.wording == seen.value
       and (old db).paths.row((question_id, tx.user_id)) is none)
   claim if succeeds { rows.path(db, question_id, tx.user_id)?.first == percent }
+
+  // Whoever gives it, a first number on a blind question comes from someone who can't read it yet.
+  claim if succeeds and (old db).questions.row(question_id)?.is_blind == true {
+    access.is_hidden(old db, tx.user_id, tx.now, question_id)
+  }
+
   claim db.paths.differs_only_at(old db.paths, (question_id, tx.user_id))
 
   question = open_question(db, question_id, tx.now)

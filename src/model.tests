@@ -44,7 +44,7 @@ data Season {
 fn Asked.is_open(self, day: Int) -> Bool { day <= @last_day and not @is_closed }
 
 fn Asked.is_hidden_from(self, who: Str, day: Int) -> Bool {
-  @is_blind and @is_open(day) and who != "Lee" and not @firsts.has(who)
+  @is_blind and @is_open(day) and not @firsts.has(who)
 }
 
 fn Asked.number_of(self, who: Str) -> Int? {
