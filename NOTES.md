@@ -1,10 +1,9 @@
 # Notes
 
 ## Open questions about the spec
-The first three let someone bend the scores, so the owner should settle them before a release.
+The first two let someone bend the scores, so the owner should settle them before a release.
 - **May a lead credit their own post, through a second account?** The brief says that nobody can, but a lead can invite another address of their own, and nothing can tell. The alternative is that only admins invite, or that a lead's posts earn nothing from people whom they invited.
 - **May a lead forecast on a question that they will settle?** We let them, since a shift lead is a forecaster too. They can revise once they've seen the weather begin and only then close it, move its cutoff, or call it off. Each record of an outcome shows who made it. The alternative is that another lead has to do those things.
-- **Should a blind start bind whoever posed the question?** They can read everyone's numbers and then give a first number, which is scored like the blind ones. The alternative is to hide it from them too, and then they couldn't write an opening post without giving a number.
 - **What if the weather moved someone, and not a post?** The brief says that every change names a colleague's post, so a forecaster who has only seen a new model run can't revise until a colleague has written something to credit. We kept to that.
 - **What if the weather arrives before the cutoff?** A lead can record the outcome early, which ends the forecasting at that moment. Numbers that changed between the first snowflake and the record still count, since dropping them would change people's last numbers.
 - **What if the server's clock is set back across a cutoff?** We go by the clock, since it may have been fast, so the question is open again until the cutoff comes round. That's the one way in which a closed question can reopen, and by then everyone may have read a blind one. Close now or a recorded outcome keeps it closed, and a late post still earns no credit. The alternative is to close it for good the first time that the clock passes its cutoff, and then a clock that jumped ahead would end every open question.
@@ -43,7 +42,7 @@ The first three let someone bend the scores, so the owner should settle them bef
 - No number changes once a lead has closed the question or recorded its outcome, whatever the clock says.
 - A wrong outcome can be corrected, and the earlier record stays on show.
 - A blind start can't be added or lifted once the question is posed, and who posed it never changes.
-- While a question with a blind start is open, you see nobody's numbers or posts until you've given a number of your own, unless you posed it.
+- While a question with a blind start is open, nobody sees its numbers or posts before giving a number, not even the lead who posed it.
 
 ## Other rules that a user would notice
 - A number is a whole percentage from 0 to 100. A mistyped first number can only be put right by a revision.
@@ -54,7 +53,8 @@ The first three let someone bend the scores, so the owner should settle them bef
 - A lead can call a question off. It then has no ranking, and doesn't count in the standings.
 - A cutoff has to be within the next year, and the moment of the cutoff is already too late.
 - The thread stays open after the cutoff. A post is marked as late just if its question had closed when it was written, whatever happens to the clock or the cutoff afterward.
-- A blind start is the default. It doesn't hide how many people have given a number, and you can't post until you can read.
+- A blind start is the default. It doesn't hide how many people have given a number, and you can't post until you can read. A lead needs no number to edit, close or settle the question.
+- A post that a lead has already saved on their own blind question stays, and can be credited. Until they give a number, it's hidden from them like the rest.
 - The office's number is the median of everyone's latest, with a half rounded up.
 - Of the best posts in the standings, those that tie are listed with the most recently settled question first. People who tie are listed by name.
 - A question belongs to a period of the standings by when its outcome was first recorded.

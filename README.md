@@ -4,7 +4,7 @@ A discussion board for a forecast office. A shift lead poses a question, and for
 
 One forecaster can credit one post with a net 100 points at most, up or down. That limit is for each post, so swings that are spread over several posts are allowed, since an honest week can look like that. One person can therefore still give a colleague, or cost them, more than 100 points on a question.
 
-Each question has a chart of everyone's path, and can have a *blind start*, which hides the others' numbers and posts until you've given your own. The standings add up the points across questions, beside each forecaster's Brier score. [NOTES.md](NOTES.md) has the rules.
+Each question has a chart of everyone's path, and can have a *blind start*, which hides the others' numbers and posts until you've given your own, even if you posed the question. The standings add up the points across questions, beside each forecaster's Brier score. [NOTES.md](NOTES.md) has the rules.
 
 ## Starting it
 It's written in Stet, and its tests need Node 22.15 or later.
@@ -46,7 +46,7 @@ These go by the server's clock. If that's set back across a cutoff, the question
 - **The standings** take in every question that was first settled in the period, and no other. Each person has the points of their own posts, their place, and the count and net gain of their own forecasts. The authors have between them all that the forecasters gained, and "Who moved you" adds up to what you gained. That no question is counted twice, and how long each period is, are only tested.
 
 ### A blind start
-A question's numbers and posts are hidden from just the people whom NOTES.md names, and the compiler checks that no query can read one except through that decision. It doesn't check that a query asks about its own caller. For those people, the question's screen and its card on the board are the same whatever the numbers and posts are, and so are the refusals if they try to post or revise. The proof says nothing of timing, and leaves the other replies to a test.
+While a blind question is open, its numbers and posts are hidden from just the people who haven't given a number, whoever posed it. So every first number on it comes from someone who can't read it at that moment. The compiler checks that no query can read one except through that decision. It doesn't check that a query asks about its own caller. For those people, the question's screen and its card on the board are the same whatever the numbers and posts are, and so are the refusals if they try to post or revise. The proof says nothing of timing, and leaves the other replies to a test.
 
 ## What's checked as it runs
 A change is refused if it would leave an account without a name, or let someone rename a colleague who has accepted their invitation. So is one that would take someone past a day's allowance of changes, even if its call would otherwise be accepted. Neither is proved.

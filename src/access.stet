@@ -46,9 +46,7 @@ pub fn viewer_for(db: State, user_id: Str, now: Moment, question_id: Str) -> Vie
 
   saved = question(db, question_id)
   has_begun = db.paths.has((question_id, user_id))
-  if saved.is_blind and saved.is_open(now) and saved.asker_id != user_id and not has_begun {
-    return none
-  }
+  if saved.is_blind and saved.is_open(now) and not has_begun { return none }
 
   Viewer { reader: private_rows.read_as(question_id), user_id }
 }

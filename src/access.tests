@@ -107,6 +107,7 @@ fn set_up_users(name: Str) -> Customer {
   ((clerk, _), (leaver, leaver_id)) =
     (invited("clerk-{name}", :lead), invited("left-{name}", :lead))
   id = ask(clerk, title: "Snow for {name}?", cutoff: hour(48), is_blind: true)
+  say(clerk, id, 60)
   say(user, id, 30)
   revise(user, id, 40, crediting: post(clerk, id, "Colder, {name}."))
   _ = post(user, id, "So says {name}.")

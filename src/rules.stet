@@ -54,8 +54,7 @@ pub fn Change.askers_are_own(self) -> Bool {
   @after.questions.all_new_values(@before.questions, it => it.asker_id, id => id == @user_id)
 }
 
-// A blind start is lifted by its flag, and also for whoever posed the question. So a lead who could
-// change either one could read the hidden numbers.
+// A lead who could lift a blind start could read the hidden numbers.
 pub fn Change.blind_starts_hold(self) -> Bool {
   @after.questions.all_changes(@before.questions, (_, was, new) => match (was, new) {
     (some(earlier), some(question)) =>

@@ -50,7 +50,7 @@ view AskForm() {
       <input name="is_blind" type="checkbox" checked/>
       "Blind start"
       <small>
-        "People give their first number before they see anyone else's, or the thread. Then every post that sways them gets its credit."
+        "People give their first number before they see anyone else's, or the thread. Then every post that sways them gets its credit. It binds you too: you can't read or post until you've given yours."
       </small>
     </label>
     <footer><button class="primary">"Put it on the board"</button></footer>
