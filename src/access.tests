@@ -48,6 +48,8 @@ test "only staff can tell what a member's email address is" with scenarios {
   })
 }
 
+// Outsiders call every query, including one that's added later, with each id from the scene. Only
+// what differs between the worlds is guarded, so keep every number and post inside the secret.
 test "until you've given a blind first number, nothing tells you the others' numbers or posts"
     with scenarios {
   set_time_limit(5m)
@@ -56,20 +58,21 @@ test "until you've given a blind first number, nothing tells you the others' num
     worlds => {
       office = staffed()
       (id, other_lead) = (ask(office.lee, is_blind: true), invited("Di", :lead).0)
-      say(office.bo, id, 50)
-      _ = post(office.bo, id, "It's a toss-up.")
       _ = worlds.secretly_either(
         owner: office.ann,
         outsiders: [copy office.cy, copy office.lee, copy other_lead, anonymous()],
         () => {
+          say(office.bo, id, 50)
           say(office.ann, id, 10)
-          revise(office.ann, id, 20, crediting: 1)
+          revise(office.ann, id, 20, crediting: post(office.bo, id, "It's a toss-up."))
           office.ann.post_call(Server.posts.add(id, 1, "Too warm."))
         },
         () => {
           say(office.ann, id, 95)
-          revise(office.ann, id, 70, crediting: 1)
-          office.ann.post_call(Server.posts.add(id, none, "Plenty cold."))
+          say(office.bo, id, 60)
+          revise(office.bo, id, 85, crediting: post(office.ann, id, "Plenty cold."))
+          revise(office.ann, id, 70, crediting: post(office.bo, id, "But rather dry."))
+          office.ann.post_call(Server.posts.add(id, none, "So it is."))
         },
       )
 
