@@ -42,7 +42,7 @@ The first two let someone bend the scores, so the owner should settle them befor
 - No number changes once a lead has closed the question or recorded its outcome, whatever the clock says.
 - A wrong outcome can be corrected, and the earlier record stays on show.
 - A blind start can't be added or lifted once the question is posed, and who posed it never changes.
-- While a question with a blind start is open, nobody sees its numbers or posts before giving a number, not even the lead who posed it.
+- While a question with a blind start is open, nobody sees its numbers or posts before giving a number, not even the lead who posed it. A call reads a thread only as the person who made it.
 
 ## Other rules that a user would notice
 - A number is a whole percentage from 0 to 100. A mistyped first number can only be put right by a revision.

@@ -46,7 +46,7 @@ These go by the server's clock. If that's set back across a cutoff, the question
 - **The standings** take in every question that was first settled in the period, and no other. Each person has the points of their own posts, their place, and the count and net gain of their own forecasts. The authors have between them all that the forecasters gained, and "Who moved you" adds up to what you gained. That no question is counted twice, and how long each period is, are only tested.
 
 ### A blind start
-While a blind question is open, its numbers and posts are hidden from just the people who haven't given a number, whoever posed it. So every first number on it comes from someone who can't read it at that moment. The compiler checks that no query can read one except through that decision. It doesn't check that a query asks about its own caller. For those people, the question's screen and its card on the board are the same whatever the numbers and posts are, and so are the refusals if they try to post or revise. The proof says nothing of timing, and leaves the other replies to a test.
+While a blind question is open, its numbers and posts are hidden from just the people who haven't given a number, whoever posed it. So every first number on it comes from someone who can't read it at that moment. The compiler checks that no query can read one except through that decision, and that the decision is about the query's own caller. It doesn't check the time or the data that a query hands to that decision, so a new query has to pass on the server's own. For people who are kept out, the question's screen and its card on the board are the same whatever the numbers and posts are, and so are the refusals if they try to post or revise. The proof says nothing of timing, and leaves the other replies to a test.
 
 ## What's checked as it runs
 A change is refused if it would leave an account without a name, or let someone rename a colleague who has accepted their invitation. So is one that would take someone past a day's allowance of changes, even if its call would otherwise be accepted. Neither is proved.
@@ -54,7 +54,7 @@ A change is refused if it would leave an account without a name, or let someone 
 ## What's only tested
 - Brier scores, the best posts in the standings, the board and the archive, and people's names wherever they're shown. A test plays random seasons of some twenty questions against the server and a plain model, and compares what they say.
 - That a refusal says why, and that no sequence of calls panics.
-- That no other reply gives away a blind question's numbers and posts, or an email address. A test changes the secret, and compares all that outsiders are sent.
+- That no other reply gives away a blind question's numbers and posts, or an email address. A test changes the secret, and compares all that outsiders are sent, whoever's id they pass. A script adds a query that reads as a colleague, and expects it not to compile.
 - Size. A script floods the built server with the largest posts, and a test checks that no list of questions holds more than a few threads in memory. The standings still keep every revision of their period. With twelve people and 36 revisions on each, 4,400 questions took 0.4 s and 38 MB, out of the 256 MB that a request may use.
 - Everything on the page, including the chart.
 - Accounts, invitations and roles, people acting at once, lost replies, crashes and restarts.

@@ -2,7 +2,7 @@
 // test the user themselves. Only leads can call an export that takes `Staff`.
 import calls
 import system
-import server/backend { User }
+import server/backend { Tx, User }
 import server/private_rows { Private, Reader }
 import server/store
 import ./debate { Debate }
@@ -36,14 +36,28 @@ pub spec fn is_hidden(db: State, user_id: Str, now: Moment, question_id: Str) ->
     and db.paths.row((question_id, user_id)) is none
 }
 
-// Returns none for someone who still has to give their blind first number.
-pub fn viewer_for(db: State, user_id: Str, now: Moment, question_id: Str) -> Viewer? {
-  claim if succeeds and result is some(viewer) {
-    viewer.reader.owner == question_id and viewer.user_id == user_id
-  }
+// Returns none for someone who still has to give their blind first number. Only the sign-in can
+// make a User, so a query can't ask on behalf of anyone but its caller.
+pub fn viewer_for(db: State, user: User, now: Moment, question_id: Str) -> Viewer? {
+  claim if succeeds { is_access_of(result, db, user.id, now, question_id) }
 
-  claim if succeeds { (result is none) == is_hidden(db, user_id, now, question_id) }
+  admit(db, user.id, now, question_id)
+}
 
+// The same for a mutation, whose Tx says who is calling.
+pub fn writer_for(db: State, tx: Tx, question_id: Str) -> Viewer? {
+  claim if succeeds { is_access_of(result, db, tx.user_id, tx.now, question_id) }
+
+  admit(db, tx.user_id, tx.now, question_id)
+}
+
+spec fn is_access_of(given: Viewer?, db: State, user_id: Str, now: Moment, id: Str) -> Bool {
+  (given is none) == is_hidden(db, user_id, now, id)
+    and if given is some(viewer) { viewer.reader.owner == id and viewer.user_id == user_id }
+}
+
+// This takes anyone's id, so main.stet lets only the two functions above reach it.
+fn admit(db: State, user_id: Str, now: Moment, question_id: Str) -> Viewer? {
   saved = question(db, question_id)
   has_begun = db.paths.has((question_id, user_id))
   if saved.is_blind and saved.is_open(now) and not has_begun { return none }
@@ -57,7 +71,7 @@ pub fn read_debate(db: State, user: User, now: Moment, id: Str) -> Debate? {
   claim if succeeds { (result is none) == is_hidden(db, user.id, now, id) }
   claim if succeeds and result is some(debate) { debate.id == id and is_as_saved(debate, db) }
 
-  reader = (try viewer_for(db, user.id, now, id)).reader
+  reader = (try viewer_for(db, user, now, id)).reader
   paths = rows_of(db.paths, reader).sorted_by(path => path.began_at)
   Debate { id, question: question(db, id), paths, posts: rows_of(db.posts, reader) }
 }

@@ -93,7 +93,7 @@ export mutation revise(
   claim db.paths.differs_only_at(old db.paths, (question_id, tx.user_id))
 
   question = open_question(db, question_id, tx.now)
-  viewer = access.viewer_for(db, tx.user_id, tx.now, question_id) else fail no_number_yet()
+  viewer = access.writer_for(db, tx, question_id) else fail no_number_yet()
   var path = viewer.own_path(db) else fail no_number_yet()
   seen.check_unchanged(
     path.revisions.size,

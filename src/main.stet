@@ -18,8 +18,12 @@ import ./people
 import ./routes
 import ./state { database }
 
-// Only a Viewer, and the rules, can look inside a saved number or post.
-claim never uses private_rows.read_as except [access.viewer_for, state.State.rules]
+// Only the caller's own Viewer, and the rules, can look inside a saved number or post.
+claim never uses private_rows.read_as except [
+  access.viewer_for,
+  access.writer_for,
+  state.State.rules,
+]
 
 fn main() {
   system.private_file_modes()  // so that this machine's other users can't read what it saves

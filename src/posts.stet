@@ -26,7 +26,7 @@ export mutation add(
       and saved.reply_to == reply_to
   }
 
-  viewer = access.viewer_for(db, tx.user_id, tx.now, question_id)
+  viewer = access.writer_for(db, tx, question_id)
     else fail calls.forbidden("Give your first number before you join the argument.")
   if reply_to is some(earlier) { _ = viewer.post(db, earlier) }
 
