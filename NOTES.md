@@ -18,10 +18,17 @@ There are none.
 - Nobody gives or changes a number after the cutoff.
 - Each revision changes the number, and credits exactly one post, which is in the same thread.
 - A post that was written after the cutoff earns no credit.
-- A forecaster's credits add up to the net distance between their first and last numbers.
+- A forecaster's credits add up to the net distance between their first and last numbers, hindsight included.
 - No new revision takes one forecaster's total for one post beyond 100 either way, or further beyond it. That total is the sum of the moves that they've credited to the post, with up as plus and down as minus, whatever the outcome.
 - Nobody gives or changes a number for someone else.
 - A number that has been given stays on the record. Revising adds to it.
+
+### Hindsight
+- With a yes or a no, a lead may record when the answer became known. That's never before the question was posed or in the future, and a question that's called off has no such time.
+- A number that was given at or after the standing record's time is *hindsight*. So are all of that forecaster's later numbers on the question, even if the server's clock was set back. The rest count, and with no time they all do.
+- Every post's points and place, every median and Brier score, and the standings are just what they would be if no hindsight number had ever been given.
+- A forecaster's points that count add up to the net distance from their first number to the last that counts. Their hindsight points count nowhere, and make up the rest of the way to their very last number.
+- Recording a time never changes or removes a number or a post, so clearing it brings back every score.
 
 ### Posts
 - Nobody posts in someone else's name.
@@ -32,9 +39,9 @@ There are none.
 - Once a cutoff has passed by the server's clock, it never moves, so no call reopens a closed question. A cutoff is never set in the past.
 - A question's wording doesn't change once anyone has given a number, or once it has closed.
 - No number changes once a lead has closed the question or recorded its outcome, whatever the clock says.
-- A wrong outcome can be corrected, and the earlier record stays on show.
+- A wrong outcome can be corrected, and the earlier record stays on show with its time. Adding, changing or clearing the time is a correction like any other, however long ago the question was settled.
 - A blind start can't be added or lifted once the question is posed, and who posed it never changes.
-- While a question with a blind start is open, nobody sees its numbers or posts before giving a number, not even the lead who posed it. A call reads a thread only as the person who made it.
+- While a question with a blind start is open, nobody sees its numbers or posts before giving a number, not even the lead who posed it, or one who is recording its outcome. A call reads a thread only as the person who made it.
 
 ## Other rules that a user would notice
 - A number is a whole percentage from 0 to 100. A mistyped first number can only be put right by a revision.
@@ -43,9 +50,17 @@ There are none.
 - A post can be credited any number of times, by the same person too within their total of 100, and its author needn't have given a number.
 - The rule against crediting your own post is about accounts. Leads invite people, and nothing can tell if one invites a second address of their own.
 - A lead may forecast on a question that they will settle. Each record of an outcome shows who made it.
-- Numbers that were given while a question was open count, even if the weather had begun. A lead can end the forecasting early, by closing the question or recording its outcome.
+- A lead can end the forecasting early, by closing the question or recording its outcome.
+- A lead types the time when the answer became known, in their own zone, or picks a post, which means the exact moment when it was written. A time after the cutoff is allowed. The dialog and the outcome show it in UTC too.
+- Typing the minute in which the question was posed means the moment when it was posed.
+- A correction starts from the standing record, and keeps its exact time unless the lead changes that. To call off a question that has a time, they have to clear it. A record that's the same as the standing one is refused.
+- Someone whose first number is hindsight isn't scored on that question, and it isn't among their questions in the standings. Their posts still earn what colleagues credited to them in time.
+- The office's range, its counts of forecasters and revisions, and a settled question's line on the board and in the archive take in only the numbers that count.
+- Hindsight stays on show, and is marked in words. The outcome says how many numbers are set aside, and your own card says which of yours was the last to count.
+- A post that was written at or after the time is marked as hindsight, unless it's marked late. That goes by the post's own time, and decides no points. So if the clock was set back, such a post can have a credit that counts.
+- The chart marks the time in both views. It stretches to reach it, unless that would more than double its span, and then the mark stands at the edge and says so.
 - A move that would take a total past 100 is refused whole, and never trimmed. A total that was saved past 100 keeps its points, and a move that brings it back is accepted.
-- Only posts that moved someone are ranked. Those that tie share a place, and the earlier is listed first.
+- Only posts with a credit that counts are ranked. Those that tie share a place, and the earlier is listed first. A question's screen shows the first five, even if the sixth ties, with a button for the rest.
 - A lead can call a question off. It then has no ranking, and doesn't count in the standings.
 - A cutoff has to be within the next year, and the moment of the cutoff is already too late.
 - A scheduled cutoff goes by the server's clock. If that's set back across it, the question is open again until the cutoff comes round, though by then everyone may have read a blind one. Close now or a recorded outcome keeps it closed.
@@ -53,7 +68,7 @@ There are none.
 - The thread stays open after the cutoff. A post is marked as late just if its question had closed when it was written, whatever happens to the clock or the cutoff afterward.
 - A blind start is the default. It doesn't hide how many people have given a number, and you can't post until you can read. A lead needs no number to edit, close or settle the question.
 - A post that a lead has already saved on their own blind question stays, and can be credited. Until they give a number, it's hidden from them like the rest.
-- The office's number is the median of everyone's latest, with a half rounded up.
+- The office's number is the median of everyone's latest that counts, with a half rounded up.
 - Of the best posts in the standings, those that tie are listed with the most recently settled question first. People who tie are listed by name.
 - A question belongs to a period of the standings by when its outcome was first recorded.
 - A question can have 160 characters, what counts as a yes 1,000, a post 4,000 and an observation 500.
