@@ -50,9 +50,9 @@ pub fn revise(forecaster: TestClient, id: Str, percent: Percent, crediting: Int)
   forecaster.send(Server.forecasts.revise(id, Seen.of(mine?.moves.size else 0), crediting, percent))
 }
 
-pub fn settle(lead: TestClient, id: Str, outcome: Outcome) {
+pub fn settle(lead: TestClient, id: Str, outcome: Outcome, known_at: Moment? = none) {
   seen = Seen.of(Int(lead.send(Server.room.get(id)).verdicts.size))
-  lead.send(Server.questions.settle(id, seen, outcome, ""))
+  lead.send(Server.questions.settle(id, seen, outcome, "", known_at))
 }
 
 pub fn room_of(reader: TestClient, id: Str) -> Room {

@@ -2,7 +2,15 @@
 import ../share/terms { Observation, Outcome, Percent, Phase, Wording }
 import ./credit
 
-pub data Verdict { outcome: Outcome, observation: Observation, lead_id: Text, at: Moment }
+pub data Verdict {
+  outcome: Outcome,
+  observation: Observation,
+  lead_id: Text,
+  at: Moment,
+
+  // When the answer became known, if the lead has said. Numbers from then on are hindsight.
+  known_at: Moment? = none,
+}
 
 pub data Question {
   wording: Wording,

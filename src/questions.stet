@@ -84,7 +84,8 @@ export mutation close(_: Staff, edit db: State, edit tx: Tx, id: Text) {
 }
 
 // Records what happened, or corrects the record. `seen` is how many records the lead had been
-// shown, so that they don't overrule another lead unawares.
+// shown, so that they don't overrule another lead unawares. `known_at` is a time even if the lead
+// picked a post, so that no refusal depends on a thread that they may not read.
 export mutation settle(
   _: Staff,
   edit db: State,
@@ -93,17 +94,31 @@ export mutation settle(
   seen: Seen<Int>,
   outcome: Outcome,
   observation: Observation,
+  known_at: Moment? = none,
 ) {
   claim succeeds
     == ((old db).questions.row(id) is some(asked)
       and asked.verdicts.size == seen.value
+      and (if known_at is some(time) {
+        outcome != :called_off and asked.asked_at <= time <= tx.now
+      })
       and not (asked.verdicts.last() is some(last)
         and last.outcome == outcome
-        and last.observation == observation))
+        and last.observation == observation
+        and last.known_at == known_at))
   claim if succeeds {
     db.questions.row(id)?.verdicts.last() is some(newest)
       and newest.outcome == outcome
       and newest.observation == observation
+      and newest.known_at == known_at
+  }
+
+  // So a wrong time does no lasting harm.
+  claim identical(db.paths, old db.paths) and identical(db.posts, old db.posts)
+
+  // A correction leaves the question in its period of the standings.
+  claim if (old db).questions.row(id)?.verdicts.first() is some(first) {
+    db.questions.row(id)?.verdicts.first() == first
   }
 
   claim db.questions.differs_only_at(old db.questions, id)
@@ -117,15 +132,24 @@ export mutation settle(
     question.verdicts.size,
     "Another outcome has just been recorded. Check it, and try again.",
   )
+  if known_at is some(time) { check_known_at(time, outcome, question, tx.now) }
   if question.verdicts.last() is some(last)
       and last.outcome == outcome
-      and last.observation == observation {
+      and last.observation == observation
+      and last.known_at == known_at {
     fail calls.invalid("That's already what the record says.")
   }
 
   // The weather may arrive before the cutoff.
   if question.is_open(tx.now) { question.cutoff = tx.now }
-  question.verdicts.push(Verdict { outcome, observation, lead_id: tx.user_id, at: tx.now })
+  question.verdicts.push(Verdict {
+    outcome,
+    observation,
+    lead_id: tx.user_id,
+    at: tx.now,
+    known_at,
+  })
+
   db.questions.put(id, question)
 }
 
@@ -146,6 +170,26 @@ fn check_cutoff(cutoff: Moment, now: Moment) {
 
   if cutoff > now + 24h * 366 {
     fail calls.invalid("Choose a cutoff within the next year.", field: "cutoff")
+  }
+}
+
+fn check_known_at(time: Moment, outcome: Outcome, question: Question, now: Moment) {
+  if outcome is :called_off {
+    fail calls.invalid(
+      "A question that's called off has no answer. Clear the time.",
+      field: "known_at",
+    )
+  }
+
+  if time < question.asked_at {
+    fail calls.invalid(
+      "That's before the question was posed. Choose a later time.",
+      field: "known_at",
+    )
+  }
+
+  if time > now {
+    fail calls.invalid("That's in the future. Choose an earlier time.", field: "known_at")
   }
 }
 

@@ -185,3 +185,42 @@ test "a lead can't overrule a record that they haven't seen, or repeat one" {
     expect settle(di, id, :yes) fails e and e.message == "That's already what the record says."
   })
 }
+
+// ## When the answer became known
+
+test "a time has to be between the posing and now, and goes with a yes or a no" {
+  play(() => {
+    office = staffed()
+    id = ask(office.lee)
+    scenarios.wait(1h)
+    before = office.ann.send(Server.room.get(id))
+    expect settle(office.lee, id, :yes, known_at: before.asked_at - 1ms) fails e
+      and e.message == "That's before the question was posed. Choose a later time."
+    expect settle(office.lee, id, :no, known_at: hour(1) + 1m) fails e
+      and e.message == "That's in the future. Choose an earlier time."
+    expect settle(office.lee, id, :called_off, known_at: hour(1)) fails e
+      and e.message == "A question that's called off has no answer. Clear the time."
+    expect settle(office.ann, id, :yes, known_at: hour(1)) fails e and e.kind is :forbidden
+    expect office.ann.send(Server.room.get(id)) == before
+
+    settle(office.lee, id, :yes, known_at: before.asked_at)
+    expect office.ann.send(Server.room.get(id)).verdicts[0].known_at == before.asked_at
+  })
+}
+
+test "adding, changing or clearing the time is a correction, and it may be after the cutoff" {
+  play(() => {
+    office = staffed()
+    id = ask(office.lee)
+    scenarios.wait(5h)
+    times: List<Moment?> = [none, hour(1), hour(4), none]
+    for time in times {
+      settle(office.lee, id, :yes, known_at: time)
+      expect settle(office.lee, id, :yes, known_at: time) fails e
+        and e.message == "That's already what the record says."
+    }
+
+    page = office.ann.send(Server.room.get(id))
+    expect page.verdicts.map(it => it.known_at) == times and page.cutoff == hour(3)
+  })
+}

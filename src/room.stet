@@ -24,7 +24,7 @@ pub data QuestionPage {
   room: Room?,  // none until the user has given their blind first number
 }
 
-pub data ShownVerdict { outcome: Outcome, observation: Observation, lead: Text, at: Moment }
+pub data ShownVerdict { outcome: Outcome, observation: Observation, lead: Text, at: Moment, known_at: Moment? }
 
 // The numbers and the argument.
 pub data Room {
@@ -97,8 +97,8 @@ export query get(user: User, now: Now, db: State, id: Text) -> QuestionPage {
 }
 
 fn show_verdict(db: State, saved: Verdict) -> ShownVerdict {
-  Verdict { outcome, observation, lead_id, at } = saved
-  ShownVerdict { outcome, observation, lead: account.name_of(db, lead_id), at }
+  Verdict { outcome, observation, lead_id, at, known_at } = saved
+  ShownVerdict { outcome, observation, lead: account.name_of(db, lead_id), at, known_at }
 }
 
 fn show_room(db: State, user: User, debate: Debate) -> Room {

@@ -103,6 +103,17 @@ pub fn Change.verdicts_only_grow(self) -> Bool {
   })
 }
 
+// Only a new record needs looking at, since the earlier ones can't change.
+pub fn Change.known_times_are_possible(self) -> Bool {
+  @after.questions.all_changes(@before.questions, (_, was, new) => {
+    question = new else return true
+    newest = question.verdicts.last() else return true
+    time = newest.known_at else return true
+    was?.verdicts.size == question.verdicts.size
+      or (newest.outcome != :called_off and question.asked_at <= time <= @now)
+  })
+}
+
 // ## Posts
 
 // A post also has the time of the change, and is filed under its own question and number.

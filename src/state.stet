@@ -144,6 +144,12 @@ pub State is saved_state.Stored {
     kept_verdicts = tx.keeps_rule("an outcome stays on the record", change.verdicts_only_grow())
     proved require kept_verdicts
 
+    possible_times = tx.keeps_rule(
+      "only a yes or a no became known, between the posing and now",
+      change.known_times_are_possible(),
+    )
+    proved require possible_times
+
     own_posts = tx.keeps_rule("nobody posts in someone else's name", change.posts_are_own())
     proved require own_posts
 

@@ -191,6 +191,19 @@ test "an outcome stays on the record, and no number changes after it" {
   expect not is_allowed("ann", before: settled, db => revise(edit db, 2, hour(1)))
 }
 
+test "only a yes or a no became known, between the posing and now" {
+  timed = Verdict { ..it_snowed, known_at: hour(each(0, 1)) }
+  expect is_allowed("lee", db => record(edit db, [timed]))
+  expect not is_allowed("lee", db => record(edit db, [Verdict { ..timed, outcome: :called_off }]))
+  impossible = Verdict { ..it_snowed, known_at: each(hour(0) - 1ms, hour(1) + 1ms) }
+  expect not is_allowed("lee", db => record(edit db, [impossible]))
+
+  var settled = sample_state()
+  record(edit settled, [timed])
+  expect not is_allowed("lee", before: settled, db => record(edit db, [timed, impossible]))
+  expect not is_allowed("lee", before: settled, db => record(edit db, [it_snowed]))
+}
+
 test "nobody posts in someone else's name, or backdates a post" {
   expect is_allowed("bo", db => put_post(edit db, 3, "bo", hour(1)))
   expect not is_allowed(each("ann", "lee"), db => put_post(edit db, 3, "bo", hour(1)))
