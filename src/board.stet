@@ -83,7 +83,7 @@ fn show_settled(db: State, user: User, now: Moment, id: Str) -> SettledQuestion 
     outcome: debate.question.outcome() else panic("it's settled"),
     settled_at: debate.question.settled_at() else panic("it's settled"),
     median: debate.median(),
-    mine: debate.path_of(user.id)?.last(),
+    mine: debate.path_of(user.id)?.counted(debate.question.known_at())?.last(),
     best_post: ranking.of_posts(db, debate).first_where(post => post.net > 0),
   }
 }

@@ -1,6 +1,7 @@
 // What the brief says about credit, written from the saved numbers alone. Claims measure the code
 // against these, so they call none of it, and nothing here is built.
 import ../share/terms { Percent }
+import ./debate { Debate }
 import ./path { Move, Path, Revision }
 import ./question { Question }
 import ./state { Post }
@@ -13,6 +14,11 @@ pub spec fn truth_of(question: Question) -> Int? {
     :no => 0
     :called_off => none
   }
+}
+
+pub spec fn known_at_of(question: Question) -> Moment? {
+  newest = question.verdicts.last() else return none
+  newest.known_at
 }
 
 // A late post earns no credit.
@@ -67,6 +73,29 @@ pub spec fn points_for(post_number: Int, move: Move, truth: Int) -> Int {
 // plus and a move down is minus.
 pub spec fn given(path: Path, post_number: Int, truth: Int) -> Int {
   moves_of(path).sum(it => points_for(post_number, it, truth))
+}
+
+// ## Hindsight
+
+// Whether their number after that many revisions, or any before it, came once the answer was known.
+pub spec fn is_hindsight(path: Path, count: Int, known_at: Moment?) -> Bool {
+  known = known_at else return false
+  path.began_at >= known or any i in 0..count { path.revisions[i].at >= known }
+}
+
+// How many of their revisions count.
+pub spec fn counted_revisions(path: Path, known_at: Moment?) -> Int {
+  range_list(0, path.revisions.size).count(i => not is_hindsight(path, i + 1, known_at))
+}
+
+// The path as it would be if no hindsight number had ever been given.
+pub spec fn counted(path: Path, known_at: Moment?) -> Path? {
+  if is_hindsight(path, 0, known_at) { return none }
+  Path { ..path, revisions: path.revisions[..counted_revisions(path, known_at)] }
+}
+
+pub spec fn counted_paths(debate: Debate) -> [Path] {
+  debate.paths.filter_map(it => counted(it, known_at_of(debate.question)))
 }
 
 // ## Lemmas

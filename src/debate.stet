@@ -8,12 +8,20 @@ import ./state { Post }
 // `paths` are in the order that they began, and `posts` in the order of their numbers.
 pub data Debate { id: Text, question: Question, paths: List<Path>, posts: List<Post> }
 
-// Everyone's moves, oldest first.
-pub fn Debate.moves(self) -> List<Move> {
-  claim is_permutation(result, credit.all_moves(@paths))
+// The paths without their hindsight. Score from these, and use `paths` only to show what was said.
+pub fn Debate.counted_paths(self) -> List<Path> {
+  claim identical(result, credit.counted_paths(self))
+
+  known_at = @question.known_at()
+  @paths.filter_map(it => it.counted(known_at))
+}
+
+// Everyone's moves that count, oldest first.
+pub fn Debate.counted_moves(self) -> List<Move> {
+  claim is_permutation(result, credit.all_moves(credit.counted_paths(self)))
   claim every i in 1..result.size { result[i - 1].at <= result[i].at }
 
-  @paths.flat_map(it => it.moves()).sorted_by(move => move.at)
+  @counted_paths().flat_map(it => it.moves()).sorted_by(move => move.at)
 }
 
 pub fn Debate.path_of(self, forecaster_id: Str) -> Path? {
@@ -25,13 +33,14 @@ pub fn Debate.post(self, number: Int) -> Post {
   @posts.first_where(post => post.number == number) else panic("a revision names a saved post")
 }
 
-pub fn Debate.median(self) -> Int? { path.median(@paths.map(it => it.last())) }
+pub fn Debate.median(self) -> Int? { path.median(@counted_paths().map(it => it.last())) }
 
-pub fn Debate.first_median(self) -> Int? { path.median(@paths.map(it => it.first)) }
+pub fn Debate.first_median(self) -> Int? { path.median(@counted_paths().map(it => it.first)) }
 
 // It's empty until there's a truth to measure by.
 pub fn Debate.ranking(self) -> List<Score> {
-  spec moves = credit.all_moves(@paths)
+  spec counted = credit.counted_paths(self)
+  spec moves = credit.all_moves(counted)
   claim if credit.truth_of(@question) is none { result.is_empty() }
   claim if credit.truth_of(@question) is some(truth) {
     every score in result {
@@ -42,7 +51,7 @@ pub fn Debate.ranking(self) -> List<Score> {
 
   claim if credit.truth_of(@question) is some(truth) {
     result.sum(it => it.tally.toward - it.tally.away)
-      == @paths.sum(it => credit.net_gain(it, truth))
+      == counted.sum(it => credit.net_gain(it, truth))
   }
 
   claim every score in result {
@@ -59,6 +68,6 @@ pub fn Debate.ranking(self) -> List<Score> {
   claim every i in 1..result.size { scoring.is_ahead(result[i - 1], result[i]) }
 
   truth = @question.truth() else return []
-  proof credit.all_add_up(@paths, truth)
-  scoring.rank_posts(@moves(), truth)
+  proof credit.all_add_up(counted, truth)
+  scoring.rank_posts(@counted_moves(), truth)
 }

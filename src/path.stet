@@ -52,6 +52,37 @@ pub fn Path.percent_at(self, time: Moment) -> Percent? {
   @revisions.last_where(revision => revision.at <= time)?.percent else @first
 }
 
+// How many of their numbers count, the first included. The rest are hindsight, even one whose own
+// time is earlier because the clock was set back.
+pub fn Path.counted_size(self, known_at: Moment?) -> Int {
+  claim 0 <= result <= @revisions.size + 1
+  claim every i in 0..=@revisions.size { credit.is_hindsight(self, i, known_at) == (i >= result) }
+
+  known = known_at else return @revisions.size + 1
+  if @began_at >= known { return 0 }
+  (@revisions.find_where(revision => revision.at >= known) else @revisions.size) + 1
+}
+
+// The path without its hindsight, which is none if even the first number is hindsight.
+pub fn Path.counted(self, known_at: Moment?) -> Path? {
+  claim identical(result, credit.counted(self, known_at))
+
+  // Nobody is scored on a number that they gave once they could know the answer.
+  claim if result is some(kept) and known_at is some(known) {
+    kept.began_at < known and kept.revisions.all(it => it.at < known)
+  }
+
+  // Nor does anyone lose a number if they gave them all in time, or if there's no time.
+  claim if known_at is none { identical(result, some(self)) }
+  claim if known_at is some(known) and @began_at < known and @revisions.all(it => it.at < known) {
+    identical(result, some(self))
+  }
+
+  size = @counted_size(known_at)
+  if size == 0 { return none }
+  Path { ..self, revisions: @revisions[..size - 1] }
+}
+
 pub fn Path.moves(self) -> List<Move> {
   // Each revision is one move, which is credited to the post that the revision named.
   claim identical(result, credit.moves_of(self))

@@ -26,6 +26,21 @@ test "a path has no number before its first, and then the latest one so far" {
   expect [-1, 0, 1, 2, 9].map(count => path.percent_at(hour(count)) else -1) == [-1, 30, 80, 55, 55]
 }
 
+test "a number from the very moment when the answer was known is hindsight" {
+  path = path_of("ann", 30, [(80, 2), (55, 1)])
+  expect path.counted(hour(0)) is none
+  expect path.counted(hour(1)) == path_of("ann", 30, [])
+  expect path.counted(hour(1) + 1ms) == path_of("ann", 30, [(80, 2)])
+  expect path.counted(each(some(hour(3)), none)) == path
+}
+
+test "so is every later number, even if the clock was set back" {
+  var path = path_of("ann", 30, [(80, 2), (55, 1), (60, 2)])
+  path.revisions[2].at = hour(-1)
+  expect path.counted(hour(2)) == path_of("ann", 30, [(80, 2)])
+  expect path.counted(hour(0)) is none
+}
+
 expect median([]) is none
 expect median([90, 10, 20]) == 20
 expect median([90, 10, 45, 20]) == 33

@@ -49,6 +49,13 @@ pub fn Question.truth(self) -> Percent? {
   @outcome()?.truth
 }
 
+// The standing record's time, from which numbers are hindsight.
+pub fn Question.known_at(self) -> Moment? {
+  claim result == credit.known_at_of(self)
+
+  @verdicts.last()?.known_at
+}
+
 pub fn Question.phase(self, now: Moment) -> Phase {
   if @outcome() is some(outcome) { return :settled(outcome) }
   if @is_open(now) { :open } else { :waiting }

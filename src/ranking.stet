@@ -20,7 +20,7 @@ pub data RankedPost {
   net: Int,
 }
 
-// The posts that moved someone on this question, best first.
+// The posts that have a credit that counts on this question, best first.
 pub fn of_posts(db: State, debate: Debate) -> List<RankedPost> {
   claim is_ranking_of(result, debate)
 
@@ -45,7 +45,8 @@ pub fn of_posts(db: State, debate: Debate) -> List<RankedPost> {
 
 pub spec fn is_ranking_of(ranked: [RankedPost], debate: Debate) -> Bool {
   truth = credit.truth_of(debate.question) else return ranked.is_empty()
-  moves = credit.all_moves(debate.paths)
+  counted = credit.counted_paths(debate)
+  moves = credit.all_moves(counted)
 
   // Just the posts that were credited are listed, once each.
   are_listed = (every move in moves {
@@ -68,7 +69,7 @@ pub spec fn is_ranking_of(ranked: [RankedPost], debate: Debate) -> Bool {
   }
 
   // The posts have all the points that the forecasters gained or lost, and no others.
-  add_up = ranked.sum(post => post.net) == debate.paths.sum(it => credit.net_gain(it, truth))
+  add_up = ranked.sum(post => post.net) == counted.sum(it => credit.net_gain(it, truth))
 
   are_in_order = every i in 1..ranked.size {
     ranked[i - 1].net > ranked[i].net

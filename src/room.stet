@@ -8,7 +8,7 @@ import ./account
 import ./credit
 import ./debate { Debate }
 import ./path { Move, Path }
-import ./question { Verdict }
+import ./question { Question, Verdict }
 import ./ranking { RankedPost }
 import ./state { Post, State }
 
@@ -24,7 +24,13 @@ pub data QuestionPage {
   room: Room?,  // none until the user has given their blind first number
 }
 
-pub data ShownVerdict { outcome: Outcome, observation: Observation, lead: Text, at: Moment, known_at: Moment? }
+pub data ShownVerdict {
+  outcome: Outcome,
+  observation: Observation,
+  lead: Text,
+  at: Moment,
+  known_at: Moment?,
+}
 
 // The numbers and the argument.
 pub data Room {
@@ -34,6 +40,7 @@ pub data Room {
   posts: List<ShownPost>,
   truth: Percent?,  // Nothing has points while this is none.
   ranking: List<RankedPost>,
+  known_at: Moment?,  // Nothing is hindsight while this is none.
 }
 
 pub data Forecaster {
@@ -42,9 +49,14 @@ pub data Forecaster {
   is_me: Bool,
   began_at: Moment,
   first: Percent,
-  last: Percent,
+  last: Percent,           // their very last, which may be hindsight
+  last_counted: Percent?,  // none if even their first is hindsight
   moves: List<ShownMove>,
-  net: Int?,  // how much closer to the truth they ended than they began
+
+  // How much closer to the truth they came with the numbers that count, and then with hindsight.
+  // Someone who isn't scored has no `net`.
+  net: Int?,
+  hindsight_net: Int?,
 }
 
 pub data ShownMove {
@@ -55,6 +67,7 @@ pub data ShownMove {
   to: Percent,
   at: Moment,
   points: Int?,
+  is_hindsight: Bool,  // Its points then count nowhere.
 }
 
 pub data ShownPost {
@@ -105,17 +118,8 @@ fn show_room(db: State, user: User, debate: Debate) -> Room {
   claim shows_debate(result, debate)
   claim has_medians(result)
 
-  in_order = debate.moves()
-  moves = in_order.map(move => show_move(db, debate, move))
-  prove every post in debate.posts {
-    are_moves_of(moves.filter(it => it.post_number == post.number), post.number, debate)
-  } by {
-    filtering_finds_moves(moves, in_order, post.number, debate)
-  }
-
   forecasters = debate.paths.map(it => show_path(db, user, debate, it))
-  prove identical(forecasters.map(it => it.last), debate.paths.map(it => it.last()))
-  prove identical(forecasters.map(it => it.first), debate.paths.map(it => it.first))
+  moves = forecasters.flat_map(it => it.moves).sorted_by(move => move.at)
   Room {
     forecasters,
     median: debate.median(),
@@ -123,15 +127,17 @@ fn show_room(db: State, user: User, debate: Debate) -> Room {
     posts: debate.posts.map(post => show_post(db, user, debate, moves, post)),
     truth: debate.question.truth(),
     ranking: ranking.of_posts(db, debate),
+    known_at: debate.question.known_at(),
   }
 }
 
 fn show_path(db: State, user: User, debate: Debate, saved: Path) -> Forecaster {
-  claim shows_path(result, saved, credit.truth_of(debate.question))
+  claim shows_path(result, saved, debate.question)
 
-  // The brief's promise, in the very figures that the page is sent.
-  claim if result.net is some(net) { result.moves.sum(it => it.points else 0) == net }
-
+  (truth, known_at) = (debate.question.truth(), debate.question.known_at())
+  counted = saved.counted(known_at)
+  counted_size = saved.counted_size(known_at)
+  moves = saved.moves()
   Forecaster {
     id: saved.forecaster_id,
     name: account.name_of(db, saved.forecaster_id),
@@ -139,13 +145,18 @@ fn show_path(db: State, user: User, debate: Debate, saved: Path) -> Forecaster {
     began_at: saved.began_at,
     first: saved.first,
     last: saved.last(),
-    moves: saved.moves().map(move => show_move(db, debate, move)),
-    net: debate.question.truth().map(truth => saved.net(truth)),
+    last_counted: counted?.last(),
+    moves: List.filled_by(moves.size, i => show_move(db, debate, moves[i], i + 1 >= counted_size)),
+    net: if truth is some(known) { counted?.net(known) } else { none },
+    hindsight_net: truth.map(
+      known => path.points(counted?.last() else saved.first, saved.last(), known)
+    ),
   }
 }
 
-fn show_move(db: State, debate: Debate, move: Move) -> ShownMove {
+fn show_move(db: State, debate: Debate, move: Move, is_hindsight: Bool) -> ShownMove {
   claim shows_move(result, move, credit.truth_of(debate.question))
+  claim result.is_hindsight == is_hindsight
 
   ShownMove {
     forecaster: account.name_of(db, move.forecaster_id),
@@ -155,6 +166,7 @@ fn show_move(db: State, debate: Debate, move: Move) -> ShownMove {
     to: move.to,
     at: move.at,
     points: debate.question.truth().map(truth => move.points(truth)),
+    is_hindsight,
   }
 }
 

@@ -45,7 +45,7 @@ pub data Influence { key id: Text, name: Text, toward: Int, away: Int, net: Int 
 // The points that one revision gave to a post's author.
 data Credit { author_id: Text, forecaster_id: Text, points: Int }
 
-// One forecaster's path on one question, and the truth that it's judged by.
+// What counts of one forecaster's path on one question, and the truth that it's judged by.
 data Attempt { path: Path, truth: Percent }
 
 // What's kept of each debate once it has been read, which leaves out the text of its posts.
@@ -110,7 +110,7 @@ fn credits_in(debate: Debate) -> List<Credit> {
   claim is_permutation(result, credits_of(debate))
 
   truth = debate.question.truth() else return []
-  moves = debate.moves()
+  moves = debate.counted_moves()
   credits = moves.map(move => Credit {
     author_id: debate.post(move.post_number).author_id,
     forecaster_id: move.forecaster_id,
@@ -118,7 +118,11 @@ fn credits_in(debate: Debate) -> List<Credit> {
   })
 
   prove identical(credits, moves.map(it => credit_of(debate, it, truth)))
-  proof permutation_map(moves, credit.all_moves(debate.paths), it => credit_of(debate, it, truth))
+  proof permutation_map(
+    moves,
+    credit.all_moves(credit.counted_paths(debate)),
+    it => credit_of(debate, it, truth),
+  )
   credits
 }
 
@@ -126,7 +130,7 @@ fn attempts_in(debate: Debate) -> List<Attempt> {
   claim identical(result, attempts_of(debate))
 
   truth = debate.question.truth() else return []
-  debate.paths.map(path => Attempt { path, truth })
+  debate.counted_paths().map(path => Attempt { path, truth })
 }
 
 // Adds up the credits under the person whom `whose` picks.

@@ -41,7 +41,7 @@ spec fn add_up(shown: Standings, user_id: Str) -> Bool {
 
 spec fn credits_of(debate: Debate) -> [Credit] {
   truth = credit.truth_of(debate.question) else return []
-  credit.all_moves(debate.paths).map(it => credit_of(debate, it, truth))
+  credit.all_moves(credit.counted_paths(debate)).map(it => credit_of(debate, it, truth))
 }
 
 // A revision's points go to whoever wrote the post that it named.
@@ -55,7 +55,7 @@ spec fn credit_of(debate: Debate, move: path.Move, truth: Int) -> Credit {
 
 spec fn attempts_of(debate: Debate) -> [Attempt] {
   truth = credit.truth_of(debate.question) else return []
-  debate.paths.map(path => Attempt { path, truth })
+  credit.counted_paths(debate).map(path => Attempt { path, truth })
 }
 
 spec fn gained_in(attempt: Attempt) -> Int { credit.net_gain(attempt.path, attempt.truth) }
@@ -158,15 +158,16 @@ proof fn one_debate_adds_up(debate: Debate, id: Str) {
     == attempts_of(debate).filter(it => it.path.forecaster_id == id).sum(gained_in)
 
   if credit.truth_of(debate.question) is some(truth) {
-    credit.all_add_up(debate.paths, truth)
-    credit.own_add_up(debate.paths, id, truth)
-    moves = credit.all_moves(debate.paths)
+    paths = credit.counted_paths(debate)
+    credit.all_add_up(paths, truth)
+    credit.own_add_up(paths, id, truth)
+    moves = credit.all_moves(paths)
     prove credits_of(debate).sum(it => it.points) == moves.sum(it => credit.points(it, truth))
-    prove attempts_of(debate).sum(gained_in) == debate.paths.sum(it => credit.net_gain(it, truth))
+    prove attempts_of(debate).sum(gained_in) == paths.sum(it => credit.net_gain(it, truth))
     prove credits_of(debate).filter(it => it.forecaster_id == id).sum(it => it.points)
       == moves.filter(it => it.forecaster_id == id).sum(it => credit.points(it, truth))
     prove attempts_of(debate).filter(it => it.path.forecaster_id == id).sum(gained_in)
-      == debate.paths.filter(it => it.forecaster_id == id).sum(it => credit.net_gain(it, truth))
+      == paths.filter(it => it.forecaster_id == id).sum(it => credit.net_gain(it, truth))
   }
 }
 
