@@ -118,7 +118,8 @@ fn set_up_users(name: Str) -> Customer {
   // These show the tests how to amend and settle a question.
   (spare, terms) = (ask(clerk, cutoff: hour(48)), Terms { wording: snow, cutoff: hour(48) })
   _ = clerk.send(Server.questions.amend(spare, Edit.of(terms, Terms { ..terms, cutoff: hour(72) })))
-  settle(clerk, spare, :yes)
+  settle(clerk, spare, :yes, known_at: clerk.send(Server.room.get(spare)).asked_at)
+  settle(clerk, ask(clerk, cutoff: hour(48)), :called_off)
 
   // These show them how to give a role and withdraw an invitation, and leave one to try that on.
   ((awaited_id, _), (dropped_id, _)) =

@@ -21,7 +21,7 @@ const people: List<Text> = ["Ann", "Bo", "Cy", "Lee"]
 
 // ## The model
 
-data Step { who: Text, post: Int, author: Text, from: Int, to: Int }
+data Step { who: Text, post: Int, author: Text, from: Int, to: Int, at: Moment }
 
 data Asked {
   id: Text,
@@ -29,10 +29,13 @@ data Asked {
   last_day: Int,  // Its cutoff is late on that day.
   is_closed: Bool = false,
   firsts: Map<Text, Int> = Map(),
+  began: Map<Text, Moment> = Map(),  // when each first number was given
   steps: List<Step> = [],
   authors: List<Text> = [],  // of its posts
   outcomes: List<Outcome> = [],
+  known_at: Moment? = none,
   settled_day: Int = 0,
+  turns: List<Moment> = [],  // when each call about it began, since it was posed
 }
 
 data Season {
@@ -56,6 +59,16 @@ fn Asked.number_of(self, who: Str) -> Int? {
 fn Asked.has_room(self, who: Str, post: Int, change: Int) -> Bool {
   total = @steps.filter(it => it.who == who and it.post == post).sum(it => it.to - it.from) + change
   not (change > 0 and total > 100) and not (change < 0 and total < -100)
+}
+
+// The question as it would be if no hindsight number had ever been given. A season's clock only
+// goes forward.
+fn Asked.without_hindsight(self) -> Asked {
+  known = @known_at else return self
+  var earlier = copy self
+  earlier.firsts.retain((who, _) => @began[who] < known)
+  earlier.steps.retain(it => it.at < known)
+  earlier
 }
 
 fn Asked.is_scored(self) -> Bool { @outcomes.last() is some(:yes | :no) }
@@ -129,6 +142,8 @@ fn take_turn(edit season: Season, edit rng: Rng, clients: [TestClient]) {
   edit asked = season.asked[index]
   who = copy people[rng.below(people.size)]
   (me, id) = (client(clients, who), copy asked.id)
+  at = Clock.now().round_down(1ms)  // as the store does for the time of a change
+  asked.turns.push(at)
 
   // Round numbers make for ties.
   percent = Percent(if rng.chance(0.7) { 25 * rng.below(5) } else { rng.below(101) })
@@ -137,7 +152,10 @@ fn take_turn(edit season: Season, edit rng: Rng, clients: [TestClient]) {
       is_fair = asked.is_open(day) and not asked.firsts.has(who)
       expect is_accepted(me.post_call(Server.forecasts.begin(id, Seen.of(snow), percent)))
         == is_fair
-      if is_fair { asked.firsts[who] = percent }
+      if is_fair {
+        asked.firsts[who] = percent
+        asked.began[who] = at
+      }
     }
     22..=37 => {
       is_fair = not asked.is_hidden_from(who, day)
@@ -156,7 +174,7 @@ fn take_turn(edit season: Season, edit rng: Rng, clients: [TestClient]) {
       seen = Seen.of(Int(asked.steps.count(it => it.who == who)))
       expect is_accepted(me.post_call(Server.forecasts.revise(id, seen, post, percent))) == is_fair
       if is_fair and from is some(number) and author is some(name) {
-        asked.steps.push(Step { who, post, author: name, from: number, to: percent })
+        asked.steps.push(Step { who, post, author: name, from: number, to: percent, at })
       }
     }
     95 => {
@@ -166,11 +184,22 @@ fn take_turn(edit season: Season, edit rng: Rng, clients: [TestClient]) {
     }
     else => {
       outcome = [Outcome.yes, :yes, :no, :no, :called_off][rng.below(5)]
-      is_fair = asked.outcomes.last() != outcome
+      known_at: Moment? = match rng.below(12) {
+        0..=3 => none
+        4 => hour(-1)
+        5 => at + 1h
+        else => asked.turns[rng.below(asked.turns.size)]
+      }
+
+      is_possible =
+        known_at is none or (outcome != :called_off and asked.turns.any(it => it == known_at))
+      is_fair = is_possible and (asked.outcomes.last() != outcome or asked.known_at != known_at)
       seen = Seen.of(Int(asked.outcomes.size))
-      expect is_accepted(lee.post_call(Server.questions.settle(id, seen, outcome, ""))) == is_fair
+      settling = Server.questions.settle(id, seen, outcome, "", known_at)
+      expect is_accepted(lee.post_call(settling)) == is_fair
       if not is_fair { return }
       asked.outcomes.push(outcome)
+      asked.known_at = known_at
       asked.is_closed = true
       if asked.outcomes.size == 1 {
         asked.settled_day = day
@@ -199,8 +228,10 @@ fn compare_room(asked: Asked, day: Int, who: Str, me: TestClient) {
   expect (page.phase is :open) == asked.is_open(day)
   expect (page.room is none) == asked.is_hidden_from(who, day)
   shown = page.room else return
-  expect shown.median == asked.median()
-  expect shown.ranking.map(post_line) == asked.ranking()
+  counted = asked.without_hindsight()
+  expect shown.median == counted.median()
+  expect shown.first_median == Asked { ..counted, steps: [] }.median()
+  expect shown.ranking.map(post_line) == counted.ranking()
   expect shown.posts.map(it => it.author) == asked.authors
   for post in shown.posts {
     expect post.moves.map(it => (it.forecaster, Int(it.from), Int(it.to)))
@@ -215,6 +246,9 @@ fn compare_room(asked: Asked, day: Int, who: Str, me: TestClient) {
       == asked.steps.filter(it => it.who == forecaster.name).map(it => it.author)
     expect forecaster.moves.filter_map(it => it.points)
       == asked.points(it => it.who == forecaster.name)
+    expect forecaster.moves.filter(it => not it.is_hindsight).filter_map(it => it.points)
+      == counted.points(it => it.who == forecaster.name)
+    expect forecaster.last_counted == counted.number_of(forecaster.name)
   }
 }
 
@@ -223,7 +257,7 @@ fn compare_board(season: Season, who: Str, me: TestClient) {
   expect archive.map(it => it.id) == season.settled.map(i => season.asked[i].id)
   expect front.settled == archive[..min(5, archive.size)]
   for i, shown in archive {
-    asked = season.asked[season.settled[i]]
+    asked = season.asked[season.settled[i]].without_hindsight()
     expect (some(shown.outcome), shown.median) == (copy asked.outcomes.last(), asked.median())
     expect shown.mine == asked.number_of(who)
     expect shown.best_post.map(post_line) == asked.ranking().first_where(it => it.net > 0)
@@ -249,7 +283,7 @@ fn compare_standings(season: Season, period: Period, who: Str, me: TestClient) {
 
   shown = me.send(Server.standings.get(period))
   scored = season.settled
-    .map(i => copy season.asked[i])
+    .map(i => season.asked[i].without_hindsight())
     .filter(it => it.is_scored() and season.day - it.settled_day < days)
   expect shown.question_count == scored.size
 
