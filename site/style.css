@@ -66,6 +66,10 @@ fieldset[name=code] { display: contents }
 .badge.did-not { background: light-dark(#ece6fb, #322a52); color: light-dark(#53389e, #cdbdfb) }
 .verdict { display: grid; gap: 0.2rem; padding: 1rem 1.25rem; border-radius: var(--radius); background: var(--selected) }
 .verdict strong { font: 700 1.35rem var(--font-heading); color: var(--primary-text) }
+.settling { width: 32rem }
+.settling select { width: 100%; min-width: 0 }
+.chosen-time { display: flex; flex-wrap: wrap; align-items: center; justify-content: space-between; gap: 0.5rem }
+.chosen-time p { margin: 0; font-weight: 550 }
 .verdict small { color: var(--muted-foreground); overflow-wrap: anywhere }
 
 /* The room: the story down the page, and the numbers beside it */

@@ -41,6 +41,7 @@ pub data Room {
   truth: Percent?,  // Nothing has points while this is none.
   ranking: List<RankedPost>,
   known_at: Moment?,  // Nothing is hindsight while this is none.
+  set_aside: Int,     // how many numbers are hindsight
 }
 
 pub data Forecaster {
@@ -120,6 +121,7 @@ fn show_room(db: State, user: User, debate: Debate) -> Room {
 
   forecasters = debate.paths.map(it => show_path(db, user, debate, it))
   moves = forecasters.flat_map(it => it.moves).sorted_by(move => move.at)
+  known_at = debate.question.known_at()
   Room {
     forecasters,
     median: debate.median(),
@@ -127,7 +129,8 @@ fn show_room(db: State, user: User, debate: Debate) -> Room {
     posts: debate.posts.map(post => show_post(db, user, debate, moves, post)),
     truth: debate.question.truth(),
     ranking: ranking.of_posts(db, debate),
-    known_at: debate.question.known_at(),
+    known_at,
+    set_aside: debate.paths.sum(it => it.revisions.size + 1 - it.counted_size(known_at)),
   }
 }
 

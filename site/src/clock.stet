@@ -29,7 +29,19 @@ pub view RefreshAt(cutoff: Moment) {
 }
 
 // As in "Thu, Mar 4, 12:00 PM". Forecasts are about days of the week, so that comes first.
-pub fn day_and_time(at: Moment) -> Text {
-  day = "{locale.moment_date(at, :short_weekday)}, {locale.moment_date(at, :month_and_day)}"
-  "{day}, {locale.moment_time(at)}"
+pub fn day_and_time(at: Moment) -> Text { "{day(at)}, {locale.moment_time(at)}" }
+
+// As in "Mon, Mar 1, 8:00:40 PM (Tue, Mar 2, 03:00:40 UTC)", since observations are in UTC. The
+// seconds are left out if there are none.
+pub fn local_and_utc(at: Moment) -> Text {
+  (minutes, seconds) = (at.seconds().floor_div(60), at.seconds().floor_mod(60))
+  var utc = "{minutes.floor_div(60).floor_mod(24).zero_pad(2)}:{minutes.floor_mod(60).zero_pad(2)}"
+  if seconds > 0 { utc.add(":{seconds.zero_pad(2)}") }
+  local = locale.moment_time(at, if seconds > 0 { :medium } else { :short })
+  "{day(at)}, {local} ({day(at, zone: "UTC")}, {utc} UTC)"
+}
+
+fn day(at: Moment, zone: Str = "") -> Text {
+  weekday = locale.moment_date(at, :short_weekday, zone: zone)
+  "{weekday}, {locale.moment_date(at, :month_and_day, zone: zone)}"
 }

@@ -1,8 +1,8 @@
 // The top of a question's screen: what's asked, where it has got to, and what happened.
 import widgets/relative_time { RelativeTime }
 import ../../share/terms { Outcome, Phase }
-import ../../src/room { QuestionPage, ShownVerdict }
-import ./clock { day_and_time }
+import ../../src/room { QuestionPage, Room, ShownVerdict }
+import ./clock { day_and_time, local_and_utc }
 import ./lead_tools { LeadTools }
 
 pub view Heading(question: QuestionPage, is_lead: Bool) {
@@ -17,7 +17,7 @@ pub view Heading(question: QuestionPage, is_lead: Bool) {
     </hgroup>
     if is_lead { <LeadTools question={question}/> }
   </header>
-  <Verdicts verdicts={question.verdicts}/>
+  <Verdicts verdicts={question.verdicts} room={question.room}/>
 }
 
 pub view Timing(phase: Phase, cutoff: Moment, is_brief: Bool = false) {
@@ -45,17 +45,31 @@ pub view OutcomeBadge(outcome: Outcome) {
   </span>
 }
 
-view Verdicts(verdicts: [ShownVerdict]) {
+view Verdicts(verdicts: [ShownVerdict], room: Room?) {
   standing = verdicts.last() else return
 
   <div class="verdict">
     <strong>{standing.outcome.label}</strong>
     if not standing.observation.is_blank() { <p class="prose">{standing.observation}</p> }
+    if standing.known_at is some(time) and room?.set_aside is some(count) {
+      <p class="known">
+        "The answer became known on {local_and_utc(time)}. "
+        if count == 0 {
+          "That sets no number aside."
+        } else {
+          "That sets {count.with_noun("number", "numbers")} aside as hindsight."
+        }
+      </p>
+    }
     <small>"Recorded by {standing.lead} on {day_and_time(standing.at)}"</small>
     for i, earlier in verdicts[..verdicts.size - 1] key i {
       <small>
         "This corrects what {earlier.lead} recorded on {day_and_time(earlier.at)}: "
-        <del>"{earlier.outcome.label}. {earlier.observation}"</del>
+        <del>
+          "{earlier.outcome.label}. "
+          if earlier.known_at is some(time) { "Known on {local_and_utc(time)}. " }
+          "{earlier.observation}"
+        </del>
       </small>
     }
   </div>
