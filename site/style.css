@@ -119,6 +119,11 @@ fieldset[name=code] { display: contents }
 .ledger .moves { padding-block: 0.2rem }
 .moves a { color: inherit; text-decoration: none }
 
+/* What came once the answer was known */
+.hindsight-mark { font-size: 0.75rem; font-style: italic; font-weight: 400; color: var(--muted-foreground) }
+.moves .hindsight, .badge.hindsight { outline: 1px dashed var(--input); outline-offset: -1px; background: none; color: var(--muted-foreground) }
+.ledger td .hindsight-mark { display: block }
+
 /* Points and percentages */
 .points { font-weight: 650; font-variant-numeric: tabular-nums }
 .points.toward { color: var(--success) }

@@ -52,6 +52,13 @@ pub fn Path.percent_at(self, time: Moment) -> Percent? {
   @revisions.last_where(revision => revision.at <= time)?.percent else @first
 }
 
+// Whether the number that `percent_at` gives is hindsight.
+pub fn Path.is_hindsight_at(self, time: Moment, known_at: Moment?) -> Bool {
+  if time < @began_at { return false }
+  revised = @revisions.find_last_where(revision => revision.at <= time).map(i => i + 1) else 0
+  revised >= @counted_size(known_at)
+}
+
 // How many of their numbers count, the first included. The rest are hindsight, even one whose own
 // time is earlier because the clock was set back.
 pub fn Path.counted_size(self, known_at: Moment?) -> Int {

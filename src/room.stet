@@ -76,10 +76,12 @@ pub data ShownPost {
   author_id: Text,
   author: Text,
   author_percent: Percent?,  // their number when they wrote it
+  is_author_percent_hindsight: Bool,
   text: Text,
   reply_to: Int?,
   at: Moment,
-  is_late: Bool,  // written after the cutoff
+  is_late: Bool,       // written after the cutoff
+  is_hindsight: Bool,  // written once the answer was known, and not late
   may_credit: Bool,
   moves: List<ShownMove>,  // those that were credited to it, oldest first
 }
@@ -174,16 +176,19 @@ fn show_move(db: State, debate: Debate, move: Move, is_hindsight: Bool) -> Shown
 }
 
 fn show_post(db: State, user: User, debate: Debate, moves: [ShownMove], saved: Post) -> ShownPost {
-  is_late = saved.is_late(debate.question)
+  (is_late, known_at) = (saved.is_late(debate.question), debate.question.known_at())
+  authors_path = debate.path_of(saved.author_id)
   ShownPost {
     number: saved.number,
     author_id: saved.author_id,
     author: account.name_of(db, saved.author_id),
-    author_percent: debate.path_of(saved.author_id)?.percent_at(saved.at),
+    author_percent: authors_path?.percent_at(saved.at),
+    is_author_percent_hindsight: authors_path?.is_hindsight_at(saved.at, known_at) else false,
     text: saved.text,
     reply_to: saved.reply_to,
     at: saved.at,
     is_late,
+    is_hindsight: not is_late and known_at is some(known) and saved.at >= known,
     may_credit: not is_late and access.may_credit(user.id, saved),
     moves: moves.filter(move => move.post_number == saved.number),
   }

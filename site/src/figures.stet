@@ -10,10 +10,19 @@ pub fn percent_or_dash(percent: Int?) -> Text {
   if percent is some(known) { "{known}%" } else { "–" }
 }
 
-// Points toward the truth, or away from it if they're negative.
-pub view Points(points: Int) {
-  <span class="points" class.toward={points > 0} class.away={points < 0}>{signed(points)}</span>
+// Points toward the truth, or away from it if they're negative. Hindsight has no color.
+pub view Points(points: Int, is_hindsight: Bool = false) {
+  <span
+    class="points"
+    class.toward={points > 0 and not is_hindsight}
+    class.away={points < 0 and not is_hindsight}
+  >
+    {signed(points)}
+  </span>
 }
+
+// Follows a number or a credit that came once the answer was known.
+pub view Hindsight() { " " <small class="hindsight-mark">"hindsight"</small> }
 
 // A bar that runs left for the points away from the truth, and right for those toward it. `scale`
 // is the points that fill a side, which bars that are compared have to share.

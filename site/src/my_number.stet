@@ -3,7 +3,7 @@ import calls
 import ../../share/terms { Percent }
 import ../../src/forecasts
 import ../../src/room { Forecaster, QuestionPage, Room }
-import ./figures { Points }
+import ./figures { Hindsight, Points }
 
 pub view FirstNumberForm(question: QuestionPage) {
   live decision = calls.deciding_on(question.wording)
@@ -22,19 +22,39 @@ pub view FirstNumberForm(question: QuestionPage) {
 pub view MyNumber(room: Room, mine: Forecaster, is_open: Bool, on.revise) {
   <div class="card my-number">
     <h2>
-      if is_open { "Your number" } else { "Your final number" }
+      if is_open {
+        "Your number"
+      } else if room.known_at is none {
+        "Your final number"
+      } else {
+        "Your last number to count"
+      }
     </h2>
-    <p class="big-number">"{mine.last}%"</p>
+    if mine.last_counted is some(percent) {
+      <p class="big-number">"{percent}%"</p>
+    } else {
+      <p>"None of your numbers counted, since the answer was already known."</p>
+    }
     <dl>
-      <div><dt>"You began at"</dt><dd>"{mine.first}%"</dd></div>
+      <div>
+        <dt>"You began at"</dt>
+        <dd>
+          "{mine.first}%" if mine.last_counted is none { <Hindsight/> }
+        </dd>
+      </div>
       for i, move in mine.moves key i {
         <div>
           <dt><a href="#post-{move.post_number}">"#{move.post_number} {move.post_author}"</a></dt>
-          <dd>"→ {move.to}%"</dd>
+          <dd>
+            "→ {move.to}%" if move.is_hindsight { <Hindsight/> }
+          </dd>
         </div>
       }
       if mine.net is some(net) {
         <div><dt>"Points toward the truth"</dt><dd><Points points={net}/></dd></div>
+      }
+      if mine.moves.any(it => it.is_hindsight) and mine.hindsight_net is some(net) {
+        <div><dt>"Hindsight points"</dt><dd><Points points={net} is_hindsight={true}/></dd></div>
       }
     </dl>
     if is_open {

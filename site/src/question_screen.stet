@@ -65,7 +65,9 @@ view OpenRoom(question: QuestionPage, room: Room) {
         room={room}
         until={if @is_open { min(clock.now, question.cutoff) } else { question.cutoff }}
       />
-      if room.truth is not none { <Ledger forecasters={room.forecasters}/> }
+      if room.truth is not none {
+        <Ledger forecasters={room.forecasters} has_time={room.known_at is not none}/>
+      }
       <Thread
         question_id={question.id}
         room={room}
@@ -89,7 +91,8 @@ view OpenRoom(question: QuestionPage, room: Room) {
 
 view OfficeNumbers(room: Room) {
   (some(median), some(first_median)) = (room.median, room.first_median) else return
-  numbers = room.forecasters.map(it => it.last)
+  numbers = room.forecasters.filter_map(it => it.last_counted)
+  revision_count = room.forecasters.sum(it => it.moves.count(move => not move.is_hindsight))
 
   <div class="card office-numbers">
     <h2>"Office median"</h2>
@@ -99,7 +102,10 @@ view OfficeNumbers(room: Room) {
       <div><dt>"Median of first numbers"</dt><dd>"{first_median}%"</dd></div>
       <div><dt>"Range"</dt><dd>"{numbers.min() else median}–{numbers.max() else median}%"</dd></div>
       <div><dt>"Forecasters"</dt><dd>"{numbers.size}"</dd></div>
-      <div><dt>"Revisions"</dt><dd>"{room.forecasters.sum(it => it.moves.size)}"</dd></div>
+      <div><dt>"Revisions"</dt><dd>"{revision_count}"</dd></div>
+      if room.set_aside > 0 {
+        <div><dt>"Hindsight numbers left out"</dt><dd>"{room.set_aside}"</dd></div>
+      }
     </dl>
   </div>
 }

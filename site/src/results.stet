@@ -3,10 +3,12 @@ import fields
 import extra/data_table
 import ../../src/ranking { RankedPost }
 import ../../src/room { Forecaster, Room }
-import ./figures { Points, PullBar }
+import ./figures { Hindsight, Points, PullBar }
 
 pub view Ranking(room: Room) {
   unranked = room.posts.count(post => post.moves.is_empty() and not post.is_late)
+  set_aside =
+    room.posts.count(post => not post.moves.is_empty() and post.moves.all(it => it.is_hindsight))
 
   <section aria-labelledby="ranking-title">
     <hgroup>
@@ -14,9 +16,20 @@ pub view Ranking(room: Room) {
       <p>"Ranked by the points that they moved people toward the truth, less the points away."</p>
     </hgroup>
     if room.ranking.is_empty() {
-      <p class="empty">"Nobody changed their number, so no post has any credit."</p>
+      <p class="empty">
+        if set_aside == 0 {
+          "Nobody changed their number, so no post has any credit."
+        } else {
+          "Every credit is hindsight, so no post is ranked."
+        }
+      </p>
     } else {
       <RankedPosts posts={room.ranking}/>
+      if set_aside > 0 {
+        <p class="muted">
+          "{set_aside.with_noun("other post has", "other posts have")} only hindsight credits."
+        </p>
+      }
       if unranked > 0 {
         <p class="muted">"{unranked.with_noun("other post", "other posts")} moved nobody."</p>
       }
@@ -44,18 +57,20 @@ pub view RankedPosts(posts: [RankedPost], names_question: Bool = false) {
   </ol>
 }
 
-data LedgerRow { id: Text, name: Text, first: Int, last: Int, net: Int }
+data LedgerRow { id: Text, name: Text, first: Int, last: Int, net: Int?, hindsight_net: Int? }
 
 LedgerRow is fields.Fields
 
-// Shows how each forecaster's credits add up.
-pub view Ledger(forecasters: [Forecaster]) {
+// Shows how each forecaster's credits add up. `has_time` is whether the record says when the answer
+// became known.
+pub view Ledger(forecasters: [Forecaster], has_time: Bool) {
   live rows = forecasters.map(it => LedgerRow {
     id: it.id,
     name: it.name,
     first: it.first,
     last: it.last,
-    net: it.net else 0,
+    net: it.net,
+    hindsight_net: it.hindsight_net,
   })
 
   live columns = [
@@ -63,8 +78,9 @@ pub view Ledger(forecasters: [Forecaster]) {
     data_table.column("first", "First"),
     data_table.column("last", "Last"),
     data_table.column("credits", "Credits given", cell_class: "wrap", has_data: false),
-    data_table.column("net", "Net"),
-  ]
+    data_table.column("net", if has_time { "Points that count" } else { "Net" }),
+    data_table.column("hindsight_net", "Hindsight points"),
+  ].filter(column => has_time or column.field != "hindsight_net")
 
   live table = data_table.table(@rows, row => row.id, @columns, default_sort: "-net")
 
@@ -73,6 +89,9 @@ pub view Ledger(forecasters: [Forecaster]) {
       <h2 id="ledger-title">"Where the points came from"</h2>
       <p>
         "Each forecaster's credits add up to the distance from their first number to their last."
+        if has_time {
+          " Hindsight points are part of that distance, but count nowhere."
+        }
       </p>
     </hgroup>
     <data_table.Table
@@ -81,14 +100,27 @@ pub view Ledger(forecasters: [Forecaster]) {
       empty="Nobody gave a number."
     >
       view cell(row, field) {
+        forecaster = forecasters.first_where(it => it.id == row.id) else return
+        is_first_hindsight = forecaster.last_counted is none
+        is_last_hindsight = forecaster.moves.last()?.is_hindsight else is_first_hindsight
+
         match field {
           "name" => "{row.name}"
-          "first" => "{row.first}%"
-          "last" => "{row.last}%"
-          "net" => <Points points={row.net}/>
-          else => if forecasters.first_where(it => it.id == row.id) is some(forecaster) {
-            <Credits forecaster={forecaster}/>
+          "first" => <span>
+            "{row.first}%" if is_first_hindsight { <Hindsight/> }
+          </span>
+          "last" => <span>
+            "{row.last}%" if is_last_hindsight { <Hindsight/> }
+          </span>
+          "net" => if row.net is some(net) {
+            <Points points={net}/>
+          } else {
+            <span class="muted">"Not scored"</span>
           }
+          "hindsight_net" => if row.hindsight_net is some(net) {
+            <Points points={net} is_hindsight={true}/>
+          }
+          else => <Credits forecaster={forecaster}/>
         }
       }
     </data_table.Table>
@@ -102,9 +134,12 @@ view Credits(forecaster: Forecaster) {
   } else {
     <ul class="moves">
       for i, move in forecaster.moves key i {
-        <li>
+        <li class.hindsight={move.is_hindsight}>
           <a href="#post-{move.post_number}">"#{move.post_number} {move.post_author} "</a>
-          if move.points is some(points) { <Points points={points}/> }
+          if move.points is some(points) {
+            <Points points={points} is_hindsight={move.is_hindsight}/>
+          }
+          if move.is_hindsight { <Hindsight/> }
         </li>
       }
     </ul>

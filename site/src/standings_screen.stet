@@ -31,7 +31,13 @@ view StandingsScreen(period: Period = :year) at "/standings" in Office {
     </div>
   </header>
   if @standings.people.is_empty() {
-    <p class="empty">"There will be standings once the weather has answered a question."</p>
+    <p class="empty">
+      if @standings.question_count == 0 {
+        "There will be standings once the weather has answered a question."
+      } else {
+        "Nobody has a number that counts in this period."
+      }
+    </p>
   } else {
     <PeopleTable people={@standings.people}/>
   }
@@ -92,7 +98,7 @@ view PeopleTable(people: [Standing]) {
   if @table.page_count > 1 { <data_table.Footer table={@table}/> }
   <p>
     <small class="muted">
-      "“Moved others” is the net points that their posts earned, and “Was moved” is how much closer to the truth their own revisions took them. The Brier scores are for their first and last numbers: 0 is perfect, and always saying 50% scores 0.250."
+      "“Moved others” is the net points that their posts earned, and “Was moved” is how much closer to the truth their own revisions took them. The Brier scores are for their first and last numbers: 0 is perfect, and always saying 50% scores 0.250. Numbers that were given once the answer was known are left out of everything here."
     </small>
   </p>
 }

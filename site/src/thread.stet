@@ -6,7 +6,7 @@ import ../../share/excerpts { excerpt }
 import ../../src/posts
 import ../../src/room { Room, ShownMove, ShownPost }
 import ./clock { day_and_time }
-import ./figures { Points }
+import ./figures { Hindsight, Points }
 
 pub view Thread(question_id: Text, room: Room, is_open: Bool, may_revise: Bool, on.credit: Int) {
   var reply_to: Int? = none
@@ -47,9 +47,11 @@ view PostCard(post: ShownPost, parent: ShownPost?, may_credit: Bool, on.credit, 
       if post.author_percent is some(percent) {
         <span class="badge" tabindex="0" data-tip="Their number when they wrote this">
           "at {percent}%"
+          if post.is_author_percent_hindsight { <Hindsight/> }
         </span>
       }
       if post.is_late { <span class="badge warning">"After the cutoff"</span> }
+      if post.is_hindsight { <span class="badge hindsight">"Written in hindsight"</span> }
       <small class="muted end">
         <RelativeTime at={post.at} is_past={true}/>
         " · "
@@ -85,10 +87,13 @@ view PostCard(post: ShownPost, parent: ShownPost?, may_credit: Bool, on.credit, 
 }
 
 view MoveChip(move: ShownMove) {
-  <li>
+  <li class.hindsight={move.is_hindsight}>
     <Icon name={if move.to > move.from { icons.trending_up } else { icons.trending_down }}/>
     "{move.forecaster} {move.from}% → {move.to}%"
-    if move.points is some(points) { <Points points={points}/> }
+    if move.points is some(points) {
+      <Points points={points} is_hindsight={move.is_hindsight}/>
+    }
+    if move.is_hindsight { <Hindsight/> }
   </li>
 }
 

@@ -22,6 +22,10 @@ spec fn has_medians(room: Room) -> Bool {
 spec fn shows_post(shown: ShownPost, saved: Post, debate: Debate) -> Bool {
   (shown.number, shown.author_id, shown.text) == (saved.number, saved.author_id, saved.text)
     and shown.is_late == credit.is_late(saved, debate.question)
+    and shown.is_hindsight
+      == (not shown.is_late
+        and credit.known_at_of(debate.question) is some(known)
+        and saved.at >= known)
     and are_moves_of(shown.moves, saved.number, debate)
 }
 
