@@ -90,6 +90,7 @@ fieldset[name=code] { display: contents }
 :is(.my-number, .office-numbers) dt { min-width: 0; color: var(--muted-foreground); overflow-wrap: anywhere }
 :is(.my-number, .office-numbers) dd { margin: 0; white-space: nowrap; font-variant-numeric: tabular-nums }
 .big-number { font: 700 2.5rem/1 var(--font-heading) }
+.my-number dd { text-align: end }
 .my-number .big-number { color: var(--primary-text) }
 
 .percent-field { display: grid; grid-template-columns: 6.5rem minmax(0, 1fr); align-items: center; gap: 0.5rem 1rem }
@@ -122,7 +123,7 @@ fieldset[name=code] { display: contents }
 /* What came once the answer was known */
 .hindsight-mark { font-size: 0.75rem; font-style: italic; font-weight: 400; color: var(--muted-foreground) }
 .moves .hindsight, .badge.hindsight { outline: 1px dashed var(--input); outline-offset: -1px; background: none; color: var(--muted-foreground) }
-.ledger td .hindsight-mark { display: block }
+:is(.ledger td > span, .my-number dd) > .hindsight-mark { display: block }
 
 /* Points and percentages */
 .points { font-weight: 650; font-variant-numeric: tabular-nums }

@@ -1,13 +1,16 @@
 import test_tabs { BrowserTab, css }
 import server/scenarios { wait }
+import ./hindsight { Story, morning_after, snowy_night, tuesday, wait_until }
 import ./main { play }
 import ./office { debated, hour, revise, settle, staffed }
+import ./questions
+import ./room
 
 with scenarios, test_tabs
 
 // The corners of the nth forecaster's line, to the nearest whole x, and with y as a percentage.
-fn corners(tab: BrowserTab, nth: Int) -> List<(Int, Int)> {
-  points = tab.attribute(css(".series-{nth} polyline"), "points") else ""
+fn corners(tab: BrowserTab, nth: Int, part: Str = "") -> List<(Int, Int)> {
+  points = tab.attribute(css(".series-{nth} polyline{part}"), "points") else ""
   points.split(' ').list().map(point => {
     (x, y) = point.cut(',')
     ((x.to_float() else -1.0).round().to_int_clamped(-1, 101), 100 - (y?.to_int() else -1))
@@ -97,5 +100,68 @@ test "the chart marks the truth, once it's known" {
     expect not office.ann.open_tab("/questions/{id}").is_visible("What happened")
     settle(office.lee, id, :no)
     expect office.ann.open_tab("/questions/{id}").texts(css(".truth span")) == ["0%"]
+  })
+}
+
+// ## Hindsight
+
+// An element's x, to the nearest whole number.
+fn left_of(tab: BrowserTab, selector: Str) -> Int {
+  after = style_of(tab, css(selector)).cut_text("left: ").1 else ""
+  (after.cut('%').0.to_float() else -1.0).round().to_int_clamped(-1, 101)
+}
+
+test "both views mark when the answer became known, and draw hindsight apart" {
+  play(() => {
+    Story { office, id, .. } = morning_after()
+    settle(office.lee, id, :yes, known_at: tuesday(3h))
+    tab = office.ann.open_tab("/questions/{id}")
+
+    // That's 17 hours into the 22 from the first numbers to the outcome.
+    expect left_of(tab, ".known-mark") == 77
+    expect tab.has_text(css(".known-label"), "Answer known Tue, Mar 2, 3:00")
+    expect corners(tab, 1, part: ":not(.hindsight)") == [(0, 30), (9, 30), (9, 50), (78, 50)]
+    expect corners(tab, 1, part: ".hindsight") == [(78, 50), (78, 100), (100, 100)]
+    expect tab.count(css(".series-4 polyline:not(.hindsight)")) == 0
+    expect tab.texts(css(".dot:not(.hindsight)")) == ["1", "1"]
+    expect tab.texts(css(".dot.hindsight")) == ["2", "2", "1", "2"]
+    expect tab.name_of(css(".start.hindsight")) == "Di began at 90% in hindsight"
+    expect tab.name_of(css(".series-2 .dot")) == "Cy's #2 moved Bo from 60% to 100% in hindsight"
+    expect tab.texts(css(".series-1 .line-label")) == ["100% Ann hindsight"]
+
+    // It's between the second and third of six moves.
+    tab.click("Move by move")
+    expect left_of(tab, ".known-mark") == 36
+    expect corners(tab, 1, part: ".hindsight") == [(43, 50), (43, 100), (100, 100)]
+  })
+}
+
+test "a time before every number is on the chart, with all ten numbers after it" {
+  play(() => {
+    Story { office, id, .. } = morning_after()
+    settle(office.lee, id, :yes, known_at: office.lee.send(Server.room.get(id)).asked_at)
+    tab = office.ann.open_tab("/questions/{id}")
+    expect tab.count(css(".start.hindsight, .dot.hindsight")) == 10
+    expect (left_of(tab, ".known-mark"), left_of(tab, ".series-1 .start")) == (0, 4)
+    tab.click("Move by move")
+    expect (left_of(tab, ".known-mark"), left_of(tab, ".series-1 .start")) == (7, 11)
+  })
+}
+
+test "the chart stretches to a time soon after the cutoff, and puts a distant one at its edge" {
+  play(() => {
+    Story { office, id, .. } = snowy_night()
+    wait_until(tuesday(4h))
+    office.lee.send(Server.questions.close(id))
+    wait_until(tuesday(23h))
+    settle(office.lee, id, :yes, known_at: tuesday(6h))
+    tab = office.ann.open_tab("/questions/{id}")
+    expect left_of(tab, ".known-mark") == 100 and corners(tab, 1)[1] == (10, 30)
+    expect not tab.has_text(css(".known-label"), "after the chart ends")
+
+    settle(office.lee, id, :yes, known_at: tuesday(23h))
+    tab.reload()
+    expect left_of(tab, ".known-mark") == 100 and corners(tab, 1)[1] == (11, 30)
+    expect tab.has_text(css(".known-label"), "after the chart ends")
   })
 }

@@ -41,9 +41,21 @@ polyline { fill: none; stroke: var(--line); stroke-width: 2; stroke-linejoin: ro
   overflow: hidden; text-overflow: ellipsis; white-space: nowrap; font-size: 0.8rem; line-height: 1.4;
 }
 
+/* Hindsight is dotted, hollow and square, on a shaded ground, so that it needs no color to tell. */
+.marked { --labels: 11rem; padding-top: 2.9rem }
+.known-mark { position: absolute; inset: -1.4rem 0 0; border-left: 2px solid var(--foreground); background: color-mix(in srgb, var(--foreground) 6%, transparent) }
+.marked .level > strong { z-index: 1; background: var(--background) }
+.known-label { position: absolute; bottom: calc(100% + 1.5rem); width: max-content; max-width: 100% }
+polyline.hindsight { stroke-dasharray: 0.1 6; stroke-linecap: round }
+.start.hindsight { border: 2px solid var(--line); border-radius: 0; background: var(--background) }
+.dot.hindsight { border-style: dashed; border-radius: 2px; color: var(--muted-foreground); font-style: italic }
+.line-label.hindsight { border-left-style: dotted }
+.line-label.hindsight > :is(b, small) { color: var(--muted-foreground); font-style: italic; font-weight: 400 }
+
 @media (width < 40rem) {
   .chart { --labels: 5.6rem; padding-left: 2.6rem }
-  .line-label > b { display: none }
+  .marked { padding-top: 3.9rem }
+  .line-label > :is(b, small) { display: none }
 
   /* There's only room for the days, or else for every other time. */
   .plot:has(.midnight) .tick:not(.midnight) > span,

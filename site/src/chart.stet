@@ -3,6 +3,7 @@
 import locale
 import ../../src/room { Forecaster, Room }
 import ./clock { day_and_time }
+import ./figures
 import ./plot { Axis, Spacing }
 
 const color_count = 8
@@ -14,7 +15,12 @@ pub view PathChart(room: Room, until: Moment) {
     <header>
       <hgroup>
         <h2 id="chart-title">"Everyone's path"</h2>
-        <p>"Each circle is a revision, and has the number of the post that caused it."</p>
+        <p>
+          "Each circle is a revision, and has the number of the post that caused it."
+          if room.set_aside > 0 {
+            " Dotted lines and dashed squares are hindsight, which isn't scored."
+          }
+        </p>
       </hgroup>
       <div class="segmented" role="group" aria-label="Spacing">
         for choice in Spacing.all {
@@ -27,7 +33,7 @@ pub view PathChart(room: Room, until: Moment) {
     if room.forecasters.is_empty() {
       <p class="empty">"There are no numbers to chart."</p>
     } else {
-      <Plot room={room} axis={Axis(room.forecasters, until, @spacing)}/>
+      <Plot room={room} axis={Axis(room.forecasters, until, room.known_at, @spacing)}/>
     }
   </section>
 }
@@ -36,7 +42,7 @@ view Plot(room: Room, axis: Axis) {
   var singled_out: Text? = none
   live heights = plot.label_heights(room.forecasters.map(it => Int(it.last)), 7.0)
 
-  <div class="chart">
+  <div class="chart" class.marked={room.known_at is not none}>
     <div class="plot">
       for percent in [0, 25, 50, 75, 100] {
         <div class="level" class.truth={room.truth == percent} style.bottom="{percent}%">
@@ -45,8 +51,10 @@ view Plot(room: Room, axis: Axis) {
         </div>
       }
       if axis.spacing is :by_time { <Ticks axis={axis}/> }
+      if room.known_at is some(known) { <KnownMark known={known} axis={axis}/> }
       for i, forecaster in room.forecasters {
         is_singled_out = @singled_out == forecaster.id
+        ends_in_hindsight = figures.ends_in_hindsight(forecaster)
 
         <div
           class="series series-{i % color_count + 1}"
@@ -57,6 +65,7 @@ view Plot(room: Room, axis: Axis) {
           <Line forecaster={forecaster} axis={axis}/>
           <button
             class="plain line-label"
+            class.hindsight={ends_in_hindsight}
             style.bottom="{@heights[i]}%"
             aria-pressed={is_singled_out}
             data-tip="Single out {forecaster.name}"
@@ -64,6 +73,7 @@ view Plot(room: Room, axis: Axis) {
           >
             <b>"{forecaster.last}%"</b>
             " {forecaster.name}"
+            if ends_in_hindsight { <small>" hindsight"</small> }
           </button>
         </div>
       }
@@ -71,15 +81,34 @@ view Plot(room: Room, axis: Axis) {
   </div>
 }
 
+view KnownMark(known: Moment, axis: Axis) {
+  x = axis.mark_x(known)
+
+  <div class="known-mark" style.left="{x}%"></div>
+  <strong class="known-label" style.left="{x}%" style.translate="{-x}% 0">
+    "Answer known {day_and_time(known)}"
+    if axis.spacing is :by_time and known < axis.start { ", before the chart begins" }
+    if axis.spacing is :by_time and known > axis.end { ", after the chart ends" }
+  </strong>
+}
+
+fn in_hindsight_if(is_hindsight: Bool) -> Str {
+  if is_hindsight { " in hindsight" } else { "" }
+}
+
 view Line(forecaster: Forecaster, axis: Axis) {
+  (counted, hindsight) = axis.corners(forecaster)
+
   <svg viewBox="0 0 100 100" preserveAspectRatio="none" aria-hidden="true">
-    <polyline points={axis.corners(forecaster)}/>
+    if not counted.is_empty() { <polyline points={counted}/> }
+    if not hindsight.is_empty() { <polyline class="hindsight" points={hindsight}/> }
   </svg>
 
-  began = "{forecaster.name} began at {forecaster.first}%"
+  began = "{forecaster.name} began at {forecaster.first}%{in_hindsight_if(forecaster.last_counted is none)}"
 
   <span
     class="start"
+    class.hindsight={forecaster.last_counted is none}
     role="img"
     tabindex="0"
     aria-label={began}
@@ -88,10 +117,11 @@ view Line(forecaster: Forecaster, axis: Axis) {
     style.bottom="{forecaster.first}%"
   ></span>
   for i, move in forecaster.moves key i {
-    moved = "{move.post_author}'s #{move.post_number} moved {move.forecaster} from {move.from}% to {move.to}%"
+    moved = "{move.post_author}'s #{move.post_number} moved {move.forecaster} from {move.from}% to {move.to}%{in_hindsight_if(move.is_hindsight)}"
 
     <a
       class="dot"
+      class.hindsight={move.is_hindsight}
       href="#post-{move.post_number}"
       aria-label={moved}
       data-tip="{moved} on {day_and_time(move.at)}"

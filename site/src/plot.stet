@@ -8,28 +8,72 @@ pub table Spacing | label: Str {
   by_move         | "Move by move"
 }
 
-pub data Axis { spacing: Spacing, start: Moment, end: Moment, move_times: List<Moment> }
+pub data Axis {
+  spacing: Spacing,
+  start: Moment,
+  end: Moment,
+  move_times: List<Moment>,
+  known_at: Moment? = none,
+}
 
 // Runs from the first number to `until`. It's stretched to the last number if that's later, as it
 // is when the device's clock is slow.
-pub fn Axis.new(forecasters: [Forecaster], until: Moment, spacing: Spacing) -> Axis {
+pub fn Axis.new(
+  forecasters: [Forecaster],
+  until: Moment,
+  known_at: Moment?,
+  spacing: Spacing,
+) -> Axis {
   beginnings = forecasters.map(it => it.began_at)
   move_times = forecasters.flat_map(it => it.moves.map(move => move.at))
   start = beginnings.min() else until
   latest = (beginnings + move_times).max() else until
-  Axis { spacing, start, end: max(max(until, latest), start + 1s), move_times }
+  end = max(max(until, latest), start + 1s)
+  var axis = Axis { spacing, start, end, move_times, known_at }
+
+  // It also reaches the time when the answer became known, unless that would crush the paths.
+  if known_at is some(known) and start - (end - start) <= known <= end + (end - start) {
+    axis.start = min(start, known)
+    axis.end = max(end, known)
+  }
+
+  axis
 }
 
 pub fn Axis.x(self, at: Moment) -> F64 {
   match @spacing {
     :by_time => 100.0 * (at - @start).float_seconds() / (@end - @start).float_seconds()
-    :by_move => 100.0 * F64(@move_times.count(time => time <= at)) / F64(@move_times.size + 1)
+    :by_move => {
+      moves = F64(@move_times.count(time => time <= at))
+
+      // A first number has no step of its own, but has to be on its side of the mark.
+      if @known_at is some(known) and at >= known {
+        return @step_x(max(moves, @steps_to_mark(known) + 0.25))
+      }
+
+      @step_x(moves)
+    }
+  }
+}
+
+fn Axis.step_x(self, steps: F64) -> F64 { 100.0 * steps / F64(@move_times.size + 1) }
+
+fn Axis.steps_to_mark(self, known: Moment) -> F64 {
+  F64(@move_times.count(time => time < known)) + 0.5
+}
+
+// Where to mark the time when the answer became known. One that's off the chart is at its edge.
+pub fn Axis.mark_x(self, known: Moment) -> F64 {
+  match @spacing {
+    :by_time => @x(max(@start, min(known, @end)))
+    :by_move => @step_x(@steps_to_mark(known))
   }
 }
 
 // The corners of a forecaster's line, for a polyline. A number holds until it's revised, so the
-// line goes in steps.
-pub fn Axis.corners(self, forecaster: Forecaster) -> Text {
+// line goes in steps. It comes in two parts, the second from where their hindsight begins, and
+// either may be empty.
+pub fn Axis.corners(self, forecaster: Forecaster) -> (Text, Text) {
   var corners: List<Text> = [corner(@x(forecaster.began_at), forecaster.first)]
   for move in forecaster.moves {
     corners.push(corner(@x(move.at), move.from))
@@ -37,7 +81,10 @@ pub fn Axis.corners(self, forecaster: Forecaster) -> Text {
   }
 
   corners.push(corner(100.0, forecaster.last))
-  corners.join(" ")
+  if forecaster.last_counted is none { return ("", corners.join(" ")) }
+  counted = forecaster.moves.find_where(it => it.is_hindsight) else return (corners.join(" "), "")
+  joint = 2 * counted + 1
+  (corners[..joint + 1].join(" "), corners[joint..].join(" "))
 }
 
 fn corner(x: F64, percent: Int) -> Text { "{x.to_fixed(1)},{100 - percent}" }

@@ -102,7 +102,7 @@ pub view Ledger(forecasters: [Forecaster], has_time: Bool) {
       view cell(row, field) {
         forecaster = forecasters.first_where(it => it.id == row.id) else return
         is_first_hindsight = forecaster.last_counted is none
-        is_last_hindsight = forecaster.moves.last()?.is_hindsight else is_first_hindsight
+        is_last_hindsight = figures.ends_in_hindsight(forecaster)
 
         match field {
           "name" => "{row.name}"
