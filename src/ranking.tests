@@ -2,6 +2,7 @@ import test_tabs { BrowserTab, css }
 import server/scenarios { becomes_true }
 import ./main { play }
 import ./office { ask, debated, post, revise, say, settle, staffed }
+import ../share/terms { Percent }
 
 with scenarios, test_tabs
 
@@ -66,5 +67,30 @@ test "a question that nobody answered can still be settled" {
     tab = office.cy.open_tab("/questions/{id}")
     expect tab.is_visible("Nobody changed their number, so no post has any credit.")
     expect tab.is_visible("Nobody gave a number.")
+  })
+}
+
+test "a long ranking shows its best five posts, and a button shows the rest" {
+  play(() => {
+    office = staffed()
+    (id, count) = (ask(office.lee), each(5, 7))
+    say(office.ann, id, 0)
+    for percent in [4, 5, 12, 14, 20, 23, 28][..count] {
+      revise(office.ann, id, Percent(percent), crediting: post(office.bo, id, "Colder still."))
+    }
+
+    settle(office.lee, id, :yes)
+    tab = office.cy.open_tab("/questions/{id}")
+    if count == 5 {
+      expect ranked(tab, ".points") == ["+7", "+6", "+4", "+2", "+1"]
+      expect tab.count(css("button"), showing: "Show") == 0
+      return
+    }
+
+    expect ranked(tab, ".points") == ["+7", "+6", "+5", "+4", "+3"]
+    tab.click("Show all 7 posts")
+    expect ranked(tab, ".points") == ["+7", "+6", "+5", "+4", "+3", "+2", "+1"]
+    tab.click("Show only the first 5")
+    expect ranked(tab, ".points").size == 5
   })
 }

@@ -5,7 +5,12 @@ import ../../src/ranking { RankedPost }
 import ../../src/room { Forecaster, Room }
 import ./figures { Hindsight, Points, PullBar }
 
+// Any more would push the chart off the screen.
+const first_shown = 5
+
 pub view Ranking(room: Room) {
+  var shows_all = false
+
   unranked = room.posts.count(post => post.moves.is_empty() and not post.is_late)
   set_aside =
     room.posts.count(post => not post.moves.is_empty() and post.moves.all(it => it.is_hindsight))
@@ -24,7 +29,12 @@ pub view Ranking(room: Room) {
         }
       </p>
     } else {
-      <RankedPosts posts={room.ranking}/>
+      <RankedPosts posts={room.ranking} limit={if @shows_all { none } else { first_shown }}/>
+      if room.ranking.size > first_shown {
+        <button class="ghost" aria-expanded={@shows_all} on.click={@shows_all = not @shows_all}>
+          if @shows_all { "Show only the first {first_shown}" } else { "Show all {room.ranking.size} posts" }
+        </button>
+      }
       if set_aside > 0 {
         <p class="muted">
           "{set_aside.with_noun("other post has", "other posts have")} only hindsight credits."
@@ -37,11 +47,12 @@ pub view Ranking(room: Room) {
   </section>
 }
 
-pub view RankedPosts(posts: [RankedPost], names_question: Bool = false) {
+// The bars are scaled to all the posts, so that they hold still when the limit is lifted.
+pub view RankedPosts(posts: [RankedPost], limit: Size? = none, names_question: Bool = false) {
   scale = posts.map(post => max(post.toward, post.away)).max() else 0
 
   <ol class="ranking">
-    for post in posts key "{post.question_id} {post.number}" {
+    for post in posts[..min(posts.size, limit else posts.size)] key "{post.question_id} {post.number}" {
       <li class.winner={post.place == 1 and post.net > 0}>
         <span class="place">"{post.place}"</span>
         <a href="/questions/{post.question_id}#post-{post.number}">
