@@ -79,23 +79,38 @@ pub spec fn given(path: Path, post_number: Int, truth: Int) -> Int {
 
 // Whether their number after that many revisions, or any before it, came once the answer was known.
 pub spec fn is_hindsight(path: Path, count: Int, known_at: Moment?) -> Bool {
+  require count <= path.revisions.size
+
   known = known_at else return false
   path.began_at >= known or any i in 0..count { path.revisions[i].at >= known }
 }
 
 // How many of their revisions count.
 pub spec fn counted_revisions(path: Path, known_at: Moment?) -> Int {
+  claim 0 <= result <= path.revisions.size
+
   range_list(0, path.revisions.size).count(i => not is_hindsight(path, i + 1, known_at))
 }
 
 // The path as it would be if no hindsight number had ever been given.
 pub spec fn counted(path: Path, known_at: Moment?) -> Path? {
+  claim if result is some(kept) {
+    kept.first == path.first and kept.forecaster_id == path.forecaster_id
+  }
+
   if is_hindsight(path, 0, known_at) { return none }
   Path { ..path, revisions: path.revisions[..counted_revisions(path, known_at)] }
 }
 
 pub spec fn counted_paths(debate: Debate) -> [Path] {
+  claim result.size <= debate.paths.size
+
   debate.paths.filter_map(it => counted(it, known_at_of(debate.question)))
+}
+
+pub spec fn counted_moves_of(path: Path, known_at: Moment?) -> [Move] {
+  kept = counted(path, known_at) else return []
+  moves_of(kept)
 }
 
 // ## Lemmas

@@ -21,7 +21,8 @@ pub fn Debate.counted_moves(self) -> List<Move> {
   claim is_permutation(result, credit.all_moves(credit.counted_paths(self)))
   claim every i in 1..result.size { result[i - 1].at <= result[i].at }
 
-  @counted_paths().flat_map(it => it.moves()).sorted_by(move => move.at)
+  known_at = @question.known_at()
+  @paths.flat_map(it => it.counted_moves(known_at)).sorted_by(move => move.at)
 }
 
 pub fn Debate.path_of(self, forecaster_id: Str) -> Path? {

@@ -64,6 +64,7 @@ pub fn Path.is_hindsight_at(self, time: Moment, known_at: Moment?) -> Bool {
 pub fn Path.counted_size(self, known_at: Moment?) -> Int {
   claim 0 <= result <= @revisions.size + 1
   claim every i in 0..=@revisions.size { credit.is_hindsight(self, i, known_at) == (i >= result) }
+  claim credit.counted_revisions(self, known_at) == max(result - 1, 0)
 
   known = known_at else return @revisions.size + 1
   if @began_at >= known { return 0 }
@@ -104,6 +105,17 @@ pub fn Path.moves(self) -> List<Move> {
     from = percent
   }
 
+  moves
+}
+
+// The moves of `counted`, without the cost of copying the path.
+pub fn Path.counted_moves(self, known_at: Moment?) -> List<Move> {
+  claim identical(result, credit.counted_moves_of(self, known_at))
+
+  size = @counted_size(known_at)
+  if size == 0 { return [] }
+  var moves = @moves()
+  moves.truncate(size - 1)
   moves
 }
 

@@ -130,7 +130,8 @@ fn attempts_in(debate: Debate) -> List<Attempt> {
   claim identical(result, attempts_of(debate))
 
   truth = debate.question.truth() else return []
-  debate.counted_paths().map(path => Attempt { path, truth })
+  known_at = debate.question.known_at()
+  debate.paths.filter_map(it => Attempt { path: try it.counted(known_at), truth })
 }
 
 // Adds up the credits under the person whom `whose` picks.

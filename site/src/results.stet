@@ -32,7 +32,11 @@ pub view Ranking(room: Room) {
       <RankedPosts posts={room.ranking} limit={if @shows_all { none } else { first_shown }}/>
       if room.ranking.size > first_shown {
         <button class="ghost" aria-expanded={@shows_all} on.click={@shows_all = not @shows_all}>
-          if @shows_all { "Show only the first {first_shown}" } else { "Show all {room.ranking.size} posts" }
+          if @shows_all {
+            "Show only the first {first_shown}"
+          } else {
+            "Show all {room.ranking.size} posts"
+          }
         </button>
       }
       if set_aside > 0 {
@@ -52,7 +56,8 @@ pub view RankedPosts(posts: [RankedPost], limit: Size? = none, names_question: B
   scale = posts.map(post => max(post.toward, post.away)).max() else 0
 
   <ol class="ranking">
-    for post in posts[..min(posts.size, limit else posts.size)] key "{post.question_id} {post.number}" {
+    for post in posts[..min(posts.size, limit else posts.size)]
+        key "{post.question_id} {post.number}" {
       <li class.winner={post.place == 1 and post.net > 0}>
         <span class="place">"{post.place}"</span>
         <a href="/questions/{post.question_id}#post-{post.number}">
