@@ -3,12 +3,13 @@
 // Each proof takes two offices that may have quite different numbers and posts, and shows that
 // someone who still has to give their first number can't tell them apart.
 import calls { Seen }
-import server/backend { Now, Tx, User }
-import ../share/terms { Percent, PostText }
+import server/backend { Now, Staff, Tx, User }
+import ../share/terms { Observation, Outcome, Percent, PostText }
 import ./access
 import ./board
 import ./forecasts
 import ./posts
+import ./questions
 import ./room
 import ./state { State }
 
@@ -70,6 +71,30 @@ pub fn revising_tells_nothing(
   from_a = refusal_of(() => forecasts.revise(user, edit a, edit tx, id, seen, post_number, percent))
   from_b = refusal_of(() => forecasts.revise(user, edit b, edit tx, id, seen, post_number, percent))
   proof_only(not applies or (from_a is not none and identical(from_a, from_b)))
+}
+
+// Nor does trying to record an outcome, with whatever time, until a record has been saved.
+pub fn settling_tells_nothing(
+  edit a: State,
+  edit b: State,
+  lead: Staff,
+  edit tx: Tx,
+  id: Text,
+  seen: Seen<Int>,
+  outcome: Outcome,
+  observation: Observation,
+  known_at: Moment?,
+) -> ProofOnly<Bool> fails nothing {
+  claim result
+
+  spec applies = look_alike(a, b, tx.user_id, tx.now, id)
+  from_a = refusal_of(
+    () => questions.settle(lead, edit a, edit tx, id, seen, outcome, observation, known_at)
+  )
+  from_b = refusal_of(
+    () => questions.settle(lead, edit b, edit tx, id, seen, outcome, observation, known_at)
+  )
+  proof_only(not applies or identical(from_a, from_b))
 }
 
 fn refusal_of<E>(call: fn() fails E) -> E? {

@@ -32,7 +32,7 @@ pub spec fn gain(from: Int, to: Int, truth: Int) -> Int {
 }
 
 // Their number once they had made that many revisions.
-spec fn number_after(path: Path, count: Int) -> Int {
+pub spec fn number_after(path: Path, count: Int) -> Int {
   if count == 0 { path.first } else { path.revisions[count - 1].percent }
 }
 
@@ -125,7 +125,7 @@ pub proof fn add_up(path: Path, truth: Percent) {
 }
 
 // Each move begins where the one before it ended, so the numbers between cancel out.
-proof fn add_up_so_far(path: Path, truth: Percent, count: Int) {
+pub proof fn add_up_so_far(path: Path, truth: Percent, count: Int) {
   require 0 <= count <= path.revisions.size
 
   claim moves_of(path)[..count].sum(it => points(it, truth))
@@ -167,4 +167,14 @@ pub proof fn revision_adds_its_move(earlier: Path, later: Path, newest: Revision
       and given(earlier, number, 0) == -given(earlier, number, 100)
       and given(later, number, 0) == -given(later, number, 100)
   }
+}
+
+// Leaving out hindsight moves is the same as taking the moves of the paths that count.
+pub proof fn counted_moves_agree(paths: [Path], known_at: Moment?) {
+  claim identical(
+    paths.flat_map(it => counted_moves_of(it, known_at)),
+    all_moves(paths.filter_map(it => counted(it, known_at))),
+  )
+
+  if paths.size > 0 { counted_moves_agree(paths[..paths.size - 1], known_at) }
 }

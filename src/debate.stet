@@ -22,6 +22,7 @@ pub fn Debate.counted_moves(self) -> List<Move> {
   claim every i in 1..result.size { result[i - 1].at <= result[i].at }
 
   known_at = @question.known_at()
+  proof credit.counted_moves_agree(@paths, known_at)
   @paths.flat_map(it => it.counted_moves(known_at)).sorted_by(move => move.at)
 }
 

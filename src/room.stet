@@ -123,6 +123,14 @@ fn show_room(db: State, user: User, debate: Debate) -> Room {
 
   forecasters = debate.paths.map(it => show_path(db, user, debate, it))
   moves = forecasters.flat_map(it => it.moves).sorted_by(move => move.at)
+  prove shows_paths(forecasters, debate.paths, debate.question)
+  prove every post in debate.posts {
+    are_moves_of(moves.filter(it => it.post_number == post.number), post.number, debate)
+  } by {
+    filtering_finds_moves(moves, forecasters, post.number, debate)
+  }
+
+  proof counted_numbers_agree(forecasters, debate.paths, debate.question)
   known_at = debate.question.known_at()
   Room {
     forecasters,
@@ -143,6 +151,13 @@ fn show_path(db: State, user: User, debate: Debate, saved: Path) -> Forecaster {
   counted = saved.counted(known_at)
   counted_size = saved.counted_size(known_at)
   moves = saved.moves()
+  shown = List.filled_by(moves.size, i => show_move(db, debate, moves[i], i + 1 >= counted_size))
+  proof {
+    if truth is some(known) {
+      both_parts_add_up(shown, saved, max(counted_size - 1, 0), known)
+    }
+  }
+
   Forecaster {
     id: saved.forecaster_id,
     name: account.name_of(db, saved.forecaster_id),
@@ -151,7 +166,7 @@ fn show_path(db: State, user: User, debate: Debate, saved: Path) -> Forecaster {
     first: saved.first,
     last: saved.last(),
     last_counted: counted?.last(),
-    moves: List.filled_by(moves.size, i => show_move(db, debate, moves[i], i + 1 >= counted_size)),
+    moves: shown,
     net: if truth is some(known) { counted?.net(known) } else { none },
     hindsight_net: truth.map(
       known => path.points(counted?.last() else saved.first, saved.last(), known)

@@ -4,10 +4,7 @@ part of room
 spec fn shows_debate(room: Room, debate: Debate) -> Bool {
   room.truth == credit.truth_of(debate.question)
     and room.known_at == credit.known_at_of(debate.question)
-    and room.forecasters.size == debate.paths.size
-    and (every i, forecaster in room.forecasters {
-      shows_path(forecaster, debate.paths[i], debate.question)
-    })
+    and shows_paths(room.forecasters, debate.paths, debate.question)
     and room.posts.size == debate.posts.size
     and (every i, post in room.posts { shows_post(post, debate.posts[i], debate) })
     and ranking.is_ranking_of(room.ranking, debate)
@@ -40,6 +37,11 @@ spec fn are_moves_of(shown: [ShownMove], post_number: Int, debate: Debate) -> Bo
     }
 }
 
+spec fn shows_paths(shown: [Forecaster], saved: [Path], question: Question) -> Bool {
+  shown.size == saved.size
+    and every i, forecaster in shown { shows_path(forecaster, saved[i], question) }
+}
+
 spec fn shows_path(shown: Forecaster, saved: Path, question: Question) -> Bool {
   (truth, known_at) = (credit.truth_of(question), credit.known_at_of(question))
   (moves, counted) = (credit.moves_of(saved), credit.counted(saved, known_at))
@@ -62,12 +64,19 @@ spec fn shows_path(shown: Forecaster, saved: Path, question: Question) -> Bool {
 // The brief's promise, in the very figures that the page is sent. The points that count reach the
 // last number that counts, and with the hindsight points they reach the very last.
 spec fn credits_add_up(shown: Forecaster, truth: Int) -> Bool {
-  counted = shown.moves.sum(it => if it.is_hindsight { 0 } else { it.points else 0 })
-  hindsight = shown.moves.sum(it => if it.is_hindsight { it.points else 0 } else { 0 })
+  (counted, hindsight) = (shown.moves.sum(counted_points), shown.moves.sum(hindsight_points))
   (shown.net else 0) == counted
     and shown.hindsight_net == hindsight
     and counted == credit.gain(shown.first, shown.last_counted else shown.first, truth)
     and counted + hindsight == credit.gain(shown.first, shown.last, truth)
+}
+
+spec fn counted_points(move: ShownMove) -> Int {
+  if move.is_hindsight { 0 } else { move.points else 0 }
+}
+
+spec fn hindsight_points(move: ShownMove) -> Int {
+  if move.is_hindsight { move.points else 0 } else { 0 }
 }
 
 spec fn shows_move(shown: ShownMove, move: Move, truth: Int?) -> Bool {
@@ -80,23 +89,99 @@ spec fn shows_move(shown: ShownMove, move: Move, truth: Int?) -> Bool {
     }
 }
 
+// ## Lemmas
+
+// The moves up to `size` lead to the last number that counts, and the rest to the very last.
+proof fn both_parts_add_up(shown: [ShownMove], saved: Path, size: Int, truth: Percent) {
+  require shown.size == saved.revisions.size, 0 <= size <= shown.size
+  require every i, move in shown {
+    shows_move(move, credit.moves_of(saved)[i], truth) and move.is_hindsight == (i >= size)
+  }
+
+  spec turning = credit.number_after(saved, size)
+  claim shown.sum(counted_points) == credit.gain(saved.first, turning, truth)
+  claim shown.sum(hindsight_points) == credit.gain(turning, credit.last_number(saved), truth)
+
+  parts_add_up_so_far(shown, saved, size, truth, shown.size)
+}
+
+proof fn parts_add_up_so_far(
+  shown: [ShownMove],
+  saved: Path,
+  size: Int,
+  truth: Percent,
+  count: Int,
+) {
+  require shown.size == saved.revisions.size, 0 <= size <= shown.size, 0 <= count <= shown.size
+  require every i, move in shown {
+    shows_move(move, credit.moves_of(saved)[i], truth) and move.is_hindsight == (i >= size)
+  }
+
+  spec turning = credit.number_after(saved, min(size, count))
+  claim shown[..count].sum(counted_points) == credit.gain(saved.first, turning, truth)
+  claim shown[..count].sum(hindsight_points)
+    == credit.gain(turning, credit.number_after(saved, count), truth)
+
+  if count > 0 { parts_add_up_so_far(shown, saved, size, truth, count - 1) }
+}
+
 proof fn filtering_finds_moves(
   shown: [ShownMove],
-  moves: [Move],
+  forecasters: [Forecaster],
   post_number: Int,
   debate: Debate,
 ) {
-  require is_permutation(moves, credit.all_moves(debate.paths)), shown.size == moves.size
-  require every i, move in shown { shows_move(move, moves[i], credit.truth_of(debate.question)) }
+  require is_permutation(shown, forecasters.flat_map(it => it.moves))
+  require shows_paths(forecasters, debate.paths, debate.question)
 
   claim are_moves_of(shown.filter(it => it.post_number == post_number), post_number, debate)
 
-  prove shown.count(it => it.post_number == post_number)
-    == moves.count(it => it.post_number == post_number)
+  moves_are_gathered(forecasters, debate.paths, debate.question, post_number)
+  filter_sum(shown, it => it.post_number == post_number, it => it.points else 0)
+}
 
-  if credit.truth_of(debate.question) is some(truth) {
-    prove shown.sum(it => if it.post_number == post_number { it.points else 0 } else { 0 })
+proof fn moves_are_gathered(
+  forecasters: [Forecaster],
+  paths: [Path],
+  question: Question,
+  post_number: Int,
+) {
+  require shows_paths(forecasters, paths, question)
+
+  spec shown = forecasters.flat_map(it => it.moves)
+  spec moves = credit.all_moves(paths)
+  claim shown.count(it => it.post_number == post_number)
+    == moves.count(it => it.post_number == post_number)
+  claim if credit.truth_of(question) is some(truth) {
+    shown.sum(it => if it.post_number == post_number { it.points else 0 } else { 0 })
       == moves.sum(it => credit.points_for(post_number, it, truth))
-    filter_sum(shown, it => it.post_number == post_number, it => it.points else 0)
+  }
+
+  if paths.size > 0 {
+    last = paths.size - 1
+    moves_are_gathered(forecasters[..last], paths[..last], question, post_number)
+    (own, saved) = (forecasters[last].moves, credit.moves_of(paths[last]))
+    prove own.count(it => it.post_number == post_number)
+      == saved.count(it => it.post_number == post_number)
+    if credit.truth_of(question) is some(truth) {
+      prove own.sum(it => if it.post_number == post_number { it.points else 0 } else { 0 })
+        == saved.sum(it => credit.points_for(post_number, it, truth))
+    }
+  }
+}
+
+// So the medians of the reply's own figures are those of the paths that count.
+proof fn counted_numbers_agree(forecasters: [Forecaster], paths: [Path], question: Question) {
+  require shows_paths(forecasters, paths, question)
+
+  spec counted = paths.filter_map(it => credit.counted(it, credit.known_at_of(question)))
+  claim identical(forecasters.filter_map(it => it.last_counted), counted.map(it => it.last()))
+  claim identical(
+    forecasters.filter(it => it.last_counted is not none).map(it => it.first),
+    counted.map(it => it.first),
+  )
+
+  if paths.size > 0 {
+    counted_numbers_agree(forecasters[..paths.size - 1], paths[..paths.size - 1], question)
   }
 }
