@@ -92,6 +92,11 @@ pub spec fn counted_revisions(path: Path, known_at: Moment?) -> Int {
   range_list(0, path.revisions.size).count(i => not is_hindsight(path, i + 1, known_at))
 }
 
+// How many of their numbers are hindsight, the first included.
+pub spec fn hindsight_count(path: Path, known_at: Moment?) -> Int {
+  range_list(0, path.revisions.size + 1).count(i => is_hindsight(path, i, known_at))
+}
+
 // The path as it would be if no hindsight number had ever been given.
 pub spec fn counted(path: Path, known_at: Moment?) -> Path? {
   claim if result is some(kept) {

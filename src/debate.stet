@@ -73,3 +73,25 @@ pub fn Debate.ranking(self) -> List<Score> {
   proof credit.all_add_up(counted, truth)
   scoring.rank_posts(@counted_moves(), truth)
 }
+
+// `unsaid` is the same question, had no hindsight number been given and no time recorded.
+pub proof fn hindsight_changes_no_score(timed: Debate, unsaid: Debate) {
+  require identical(unsaid.paths, credit.counted_paths(timed))
+  require credit.known_at_of(unsaid.question) is none
+  require credit.truth_of(unsaid.question) == credit.truth_of(timed.question)
+
+  // The standings and the Brier scores are worked out from these too.
+  claim identical(timed.counted_paths(), unsaid.counted_paths())
+  claim identical(timed.ranking(), unsaid.ranking())
+  claim timed.median() == unsaid.median() and timed.first_median() == unsaid.first_median()
+
+  known_at = timed.question.known_at()
+  credit.counted_moves_agree(timed.paths, known_at)
+  credit.counted_moves_agree(unsaid.paths, none)
+  prove identical(timed.counted_paths(), unsaid.counted_paths())
+  prove identical(
+    timed.paths.flat_map(it => it.counted_moves(known_at)),
+    unsaid.paths.flat_map(it => it.counted_moves(none)),
+  )
+  prove identical(timed.counted_moves(), unsaid.counted_moves())
+}

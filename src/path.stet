@@ -65,6 +65,7 @@ pub fn Path.counted_size(self, known_at: Moment?) -> Int {
   claim 0 <= result <= @revisions.size + 1
   claim every i in 0..=@revisions.size { credit.is_hindsight(self, i, known_at) == (i >= result) }
   claim credit.counted_revisions(self, known_at) == max(result - 1, 0)
+  claim credit.hindsight_count(self, known_at) == @revisions.size + 1 - result
 
   known = known_at else return @revisions.size + 1
   if @began_at >= known { return 0 }

@@ -4,6 +4,7 @@ part of room
 spec fn shows_debate(room: Room, debate: Debate) -> Bool {
   room.truth == credit.truth_of(debate.question)
     and room.known_at == credit.known_at_of(debate.question)
+    and room.set_aside == debate.paths.sum(it => credit.hindsight_count(it, room.known_at))
     and shows_paths(room.forecasters, debate.paths, debate.question)
     and room.posts.size == debate.posts.size
     and (every i, post in room.posts { shows_post(post, debate.posts[i], debate) })
