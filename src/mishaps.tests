@@ -6,7 +6,8 @@ import server/scenarios { TestClient, anonymous, kill, start, wait }
 import ./board
 import ./forecasts
 import ./main { play }
-import ./office { ask, debated, post, revise, room_of, say, settle, snow, staffed }
+import ./office { ask, debated, hour, post, revise, room_of, say, settle, snow, staffed }
+import ./people { invited }
 import ./questions
 import ./room
 import ./standings
@@ -65,6 +66,23 @@ test "a revision that races the outcome is either scored or refused" {
       expect page.phase == :settled(:yes)
       expect lees_points == (if statuses[0] == 200 { some(45) } else { none })
       expect room_of(office.cy, id).forecasters[0].moves.all(move => move.at <= page.cutoff)
+    })
+  })
+}
+
+test "of two leads who add different times at once, one is refused, and the other's is scored" {
+  play(() => {
+    office = staffed()
+    (id, leads) = (debated(office), [copy office.lee, invited("Di", :lead).0])
+    settle(office.lee, id, :yes)
+    simulate(only: [], () => {
+      statuses = tasks.map_index(2, i => {
+        settling = Server.questions.settle(id, Seen.of(1), :yes, "", hour(i + 1))
+        leads[i].post_call(settling).status()
+      })
+
+      expect statuses.count(status => status == 200) == 1
+      expect room_of(office.cy, id).set_aside == (if statuses[0] == 200 { 5 } else { 2 })
     })
   })
 }
