@@ -130,7 +130,7 @@ pub proof fn add_up(path: Path, truth: Percent) {
 }
 
 // Each move begins where the one before it ended, so the numbers between cancel out.
-pub proof fn add_up_so_far(path: Path, truth: Percent, count: Int) {
+proof fn add_up_so_far(path: Path, truth: Percent, count: Int) {
   require 0 <= count <= path.revisions.size
 
   claim moves_of(path)[..count].sum(it => points(it, truth))

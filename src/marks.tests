@@ -38,6 +38,19 @@ test "the ranking and the office's figures leave hindsight out, and the ledger k
   })
 }
 
+test "clearing the time takes every mark off a screen that's open" {
+  play(() => {
+    Story { office, id, .. } = settled_story()
+    tab = screen_of(office.ann, id)
+    tab.click(css(".ledger th button", showing: "Hindsight points"))
+    settle(office.lee, id, :yes)
+    expect scenarios.becomes_true(5s, () => tab.texts(css(".ranking .points")) == ["+100", "+80"])
+    expect tab.texts(css(".ledger th"))[4..] == ["Net"]
+    expect tab.texts(css(".ledger tbody td:last-child")).sorted() == ["+10", "+40", "+60", "+70"]
+    expect tab.count(css(".hindsight, .hindsight-mark, .known-mark")) == 0
+  })
+}
+
 test "your card says which of your numbers was the last to count, or that none did" {
   play(() => {
     Story { office, di, id } = settled_story()

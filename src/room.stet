@@ -125,7 +125,8 @@ fn show_room(db: State, user: User, debate: Debate) -> Room {
   moves = forecasters.flat_map(it => it.moves).sorted_by(move => move.at)
   prove shows_paths(forecasters, debate.paths, debate.question)
   prove every post in debate.posts {
-    are_moves_of(moves.filter(it => it.post_number == post.number), post.number, debate)
+    own = moves.filter(it => it.post_number == post.number)
+    are_moves_of(own, post.number, debate) and are_copies(own, post.number, forecasters)
   } by {
     filtering_finds_moves(moves, forecasters, post.number, debate)
   }

@@ -8,7 +8,16 @@ spec fn shows_debate(room: Room, debate: Debate) -> Bool {
     and shows_paths(room.forecasters, debate.paths, debate.question)
     and room.posts.size == debate.posts.size
     and (every i, post in room.posts { shows_post(post, debate.posts[i], debate) })
+    and (every post in room.posts { are_copies(post.moves, post.number, room.forecasters) })
     and ranking.is_ranking_of(room.ranking, debate)
+}
+
+// A post's moves are the forecasters' own, so they have the same marks of hindsight.
+spec fn are_copies(shown: [ShownMove], post_number: Int, forecasters: [Forecaster]) -> Bool {
+  is_permutation(
+    shown,
+    forecasters.flat_map(it => it.moves).filter(it => it.post_number == post_number),
+  )
 }
 
 spec fn has_medians(room: Room) -> Bool {
@@ -136,6 +145,7 @@ proof fn filtering_finds_moves(
   require shows_paths(forecasters, debate.paths, debate.question)
 
   claim are_moves_of(shown.filter(it => it.post_number == post_number), post_number, debate)
+  claim are_copies(shown.filter(it => it.post_number == post_number), post_number, forecasters)
 
   moves_are_gathered(forecasters, debate.paths, debate.question, post_number)
   filter_sum(shown, it => it.post_number == post_number, it => it.points else 0)
