@@ -4,6 +4,8 @@ A discussion board for a forecast office. A shift lead poses a question, and for
 
 One forecaster can credit one post with a net 100 points at most, up or down. That limit is for each post, so swings that are spread over several posts are allowed, since an honest week can look like that. One person can therefore still give a colleague, or cost them, more than 100 points on a question.
 
+With a yes or a no, the lead can say when the answer became known, then or at any time afterward. Numbers from that time on are *hindsight*. They stay on show, and are left out of every score.
+
 Each question has a chart of everyone's path, and can have a *blind start*, which hides the others' numbers and posts until you've given your own, even if you posed the question. The standings add up the points across questions, beside each forecaster's Brier score. [NOTES.md](NOTES.md) has the rules.
 
 ## Starting it
@@ -28,6 +30,7 @@ No call to the server can do any of these. They're also checked before each chan
 - Save a post as in time if its question has closed, or as late if it's open.
 - Give a number, write a post or pose a question in someone else's name.
 - Edit or remove an earlier number, a post or a recorded outcome, or remove a question.
+- Record that the answer became known before the question was posed, or in the future, or on a question that's being called off.
 - Move a cutoff that has passed, set one in the past, or reword a question that has a number or has closed.
 - Add or lift a question's blind start, or change who posed it.
 - Give someone a name that's invisible, or that a colleague has. Which names count as invisible, or as the same, is only tested. Characters that merely look alike, such as a Latin and a Cyrillic o, aren't caught.
@@ -37,26 +40,30 @@ These go by the server's clock. If that's set back across a cutoff, the question
 
 ### What a call does
 - Giving a number, revising, posting, and posing, editing, closing and settling a question are each accepted just when the rules in NOTES.md allow it, apart from the day's allowance (below), and save what was asked for. So a revision credits the very post that was named. Refusing an edit from a screen that's behind is only tested.
+- Recording an outcome, with a time or without, changes no number and no post. A correction leaves the first record, and so the question's period in the standings, as it was.
 - Withdrawing an invitation removes that person's name, and nobody else's.
 
 ### The scoring, from the saved rows to the reply
-- **A question's screen** is sent all of that question's saved numbers and posts, and no others, with the late posts marked. Each revision is one credit, for the post that it named. Whether the answer is yes or no, a forecaster's credits add up to the net distance between their first and last numbers.
-- **Its ranking** has just the posts that were credited, once each, with the points of just the moves that named them. Together they have all that the forecasters gained or lost. They're in order, and those that tie share a place, with the earlier first. There's no ranking without a yes or a no.
-- **The office's number** there is the median, with a half rounded up.
-- **The standings** take in every question that was first settled in the period, and no other. Each person has the points of their own posts, their place, and the count and net gain of their own forecasts. The authors have between them all that the forecasters gained, and "Who moved you" adds up to what you gained. That no question is counted twice, and how long each period is, are only tested.
+- **A question's screen** is sent all of that question's saved numbers and posts, and no others, with the late posts marked. Each revision is one credit, for the post that it named.
+- **Hindsight** is just the numbers from the standing record's time on, and that forecaster's later ones. The screen is sent which they are and how many, and which posts are from that time on and aren't late. The rest count, and with no time they all do. The ranking and the medians are just what they would be if no hindsight number had been given.
+- **A forecaster's points that count** add up to the net distance from their first number to the last that counts, whether the answer is yes or no. With their hindsight points, they add up to the distance to their very last.
+- **The ranking** has just the posts with a credit that counts, once each, with the points of just those credits. Together they have all the points that count. They're in order, and those that tie share a place, with the earlier first. There's no ranking without a yes or a no.
+- **The office's number** there is the median of each forecaster's last number that counts, with a half rounded up.
+- **The standings** take in every question that was first settled in the period, and no other, and only the numbers that count. Each person has the points of their own posts, their place, and the count and net gain of their own forecasts. The authors have between them all that the forecasters gained, and "Who moved you" adds up to what you gained. That no question is counted twice, and how long each period is, are only tested.
 
 ### A blind start
-While a blind question is open, its numbers and posts are hidden from just the people who haven't given a number, whoever posed it. So every first number on it comes from someone who can't read it at that moment. The compiler checks that no query can read one except through that decision, and that the decision is about the query's own caller. It doesn't check the time or the data that a query hands to that decision, so a new query has to pass on the server's own. For people who are kept out, the question's screen and its card on the board are the same whatever the numbers and posts are, and so are the refusals if they try to post or revise. The proof says nothing of timing, and leaves the other replies to a test.
+While a blind question is open, its numbers and posts are hidden from just the people who haven't given a number, whoever posed it. So every first number on it comes from someone who can't read it at that moment. The compiler checks that no query can read one except through that decision, and that the decision is about the query's own caller. It doesn't check the time or the data that a query hands to that decision, so a new query has to pass on the server's own. For people who are kept out, the question's screen and its card on the board are the same whatever the numbers and posts are, and so are the refusals if they try to post, revise or record an outcome. The proof says nothing of timing, and leaves the other replies to a test.
 
 ## What's checked as it runs
 A change is refused if it would leave an account without a name, or let someone rename a colleague who has accepted their invitation. So is one that would take someone past a day's allowance of changes, even if its call would otherwise be accepted. Neither is proved.
 
 ## What's only tested
-- Brier scores, the best posts in the standings, the board and the archive, and people's names wherever they're shown. A test plays random seasons of some twenty questions against the server and a plain model, and compares what they say.
+- Brier scores, the best posts in the standings, the board and the archive, and people's names wherever they're shown. A test plays random seasons of some twenty questions against the server and a plain model, and compares what they say. Another checks that all of those scores are as if no hindsight number had been given, even if the clock ran backward, and that clearing the time brings them back.
+- The number beside a post's author, and whether it's marked as hindsight.
 - That a refusal says why, and that no sequence of calls panics.
 - That no other reply gives away a blind question's numbers and posts, or an email address. A test changes the secret, and compares all that outsiders are sent, whoever's id they pass. A script adds a query that reads as a colleague, and expects it not to compile.
 - Size. A script floods the built server with the largest posts, and a test checks that no list of questions holds more than a few threads in memory. The standings still keep every revision of their period. With twelve people and 36 revisions on each, 4,400 questions took 0.4 s and 38 MB, out of the 256 MB that a request may use.
-- Everything on the page, including the chart.
+- Everything on the page, including the chart, the office's range, and that a correction's dialog keeps the exact time.
 - Accounts, invitations and roles, people acting at once, lost replies, crashes and restarts.
 
 Nothing can tell that two accounts belong to one person, so that's up to the leads who invite them. The rule against crediting your own post is about accounts.

@@ -80,7 +80,7 @@ pub proof fn hindsight_changes_no_score(timed: Debate, unsaid: Debate) {
   require credit.known_at_of(unsaid.question) is none
   require credit.truth_of(unsaid.question) == credit.truth_of(timed.question)
 
-  // The standings and the Brier scores are worked out from these too.
+  // The standings and the Brier scores are worked out from the paths that count.
   claim identical(timed.counted_paths(), unsaid.counted_paths())
   claim identical(timed.ranking(), unsaid.ranking())
   claim timed.median() == unsaid.median() and timed.first_median() == unsaid.first_median()
