@@ -1,7 +1,8 @@
 # Notes
 
 ## Open questions about the spec
-There are none.
+- **How should two posts share an odd move?** Each is to get half, but percentages and points are whole everywhere. For now the first post gets the odd point, up or down, so 30 to 55 is 30 → 43 and 43 → 55. A move of one point can't be shared, since the second post would be ranked for moving nobody. The other choice is half points in every score. The halfway point isn't saved, so a later change would rescore the odd moves that were shared before it.
+- **Should SPEC.md still say "exactly one post"?** Two posts can now share a revision. Each point of movement still goes to exactly one post, so the credits add up as it promises.
 
 ## Rules that must always hold
 
@@ -16,7 +17,10 @@ There are none.
 ### Numbers and credit
 - Nobody can credit a post that their own account wrote.
 - Nobody gives or changes a number after the cutoff.
-- Each revision changes the number, and credits exactly one post, which is in the same thread.
+- Each revision changes the number, and credits one post or two different ones, which are in the same thread. Every credit moves the forecaster by at least a point.
+- Two posts share a move by halves: the first takes the forecaster halfway, and the second goes on from there. Each half is a credit like any other, and every rule here applies to it.
+- A shared move is one revision, which is saved whole or not at all. Its halves both count, or are both hindsight.
+- The halfway point is never taken for the forecaster's number, by a median, a Brier score, the board or the badge on a post.
 - A post that was written after the cutoff earns no credit.
 - A forecaster's credits add up to the net distance between their first and last numbers, hindsight included.
 - No new revision takes one forecaster's total for one post beyond 100 either way, or further beyond it. That total is the sum of the moves that they've credited to the post, with up as plus and down as minus, whatever the outcome.
@@ -47,6 +51,8 @@ There are none.
 - A number is a whole percentage from 0 to 100. A mistyped first number can only be put right by a revision.
 - A move earns a point for each percentage point that it went toward what happened, and loses one for each that it went away.
 - Every revision names a colleague's post, even after a new model run. So nobody can revise until a colleague has written something to credit.
+- The dialog offers a second post once there are two that you could name. It starts empty, may have the same author as the first, and what each will be credited with is shown before you save.
+- A shared move is one revision in the office's count, one number among those set aside as hindsight, one change in the day's allowance, and one step of the chart's "Move by move". Your card and the chart name both posts.
 - A post can be credited any number of times, by the same person too within their total of 100, and its author needn't have given a number.
 - The rule against crediting your own post is about accounts. Leads invite people, and nothing can tell if one invites a second address of their own.
 - A lead may forecast on a question that they will settle. Each record of an outcome shows who made it.
@@ -57,9 +63,10 @@ There are none.
 - Someone whose first number is hindsight isn't scored on that question, and it isn't among their questions in the standings. Their posts still earn what colleagues credited to them in time.
 - The office's range, its counts of forecasters and revisions, and a settled question's line on the board and in the archive take in only the numbers that count.
 - Hindsight stays on show, and is marked in words. The outcome says how many numbers are set aside, and your own card says which of yours was the last to count.
+- When there's a time, "Where the points came from" has each forecaster's last number to count, beside their very last.
 - A post that was written at or after the time is marked as hindsight, unless it's marked late. That goes by the post's own time, and decides no points. So if the clock was set back, such a post can have a credit that counts.
 - The chart marks the time in both views. It stretches to reach it, unless that would more than double its span, and then the mark stands at the edge and says so.
-- A move that would take a total past 100 is refused whole, and never trimmed. A total that was saved past 100 keeps its points, and a move that brings it back is accepted.
+- A move that would take a total past 100 is refused whole, and never trimmed. So is a shared move if either half would, and the refusal says which post. A total that was saved past 100 keeps its points, and a move that brings it back is accepted.
 - Only posts with a credit that counts are ranked. Those that tie share a place, and the earlier is listed first. A question's screen shows the first five, even if the sixth ties, with a button for the rest.
 - A lead can call a question off. It then has no ranking, and doesn't count in the standings.
 - A cutoff has to be within the next year, and the moment of the cutoff is already too late.
