@@ -150,6 +150,7 @@ div.spread { position: relative; height: 0.4rem; margin: 0.5rem 0.35rem; border-
 .ranking .place { font: 700 1.3rem var(--font-heading); text-align: center; color: var(--muted-foreground) }
 .ranking .winner .place { color: var(--success) }
 .ranking .points { font-size: 1.15rem; text-align: end }
+.show-all { justify-self: start }
 
 /* The standings */
 .person { display: inline-flex; align-items: center; gap: 0.6rem; min-width: 0 }

@@ -88,6 +88,7 @@ test "a long ranking shows its best five posts, and a button shows the rest" {
     }
 
     expect ranked(tab, ".points") == ["+7", "+6", "+5", "+4", "+3"]
+    expect tab.texts(css(".show-all:not(.ghost, .plain, .link)")) == ["Show all 7 posts"]
     tab.click("Show all 7 posts")
     expect ranked(tab, ".points") == ["+7", "+6", "+5", "+4", "+3", "+2", "+1"]
     tab.click("Show only the first 5")

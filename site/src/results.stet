@@ -31,7 +31,7 @@ pub view Ranking(room: Room) {
     } else {
       <RankedPosts posts={room.ranking} limit={if @shows_all { none } else { first_shown }}/>
       if room.ranking.size > first_shown {
-        <button class="ghost" aria-expanded={@shows_all} on.click={@shows_all = not @shows_all}>
+        <button class="show-all" aria-expanded={@shows_all} on.click={@shows_all = not @shows_all}>
           if @shows_all {
             "Show only the first {first_shown}"
           } else {
