@@ -28,12 +28,16 @@ test "the ranking and the office's figures leave hindsight out, and the ledger k
     expect tab.texts(css(".office-numbers .big-number")) == ["50%"]
     expect tab.texts(css(".office-numbers dd")) == ["30%", "30–60%", "3", "2", "5"]
     expect tab.name_of(css(".spread")) == "The numbers are 30%, 50%, 60%"
-    expect tab.texts(css(".ledger th"))[4..] == ["Points that count", "Hindsight points"]
+    expect tab.texts(css(".ledger th"))[1..] == [
+      "First", "Last to count", "Very last", "Credits given", "Points that count",
+      "Hindsight points",
+    ]
+
     expect tab.texts(css(".ledger tbody td")) == [
-      "Ann", "30%", "100% hindsight", "#1 Bo +20 #2 Cy +50 hindsight", "+20", "+50",
-      "Cy", "20%", "80% hindsight", "#1 Bo +10 #1 Bo +50 hindsight", "+10", "+50",
-      "Bo", "60%", "100% hindsight", "#2 Cy +40 hindsight", "0", "+40",
-      "Di", "90% hindsight", "100% hindsight", "#2 Cy +10 hindsight", "Not scored", "+10",
+      "Ann", "30%", "50%", "100% hindsight", "#1 Bo +20 #2 Cy +50 hindsight", "+20", "+50",
+      "Cy", "20%", "30%", "80% hindsight", "#1 Bo +10 #1 Bo +50 hindsight", "+10", "+50",
+      "Bo", "60%", "60%", "100% hindsight", "#2 Cy +40 hindsight", "0", "+40",
+      "Di", "90% hindsight", "–", "100% hindsight", "#2 Cy +10 hindsight", "Not scored", "+10",
     ]
   })
 }
@@ -45,7 +49,7 @@ test "clearing the time takes every mark off a screen that's open" {
     tab.click(css(".ledger th button", showing: "Hindsight points"))
     settle(office.lee, id, :yes)
     expect scenarios.becomes_true(5s, () => tab.texts(css(".ranking .points")) == ["+100", "+80"])
-    expect tab.texts(css(".ledger th"))[4..] == ["Net"]
+    expect tab.texts(css(".ledger th"))[1..] == ["First", "Last", "Credits given", "Net"]
     expect tab.texts(css(".ledger tbody td:last-child")).sorted() == ["+10", "+40", "+60", "+70"]
     expect tab.count(css(".hindsight, .hindsight-mark, .known-mark")) == 0
   })

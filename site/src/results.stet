@@ -73,7 +73,15 @@ pub view RankedPosts(posts: [RankedPost], limit: Size? = none, names_question: B
   </ol>
 }
 
-data LedgerRow { id: Text, name: Text, first: Int, last: Int, net: Int?, hindsight_net: Int? }
+data LedgerRow {
+  id: Text,
+  name: Text,
+  first: Int,
+  last_counted: Int?,
+  last: Int,
+  net: Int?,
+  hindsight_net: Int?,
+}
 
 LedgerRow is fields.Fields
 
@@ -84,6 +92,7 @@ pub view Ledger(forecasters: [Forecaster], has_time: Bool) {
     id: it.id,
     name: it.name,
     first: it.first,
+    last_counted: it.last_counted,
     last: it.last,
     net: it.net,
     hindsight_net: it.hindsight_net,
@@ -92,11 +101,12 @@ pub view Ledger(forecasters: [Forecaster], has_time: Bool) {
   live columns = [
     data_table.column("name", "Forecaster"),
     data_table.column("first", "First"),
-    data_table.column("last", "Last"),
+    data_table.column("last_counted", "Last to count"),
+    data_table.column("last", if has_time { "Very last" } else { "Last" }),
     data_table.column("credits", "Credits given", cell_class: "wrap", has_data: false),
     data_table.column("net", if has_time { "Points that count" } else { "Net" }),
     data_table.column("hindsight_net", "Hindsight points"),
-  ].filter(column => has_time or column.field != "hindsight_net")
+  ].filter(column => has_time or column.field is not ("last_counted" | "hindsight_net"))
 
   live table = data_table.table(@rows, row => row.id, @columns, default_sort: "-net")
 
@@ -125,6 +135,7 @@ pub view Ledger(forecasters: [Forecaster], has_time: Bool) {
           "first" => <span>
             "{row.first}%" if is_first_hindsight { <Hindsight/> }
           </span>
+          "last_counted" => "{figures.percent_or_dash(row.last_counted)}"
           "last" => <span>
             "{row.last}%" if is_last_hindsight { <Hindsight/> }
           </span>
