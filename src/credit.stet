@@ -41,16 +41,38 @@ pub spec fn last_number(path: Path) -> Int { number_after(path, path.revisions.s
 // The net distance between a forecaster's first and last numbers.
 pub spec fn net_gain(path: Path, truth: Int) -> Int { gain(path.first, last_number(path), truth) }
 
-// Each revision is one move, from the number before it, and is credited to the post that it named.
-pub spec fn moves_of(path: Path) -> [Move] {
-  range_list(0, path.revisions.size).map(i => Move {
-    forecaster_id: path.forecaster_id,
-    post_number: path.revisions[i].post_number,
-    from: if i == 0 { path.first } else { path.revisions[i - 1].percent },
-    to: path.revisions[i].percent,
-    at: path.revisions[i].at,
-  })
+// The mean of the two. If that isn't whole, it's the next whole number toward `to`.
+pub spec fn halfway(from: Percent, to: Percent) -> Percent {
+  if to > from { (from + to + 1) / 2 } else { (from + to) / 2 }
 }
+
+// A revision goes from the number before it, and is credited to the post that it named. If it named
+// two, the first takes the forecaster halfway, and the second goes on from there.
+pub spec fn moves_in(path: Path, i: Int) -> [Move] {
+  require 0 <= i < path.revisions.size
+
+  Revision { percent: to, post_number, at, second_post_number } = path.revisions[i]
+  forecaster_id = path.forecaster_id
+  from = if i == 0 { path.first } else { path.revisions[i - 1].percent }
+  second = second_post_number else {
+    return [Move { forecaster_id, post_number, from, to, at, ends_halfway: false }]
+  }
+
+  middle = halfway(from, to)
+  [
+    Move { forecaster_id, post_number, from, to: middle, at, ends_halfway: true },
+    Move { forecaster_id, post_number: second, from: middle, to, at, ends_halfway: false },
+  ]
+}
+
+// The moves of that many revisions, from the first.
+pub spec fn moves_up_to(path: Path, count: Int) -> [Move] {
+  require 0 <= count <= path.revisions.size
+
+  range_list(0, count).flat_map(i => moves_in(path, i))
+}
+
+pub spec fn moves_of(path: Path) -> [Move] { moves_up_to(path, path.revisions.size) }
 
 pub spec fn all_moves(paths: [Path]) -> [Move] { paths.flat_map(it => moves_of(it)) }
 

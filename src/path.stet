@@ -1,9 +1,16 @@
 // One forecaster's numbers on one question, and the points that each change of mind is worth.
+import ../share/halves
 import ../share/terms { Percent }
 import ./credit
 
-// A revision has room for just one post, which goes by its number in the thread.
-pub data Revision { percent: Percent, post_number: Int, at: Moment }
+// A revision names a post by its number in the thread, and may name a second to share the move.
+// The halfway point isn't saved, so nothing that reads a forecaster's numbers can come across it.
+pub data Revision {
+  percent: Percent,
+  post_number: Int,
+  at: Moment,
+  second_post_number: Int? = none,
+}
 
 pub data Path {
   forecaster_id: Text,
@@ -12,8 +19,16 @@ pub data Path {
   revisions: List<Revision> = [],
 }
 
-// A revision, with the number that it replaced. That's never saved, so it can't be out of step.
-pub data Move { forecaster_id: Text, post_number: Int, from: Percent, to: Percent, at: Moment }
+// What one post is credited with: a whole revision, or half of a shared one. It's never saved, so
+// it can't be out of step.
+pub data Move {
+  forecaster_id: Text,
+  post_number: Int,
+  from: Percent,
+  to: Percent,
+  at: Moment,
+  ends_halfway: Bool,  // It's the first of two halves, so `to` was never their number.
+}
 
 // How many points closer to the truth `to` is than `from`, which is negative if it's further away.
 // The truth is 100 for something that happened, and 0 for something that didn't.
@@ -93,20 +108,14 @@ pub fn Path.counted(self, known_at: Moment?) -> Path? {
 }
 
 pub fn Path.moves(self) -> List<Move> {
-  // Each revision is one move, which is credited to the post that the revision named.
+  // Each revision is one move for each post that it named.
   claim identical(result, credit.moves_of(self))
 
   // Whatever happens, the credits add up to the net distance from the first number to the last.
   claim result.sum(move => move.points(100)) == @last() - @first
   claim result.sum(move => move.points(0)) == @first - @last()
 
-  var moves = List<Move>(), from = @first
-  for Revision { percent, post_number, at } in @revisions {
-    moves.push(Move { forecaster_id: @forecaster_id, post_number, from, to: percent, at })
-    from = percent
-  }
-
-  moves
+  @moves_up_to(@revisions.size)
 }
 
 // The moves of `counted`, without the cost of copying the path.
@@ -115,8 +124,37 @@ pub fn Path.counted_moves(self, known_at: Moment?) -> List<Move> {
 
   size = @counted_size(known_at)
   if size == 0 { return [] }
-  var moves = @moves()
-  moves.truncate(size - 1)
+  @moves_up_to(size - 1)
+}
+
+// The moves of that many revisions, from the first.
+fn Path.moves_up_to(self, count: Int) -> List<Move> {
+  require 0 <= count <= @revisions.size
+
+  claim identical(result, credit.moves_up_to(self, count))
+
+  var moves = List<Move>(), from = @first
+  for Revision { percent, post_number, at, second_post_number } in @revisions[..count] {
+    whole = Move {
+      forecaster_id: @forecaster_id,
+      post_number,
+      from,
+      to: percent,
+      at,
+      ends_halfway: false,
+    }
+
+    if second_post_number is some(second) {
+      middle = halves.halfway(from, percent)
+      moves.push(Move { ..whole, to: middle, ends_halfway: true })
+      moves.push(Move { ..whole, post_number: second, from: middle })
+    } else {
+      moves.push(whole)
+    }
+
+    from = percent
+  }
+
   moves
 }
 

@@ -16,6 +16,28 @@ test "a forecaster who overshoots and comes back credits each post with its own 
   expect moves.map(move => move.points(0)) == [-50, 25]
 }
 
+// Ann goes from 30 to 60 because of posts 1 and 2, and then to 5 because of posts 3 and 1.
+fn shared_path() -> Path {
+  var path = path_of("ann", 30, [(60, 1), (5, 3)])
+  path.revisions[0].second_post_number = 2
+  path.revisions[1].second_post_number = 1
+  path
+}
+
+test "two posts share a move by halves, and the first gets an odd point" {
+  moves = shared_path().moves()
+  expect moves.map(it => (it.post_number, Int(it.from), Int(it.to), it.ends_halfway))
+    == [(1, 30, 45, true), (2, 45, 60, false), (3, 60, 32, true), (1, 32, 5, false)]
+  expect [1, 2, 3].map(number => shared_path().total_for(number)) == [-12, 15, -28]
+}
+
+test "the halves of a move count together, and the halfway point is never their number" {
+  path = shared_path()
+  expect [1, 2, 3].map(count => Int(path.counted_moves(hour(count)).size)) == [0, 2, 4]
+  expect [1, 2, 3].map(count => path.counted(hour(count))?.last() else -1) == [30, 60, 5]
+  expect [0, 1, 2].map(count => path.percent_at(hour(count)) else -1) == [30, 60, 5]
+}
+
 test "someone who never revises has no moves, and ends where they began" {
   path = path_of("ann", 30, [])
   expect path.moves().is_empty() and path.last() == 30

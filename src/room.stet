@@ -67,6 +67,7 @@ pub data ShownMove {
   from: Percent,
   to: Percent,
   at: Moment,
+  ends_halfway: Bool,  // It's the first of two halves, so `to` was never their number.
   points: Int?,
   is_hindsight: Bool,  // Its points then count nowhere.
 }
@@ -150,13 +151,10 @@ fn show_path(db: State, user: User, debate: Debate, saved: Path) -> Forecaster {
 
   (truth, known_at) = (debate.question.truth(), debate.question.known_at())
   counted = saved.counted(known_at)
-  counted_size = saved.counted_size(known_at)
-  moves = saved.moves()
-  shown = List.filled_by(moves.size, i => show_move(db, debate, moves[i], i + 1 >= counted_size))
+  (moves, counted_size) = (saved.moves(), saved.counted_moves(known_at).size)
+  shown = List.filled_by(moves.size, i => show_move(db, debate, moves[i], i >= counted_size))
   proof {
-    if truth is some(known) {
-      both_parts_add_up(shown, saved, max(counted_size - 1, 0), known)
-    }
+    if truth is some(known) { both_parts_add_up(shown, saved, counted_size, known) }
   }
 
   Forecaster {
@@ -186,6 +184,7 @@ fn show_move(db: State, debate: Debate, move: Move, is_hindsight: Bool) -> Shown
     from: move.from,
     to: move.to,
     at: move.at,
+    ends_halfway: move.ends_halfway,
     points: debate.question.truth().map(truth => move.points(truth)),
     is_hindsight,
   }
