@@ -3,6 +3,7 @@
 import server/members { Members }
 import server/private_rows { Private }
 import ./names
+import ./path { Revision }
 import ./question { Question }
 import ./roles { Role }
 import ./state { State }
@@ -164,13 +165,20 @@ pub fn Change.paths_only_grow(self) -> Bool {
   })
 }
 
+fn holds_for_each_post(revision: Revision, holds: fn(Int) -> Bool) -> Bool {
+  second = revision.second_post_number else return holds(revision.post_number)
+  holds(revision.post_number) and holds(second)
+}
+
 // Only the newest revision needs looking at, since the earlier ones can't change.
 pub fn Change.revisions_credit_colleagues(self) -> Bool {
   @after.paths.all_changes(@before.paths, ((question_id, forecaster_id), _, row) => {
     path = inside(row) else return true
     newest = path.revisions.last() else return true
-    post = inside(@before.posts.get((question_id, newest.post_number))) else return false
-    post.author_id != forecaster_id
+    holds_for_each_post(newest, number => {
+      post = inside(@before.posts.get((question_id, number))) else return false
+      post.author_id != forecaster_id
+    })
   })
 }
 
@@ -178,9 +186,18 @@ pub fn Change.revisions_credit_timely_posts(self) -> Bool {
   @after.paths.all_changes(@before.paths, ((question_id, _), _, row) => {
     path = inside(row) else return true
     newest = path.revisions.last() else return true
-    post = inside(@before.posts.get((question_id, newest.post_number))) else return false
     question = @after.questions.get(question_id) else return false
-    post.was_in_time else (post.at < question.cutoff)
+    holds_for_each_post(newest, number => {
+      post = inside(@before.posts.get((question_id, number))) else return false
+      post.was_in_time else (post.at < question.cutoff)
+    })
+  })
+}
+
+pub fn Change.revisions_name_different_posts(self) -> Bool {
+  @after.paths.all_changes(@before.paths, (_, _, row) => {
+    newest = copy inside(row)?.revisions.last() else return true
+    newest.second_post_number != newest.post_number
   })
 }
 
@@ -191,7 +208,8 @@ pub fn Change.revisions_change_numbers(self) -> Bool {
     path = inside(row) else return true
     newest = path.revisions.last() else return true
     count = path.revisions.size
-    newest.percent != (if count == 1 { path.first } else { path.revisions[count - 2].percent })
+    from = if count == 1 { path.first } else { path.revisions[count - 2].percent }
+    (newest.percent - from).abs() >= (if newest.second_post_number is none { 1 } else { 2 })
   })
 }
 
@@ -199,7 +217,10 @@ pub fn Change.revisions_change_numbers(self) -> Bool {
 pub fn Change.totals_are_limited(self) -> Bool {
   @after.paths.all_changes(@before.paths, (_, was, new) => {
     (some(earlier), some(path)) = (inside(was), inside(new)) else return true
-    named = path.revisions.last()?.post_number else return true
-    path.total_for(named).abs() <= max(100, earlier.total_for(named).abs())
+    newest = path.revisions.last() else return true
+    holds_for_each_post(
+      newest,
+      named => path.total_for(named).abs() <= max(100, earlier.total_for(named).abs()),
+    )
   })
 }

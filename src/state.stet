@@ -180,8 +180,16 @@ pub State is saved_state.Stored {
     )
     proved require no_late_credit
 
-    real_revisions =
-      tx.keeps_rule("a revision changes the number", change.revisions_change_numbers())
+    different_posts = tx.keeps_rule(
+      "a revision doesn't name one post twice",
+      change.revisions_name_different_posts(),
+    )
+    proved require different_posts
+
+    real_revisions = tx.keeps_rule(
+      "a revision changes the number, by a point or more for each post",
+      change.revisions_change_numbers(),
+    )
     proved require real_revisions
 
     limited_totals = tx.keeps_rule(

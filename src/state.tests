@@ -260,6 +260,10 @@ test "a revision can't be backdated, or rewrite the numbers before it" {
     "ann",
     db => revise(edit db, 2, hour(1), tamper: path => path.revisions[0].post_number = 1),
   )
+  expect not is_allowed(
+    "ann",
+    db => revise(edit db, 2, hour(1), tamper: path => path.revisions[0].second_post_number = 1),
+  )
 }
 
 test "a revision credits a colleague's post" {
@@ -291,6 +295,40 @@ test "nobody credits one post with over 100 points either way, or adds to more t
   expect may_move(lowered, 49) and not may_move(lowered, 48)
   piled_up = path_of("ann", 0, [(100, 2), (0, 1), (100, 2), (50, 1)])
   expect may_move(piled_up, 49) and not may_move(piled_up, 51)
+}
+
+// Returns whether Ann, who has that path, may share a move to `percent` between two posts. Bo has
+// also written post 3, and post 4, which is late.
+fn may_share(path: Path, percent: Percent, first: Int, second: Int) -> Bool {
+  var sample = sample_state(), revised = path
+  put_path(edit sample, path)
+  put_post(edit sample, 3, "bo", hour(0))
+  put_post(edit sample, 4, "bo", hour(0), was_in_time: false)
+  revised.revisions.push(Revision {
+    percent,
+    post_number: first,
+    second_post_number: second,
+    at: hour(1),
+  })
+
+  is_allowed("ann", before: sample, db => put_path(edit db, revised))
+}
+
+test "a shared move names two different posts by colleagues, which were in time" {
+  (path, unfit) = (path_of("ann", 30, []), each(1, 2, 4, 5))
+  expect may_share(path, 60, 2, 3)
+  expect not may_share(path, 60, 2, unfit) and not may_share(path, 60, unfit, 2)
+}
+
+test "a shared move has a point for each post" {
+  path = path_of("ann", 30, [])
+  expect may_share(path, each(28, 32), 2, 3) and not may_share(path, each(29, 30, 31), 2, 3)
+}
+
+test "neither half takes its post past 100" {
+  raised = path_of("ann", 0, [(99, 2), (50, 1)])
+  expect may_share(raised, 52, 2, 3) and not may_share(raised, 53, 2, 3)
+  expect may_share(raised, 53, 3, 2) and not may_share(raised, 54, 3, 2)
 }
 
 test "a revision changes the number, though it may go back to an earlier one" {
