@@ -64,12 +64,17 @@ pub fn revising_tells_nothing(
   seen: Seen<Int>,
   post_number: Int,
   percent: Percent,
+  second: Int?,
 ) -> ProofOnly<Bool> fails nothing {
   claim result
 
   spec applies = look_alike(a, b, tx.user_id, tx.now, id)
-  from_a = refusal_of(() => forecasts.revise(user, edit a, edit tx, id, seen, post_number, percent))
-  from_b = refusal_of(() => forecasts.revise(user, edit b, edit tx, id, seen, post_number, percent))
+  from_a = refusal_of(
+    () => forecasts.revise(user, edit a, edit tx, id, seen, post_number, percent, second)
+  )
+  from_b = refusal_of(
+    () => forecasts.revise(user, edit b, edit tx, id, seen, post_number, percent, second)
+  )
   proof_only(not applies or (from_a is not none and identical(from_a, from_b)))
 }
 

@@ -2,13 +2,14 @@
 import calls { Seen }
 import server/backend { Tx, User }
 import server/private_rows { Private }
+import ../share/halves
 import ../share/terms { Percent, Wording }
 import ./access
 import ./path { Path, Revision }
 import ./question { Question }
 import ./credit
 import ./rows
-import ./state { State }
+import ./state { Post, State }
 
 // The most that one forecaster can credit to one post, up or down.
 const max_total = 100
@@ -51,7 +52,8 @@ export mutation begin(
 }
 
 // `seen` is how many revisions the forecaster had made when they decided. If they've since made
-// another, as on their phone, this post would be credited with a move that they didn't mean.
+// another, as on their phone, this post would be credited with a move that they didn't mean. A
+// second post shares the move with the first.
 export mutation revise(
   _: User,
   edit db: State,
@@ -60,23 +62,30 @@ export mutation revise(
   seen: Seen<Int>,
   post_number: Int,
   percent: Percent,
+  second_post_number: Int? = none,
 ) {
   claim succeeds
     == (rows.is_open(old db, question_id, tx.now)
       and rows.path(old db, question_id, tx.user_id) is some(earlier)
       and earlier.revisions.size == seen.value
-      and credit.last_number(earlier) != percent
-      and rows.post(old db, question_id, post_number) is some(named)
-      and named.author_id != tx.user_id
-      and (old db).questions.row(question_id) is some(asked)
-      and not credit.is_late(named, asked)
-      and is_within_limit(earlier, post_number, percent))
+      and may_name(old db, question_id, tx.user_id, post_number)
+      and if second_post_number is some(second) {
+        middle = credit.halfway(credit.last_number(earlier), percent)
+        second != post_number
+          and may_name(old db, question_id, tx.user_id, second)
+          and is_fair_move(earlier, post_number, credit.last_number(earlier), middle)
+          and is_fair_move(earlier, second, middle, percent)
+      } else {
+        is_fair_move(earlier, post_number, credit.last_number(earlier), percent)
+      })
 
-  // The credit goes to the post that they named.
+  // The credit goes to the posts that they named, and a shared move is saved whole or not at all.
   claim if succeeds {
     rows.path(db, question_id, tx.user_id)?.revisions.last()
-      == Revision { percent, post_number, at: tx.now }
+      == Revision { percent, post_number, second_post_number, at: tx.now }
   }
+
+  claim if fails { identical(db.paths, old db.paths) }
 
   // Whatever the weather does, one person can't make or cost any post more than 100 points, or add
   // to more than that.
@@ -99,23 +108,20 @@ export mutation revise(
     path.revisions.size,
     "You've changed your number since. Check it, and try again.",
   )
-  post = viewer.post(db, post_number)
-  if not access.may_credit(tx.user_id, post) {
-    fail calls.forbidden("You can't credit your own post. Name a colleague's.")
-  }
-
-  // An open question only has such a post if the server's clock has been set back.
-  if post.is_late(question) {
-    fail calls.invalid("That post was written after the cutoff, so it can't earn credit.")
-  }
-
+  check_post(viewer.post(db, post_number), question, tx.user_id)
   if percent == path.last() {
     fail calls.invalid("You're already at {percent}%. Enter your new number.", field: "percent")
   }
 
-  check_total(path, post_number, percent)
+  if second_post_number is some(second) {
+    check_post(viewer.post(db, second), question, tx.user_id)
+    check_halves(path, post_number, second, percent)
+  } else {
+    check_total(path, post_number, percent - path.last(), "That post")
+  }
+
   spec so_far = path
-  revision = Revision { percent, post_number, at: tx.now }
+  revision = Revision { percent, post_number, second_post_number, at: tx.now }
   path.revisions.push(revision)
   proof credit.revision_adds_its_move(so_far, path, revision)
   db.paths.put((question_id, tx.user_id), Private(question_id, path))
@@ -130,23 +136,55 @@ fn open_question(db: State, id: Str, now: Moment) -> Question {
   question
 }
 
-// A total that's already past the limit may still come back.
-fn check_total(path: Path, post_number: Int, percent: Percent) {
-  change = percent - path.last()
+fn check_post(post: Post, question: Question, user_id: Str) {
+  if not access.may_credit(user_id, post) {
+    fail calls.forbidden("You can't credit your own post. Name a colleague's.")
+  }
+
+  // An open question only has such a post if the server's clock has been set back.
+  if post.is_late(question) {
+    fail calls.invalid("That post was written after the cutoff, so it can't earn credit.")
+  }
+}
+
+fn check_halves(path: Path, first: Int, second: Int, percent: Percent) {
+  if first == second {
+    fail calls.invalid("You've named one post twice. Choose another, or leave the second empty.")
+  }
+
+  if not halves.can_be_shared(path.last(), percent) {
+    fail calls.invalid("Two posts can't share a single point. Name just one, or move further.")
+  }
+
+  middle = halves.halfway(path.last(), percent)
+  check_total(path, first, middle - path.last(), "Post #{first}")
+  check_total(path, second, percent - middle, "Post #{second}")
+}
+
+// A total that's already past the limit may still come back. `name` is what a refusal calls the
+// post.
+fn check_total(path: Path, post_number: Int, change: Int, name: Str) {
   total = path.total_for(post_number) + change
   if (change > 0 and total > max_total) or (change < 0 and total < -max_total) {
     direction = if change > 0 { "up" } else { "down" }
     fail calls.invalid(
-      "That post would then have moved you {direction} {total.abs()} points in all. The most for one post is {max_total} either way."
+      "{name} would then have moved you {direction} {total.abs()} points in all. The most for one post is {max_total} either way."
     )
   }
 }
 
 fn no_number_yet() -> calls.CallError { calls.invalid("Give a first number before you revise it.") }
 
-// Only the limit that the move heads toward applies.
-spec fn is_within_limit(earlier: Path, post_number: Int, percent: Int) -> Bool {
-  change = percent - credit.last_number(earlier)
-  total = credit.given(earlier, post_number, 100) + change
-  if change > 0 { total <= 100 } else { total >= -100 }
+// It's a colleague's post in that thread, and it isn't late.
+spec fn may_name(db: State, question_id: Str, user_id: Str, post_number: Int) -> Bool {
+  rows.post(db, question_id, post_number) is some(named)
+    and named.author_id != user_id
+    and db.questions.row(question_id) is some(asked)
+    and not credit.is_late(named, asked)
+}
+
+// A move has to go somewhere, and only the limit that it heads toward applies.
+spec fn is_fair_move(earlier: Path, post_number: Int, from: Int, to: Int) -> Bool {
+  total = credit.given(earlier, post_number, 100) + to - from
+  (to > from and total <= 100) or (to < from and total >= -100)
 }

@@ -106,6 +106,27 @@ test "the dialog says why a move is too far, and keeps what was typed" with scen
   })
 }
 
+test "a shared move is refused whole if either half takes its post past 100" with scenarios {
+  play(() => {
+    office = staffed()
+    id = swing(office)
+    revise(office.ann, id, 50, crediting: post(office.bo, id, "Less sure now."))
+    before = room_of(office.ann, id)
+    past_the_limit = "Post #1 would then have moved you up 101 points in all. The most for one post is 100 either way."
+    expect revise(office.ann, id, 52, crediting: 1, second: 2) fails e
+      and e.message == past_the_limit
+    expect revise(office.ann, id, 52, crediting: 2, second: 1) fails e
+      and e.message == past_the_limit
+    expect room_of(office.ann, id) == before
+    revise(office.ann, id, 100, crediting: post(office.cy, id, "Cold after all."))
+
+    // Either post would be refused the whole of this move, but each has room for its half.
+    revise(office.ann, id, 0, crediting: 2, second: 3)
+    settle(office.lee, id, :yes)
+    expect points_by_post(room_of(office.ann, id)) == [(1, 100), (4, 50), (2, -100), (3, -100)]
+  })
+}
+
 // ## Revisions that were saved with no limit
 
 // An open question with two posts by Bo, on which Ann has saved these numbers.
