@@ -99,6 +99,7 @@ fieldset[name=code] { display: contents }
 .revising { width: 34rem }
 .revising select { width: 100%; min-width: 0 }
 .revising blockquote { max-height: 10rem; margin: 0; padding-left: 0.8rem; border-left: 3px solid var(--border); overflow-y: auto }
+.revising form:has(blockquote ~ blockquote) blockquote { max-height: 6rem }
 .revising [role=status] { margin: 0; font-weight: 550 }
 
 /* The thread */

@@ -122,7 +122,7 @@ test "nobody can credit their own post, or one that isn't in the thread" with te
     expect not tab.is_visible("This moved me: #1")
     tab.click("This moved me: #2")
     expect tab.texts(css("dialog option")).map(it => it.first_bytes(6))
-      == ["Choose", "#2 Bo:", "#3 Bo:"]
+      == ["Choose", "#2 Bo:", "#3 Bo:", "No sec", "#2 Bo:", "#3 Bo:"]
     expect revise(office.ann, id, 10, crediting: 1) fails e
       and e.message == "You can't credit your own post. Name a colleague's."
     expect revise(office.ann, id, 10, crediting: each(0, 4)) fails e and e.kind is :not_found

@@ -5,6 +5,7 @@ import ./main { play }
 import ./office { debated, hour, revise, settle, staffed }
 import ./questions
 import ./room
+import ./sharing { three_posts }
 
 with scenarios, test_tabs
 
@@ -90,6 +91,24 @@ test "the moves can be spaced evenly, and one forecaster singled out" {
     expect tab.texts(css(".faded .line-label")) == ["55% Ann", "30% Cy"]
     tab.click("60% Bo")
     expect tab.count(css(".faded")) == 0
+  })
+}
+
+test "a shared move is one step of the chart, and a short one has its circles side by side" {
+  play(() => {
+    office = staffed()
+    id = three_posts(office)
+    revise(office.ann, id, 60, crediting: 1, second: 2)
+    wait(1h)
+    revise(office.ann, id, 64, crediting: 3, second: 1)
+    tab = office.ann.open_tab("/questions/{id}")
+    tab.click("Move by move")
+    expect corners(tab, 1) == [
+      (0, 30), (33, 30), (33, 45), (33, 45), (33, 60), (67, 60), (67, 62), (67, 62), (67, 64),
+      (100, 64),
+    ]
+
+    expect tab.texts(css(".dot")) == ["1", "2", "3", "1"] and tab.texts(css(".beside")) == ["3"]
   })
 }
 

@@ -33,6 +33,8 @@ polyline { fill: none; stroke: var(--line); stroke-width: 2; stroke-linejoin: ro
   border: 2px solid var(--line); background: var(--background); color: var(--foreground);
   font-size: 0.68rem; font-weight: 650; line-height: 1; text-decoration: none;
 }
+/* The first half of a short move stands aside, or the second would cover it. */
+.dot.beside { translate: -150% 50% }
 .dot:hover, .dot:focus-visible { z-index: 2; scale: 1.25 }
 
 .line-label {

@@ -8,6 +8,9 @@ import ./plot { Axis, Spacing }
 
 const color_count = 8
 
+// About how many percentage points a circle covers.
+const dot_height = 7
+
 pub view PathChart(room: Room, until: Moment) {
   var spacing = Spacing.by_time
 
@@ -17,6 +20,9 @@ pub view PathChart(room: Room, until: Moment) {
         <h2 id="chart-title">"Everyone's path"</h2>
         <p>
           "Each circle is a revision, and has the number of the post that caused it."
+          if room.forecasters.any(it => it.moves.any(move => move.ends_halfway)) {
+            " One that two posts share has a circle for each half."
+          }
           if room.set_aside > 0 {
             " Dotted lines and dashed squares are hindsight, which isn't scored."
           }
@@ -121,6 +127,7 @@ view Line(forecaster: Forecaster, axis: Axis) {
 
     <a
       class="dot"
+      class.beside={move.ends_halfway and (move.to - move.from).abs() <= dot_height}
       class.hindsight={move.is_hindsight}
       href="#post-{move.post_number}"
       aria-label={moved}

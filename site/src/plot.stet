@@ -25,7 +25,10 @@ pub fn Axis.new(
   spacing: Spacing,
 ) -> Axis {
   beginnings = forecasters.map(it => it.began_at)
-  move_times = forecasters.flat_map(it => it.moves.map(move => move.at))
+
+  // A shared move is one step, or the line would rest at the halfway point.
+  moves = forecasters.flat_map(it => it.moves.filter(move => not move.ends_halfway))
+  move_times = moves.map(move => move.at)
   start = beginnings.min() else until
   latest = (beginnings + move_times).max() else until
   end = max(max(until, latest), start + 1s)

@@ -1,8 +1,9 @@
-// The dialog in which a forecaster changes their number, and names the post that moved them.
+// The dialog in which a forecaster changes their number, and names the post or two that moved them.
 import calls
 import widgets/dialog
 import widgets/toasts
 import ../../share/excerpts { excerpt }
+import ../../share/halves
 import ../../share/terms { Percent }
 import ../../src/forecasts
 import ../../src/room { Forecaster, Room }
@@ -19,13 +20,16 @@ pub view ReviseDialog(
   on.close,
 ) {
   var percent: Percent? = mine.last
-  live decision = calls.deciding_on(Int(mine.moves.size))
+  var second: Int? = none
+  live decision = calls.deciding_on(Int(mine.moves.count(it => not it.ends_halfway)))
+  live to = @percent else mine.last
 
   <dialog.Dialog aria-label="Revise your number" class="revising" on.close={on.close()}>
     <form
       on.submit={
         await Server.forecasts.revise(question_id, @decision.seen, form)
-        toasts.show("Your number has moved, and the post has the credit.", kind: :success)
+        credited = if @second is none { "the post has" } else { "the two posts share" }
+        toasts.show("Your number has moved, and {credited} the credit.", kind: :success)
         await on.close()
       }
     >
@@ -35,16 +39,35 @@ pub view ReviseDialog(
         "The post that moved you"
         <select name="post_number" required value={edit @post_number}>
           <option value="">"Choose a post…"</option>
-          for post in room.posts if post.may_credit {
-            <option value={post.number}>
-              "#{post.number} {post.author}: {excerpt(post.text, 50)}"
-            </option>
-          }
+          <PostOptions room={room}/>
         </select>
       </label>
       if find_post(room, @post_number) is some(post) {
         <blockquote class="prose">{post.text}</blockquote>
-        <p role="status">{preview(post.author, (@percent else mine.last) - mine.last)}</p>
+        <p role="status">
+          if @second is none {
+            "{preview(post.author, @to - mine.last)}"
+          } else if @second != @post_number {
+            "{half_preview(post.author, mine.last, @to, :first)}"
+          }
+        </p>
+      }
+      if room.posts.count(it => it.may_credit) > 1 {
+        <label>
+          "A second post (optional)"
+          <select name="second_post_number" value={edit @second}>
+            <option value="">"No second post"</option>
+            <PostOptions room={room}/>
+          </select>
+        </label>
+      }
+      if find_post(room, @second) is some(post) {
+        if @second == @post_number {
+          <p role="status">"That's the post that you've named above."</p>
+        } else {
+          <blockquote class="prose">{post.text}</blockquote>
+          <p role="status">{half_preview(post.author, mine.last, @to, :second)}</p>
+        }
       }
       <footer>
         <button type="button" on.click={on.close()}>"Cancel"</button>
@@ -52,6 +75,23 @@ pub view ReviseDialog(
       </footer>
     </form>
   </dialog.Dialog>
+}
+
+view PostOptions(room: Room) {
+  for post in room.posts if post.may_credit {
+    <option value={post.number}>"#{post.number} {post.author}: {excerpt(post.text, 50)}"</option>
+  }
+}
+
+type Half = first | second
+
+fn half_preview(author: Str, from: Percent, to: Percent, half: Half) -> Text {
+  if not halves.can_be_shared(from, to) {
+    return "{author}'s post will be credited with half of a move of 2 points or more."
+  }
+
+  middle = halves.halfway(from, to)
+  preview(author, if half is :first { middle - from } else { to - middle })
 }
 
 fn preview(author: Str, change: Int) -> Text {
