@@ -119,6 +119,8 @@ fieldset[name=code] { display: contents }
 .moves { display: flex; flex-wrap: wrap; gap: 0.35rem; margin: 0; padding: 0; list-style: none }
 .moves li { display: flex; align-items: center; gap: 0.35rem; padding: 0.1rem 0.6rem; border-radius: 1rem; background: var(--secondary); font-size: 0.82rem }
 .ledger .moves { padding-block: 0.2rem }
+.ledger .in-pane th button { height: auto; text-align: inherit }
+.ledger .in-pane th button, .ledger .in-pane th button * { white-space: normal }
 .moves a { color: inherit; text-decoration: none }
 
 /* What came once the answer was known */

@@ -8,8 +8,8 @@ import ./plot { Axis, Spacing }
 
 const color_count = 8
 
-// About how many percentage points a circle covers.
-const dot_height = 7
+// Within this many percentage points, a circle covers part of another's number.
+const dot_reach = 5
 
 pub view PathChart(room: Room, until: Moment) {
   var spacing = Spacing.by_time
@@ -127,7 +127,7 @@ view Line(forecaster: Forecaster, axis: Axis) {
 
     <a
       class="dot"
-      class.beside={move.ends_halfway and (move.to - move.from).abs() <= dot_height}
+      class.beside={move.ends_halfway and (move.to - move.from).abs() <= dot_reach}
       class.hindsight={move.is_hindsight}
       href="#post-{move.post_number}"
       aria-label={moved}

@@ -122,6 +122,7 @@ pub view Ledger(forecasters: [Forecaster], has_time: Bool) {
     </hgroup>
     <data_table.Table
       table={@table}
+      class.in-pane={has_time}
       label="Each forecaster's credits"
       empty="Nobody gave a number."
     >
