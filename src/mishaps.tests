@@ -15,7 +15,7 @@ import ./account
 
 with scenarios
 
-// Ann's numbers, from her first to her last.
+// Ann's numbers, from her first to her last, with any halfway points.
 fn anns_numbers(reader: TestClient, id: Str) -> List<Int> {
   ann = copy room_of(reader, id).forecasters[0]
   [Int(ann.first)] + ann.moves.map(move => Int(move.to))
@@ -47,6 +47,29 @@ test "of two revisions from the same number, as on two devices, just one is save
 
       expect statuses.count(status => status == 200) == 1
       expect anns_numbers(office.lee, id) == [30, 80, 55, if statuses[0] == 200 { 10 } else { 90 }]
+    })
+  })
+}
+
+test "of two shared moves at once, one is saved whole, and a reader never sees half of it" {
+  play(() => {
+    office = staffed()
+    id = debated(office)
+    simulate(only: [], () => {
+      statuses = tasks.map_index(3, i => {
+        if i == 2 {
+          for _ in 0..4 { expect anns_numbers(office.bo, id).size is 3 | 5 }
+          return 0
+        }
+
+        percent = if i == 0 { 15 } else { 95 }
+        revising = Server.forecasts.revise(id, Seen.of(2), 2, percent, second_post_number: 3)
+        office.ann.post_call(revising).status()
+      })
+
+      expect statuses.count(status => status == 200) == 1
+      expect anns_numbers(office.lee, id)[3..]
+        == (if statuses[0] == 200 { [35, 15] } else { [75, 95] })
     })
   })
 }
@@ -124,6 +147,19 @@ test "a revision is saved once, even if the server crashes or its disk fails" {
     _ = simulate(() => same_call.post_call(revising))
     same_call.send(revising)
     expect anns_numbers(office.lee, id) == [30, 80, 55, 65]
+  })
+}
+
+test "a shared move is saved whole or not at all, even if the server crashes or its disk fails" {
+  play(() => {
+    office = staffed()
+    id = debated(office)
+    same_call = office.ann.with_header("idempotency-key", "third-revision")
+    revising = Server.forecasts.revise(id, Seen.of(2), 4, 65, second_post_number: 2)
+    _ = simulate(() => same_call.post_call(revising))
+    expect anns_numbers(office.lee, id) is [30, 80, 55] | [30, 80, 55, 60, 65]
+    same_call.send(revising)
+    expect anns_numbers(office.lee, id) == [30, 80, 55, 60, 65]
   })
 }
 

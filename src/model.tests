@@ -21,7 +21,11 @@ const people: List<Text> = ["Ann", "Bo", "Cy", "Lee"]
 
 // ## The model
 
+// A whole move, or half of one.
 data Step { who: Text, post: Int, author: Text, from: Int, to: Int, at: Moment }
+
+// A number that someone changed theirs to, which a halfway point never is.
+data Change { who: Text, to: Int, at: Moment }
 
 data Asked {
   id: Text,
@@ -30,6 +34,7 @@ data Asked {
   is_closed: Bool = false,
   firsts: Map<Text, Int> = Map(),
   began: Map<Text, Moment> = Map(),  // when each first number was given
+  changes: List<Change> = [],
   steps: List<Step> = [],
   authors: List<Text> = [],  // of its posts
   outcomes: List<Outcome> = [],
@@ -51,7 +56,7 @@ fn Asked.is_hidden_from(self, who: Str, day: Int) -> Bool {
 }
 
 fn Asked.number_of(self, who: Str) -> Int? {
-  if @steps.last_where(it => it.who == who) is some(step) { return step.to }
+  if @changes.last_where(it => it.who == who) is some(change) { return change.to }
   @firsts.get(who)
 }
 
@@ -61,12 +66,34 @@ fn Asked.has_room(self, who: Str, post: Int, change: Int) -> Bool {
   not (change > 0 and total > 100) and not (change < 0 and total < -100)
 }
 
+// The credits of a move that names these posts, or none if it isn't fair.
+fn Asked.steps_of(self, who: Str, posts: [Int], to: Int, at: Moment) -> List<Step>? {
+  if posts.size == 2 and posts[0] == posts[1] { return none }
+  start = try @number_of(who)
+
+  // The points are dealt out like cards, beginning with the first post.
+  var shares = List.filled(posts.size, 0), steps = List<Step>(), from = start
+  for point in 0..(to - start).abs() {
+    shares[point % posts.size] += if to > start { 1 } else { -1 }
+  }
+
+  for i, post in posts {
+    author = try @authors.get(post - 1)
+    if author == who or shares[i] == 0 or not @has_room(who, post, shares[i]) { return none }
+    steps.push(Step { who, post, author, from, to: from + shares[i], at })
+    from += shares[i]
+  }
+
+  steps
+}
+
 // The question as it would be if no hindsight number had ever been given. A season's clock only
 // goes forward.
 fn Asked.without_hindsight(self) -> Asked {
   known = @known_at else return self
   var earlier = copy self
   earlier.firsts.retain((who, _) => @began[who] < known)
+  earlier.changes.retain(it => it.at < known)
   earlier.steps.retain(it => it.at < known)
   earlier
 }
@@ -163,18 +190,17 @@ fn take_turn(edit season: Season, edit rng: Rng, clients: [TestClient]) {
       if is_fair { asked.authors.push(who) }
     }
     38..=94 => {
-      (post, from) = (1 + rng.below(asked.authors.size + 1), asked.number_of(who))
-      author = copy asked.authors.get(post - 1)
-      is_fair = asked.is_open(day)
-        and from is some(number)
-        and number != percent
-        and author is some(name)
-        and name != who
-        and asked.has_room(who, post, percent - number)
-      seen = Seen.of(Int(asked.steps.count(it => it.who == who)))
-      expect is_accepted(me.post_call(Server.forecasts.revise(id, seen, post, percent))) == is_fair
-      if is_fair and from is some(number) and author is some(name) {
-        asked.steps.push(Step { who, post, author: name, from: number, to: percent, at })
+      may_share = asked.authors.count(it => it != who) > 1
+      count = if rng.chance(if may_share { 0.5 } else { 0.05 }) { 2 } else { 1 }
+      named = List.filled_by(count, _ => 1 + rng.below(asked.authors.size + 1))
+      steps = if asked.is_open(day) { asked.steps_of(who, named, percent, at) } else { none }
+      seen = Seen.of(Int(asked.changes.count(it => it.who == who)))
+      revising =
+        Server.forecasts.revise(id, seen, named[0], percent, second_post_number: copy named.get(1))
+      expect is_accepted(me.post_call(revising)) == (steps is not none)
+      if steps is some(credits) {
+        asked.changes.push(Change { who, to: percent, at })
+        asked.steps.extend(credits)
       }
     }
     95 => {
@@ -230,7 +256,7 @@ fn compare_room(asked: Asked, day: Int, who: Str, me: TestClient) {
   shown = page.room else return
   counted = asked.without_hindsight()
   expect shown.median == counted.median()
-  expect shown.first_median == Asked { ..counted, steps: [] }.median()
+  expect shown.first_median == Asked { ..counted, changes: [] }.median()
   expect shown.ranking.map(post_line) == counted.ranking()
   expect shown.posts.map(it => it.author) == asked.authors
   for post in shown.posts {
@@ -248,6 +274,8 @@ fn compare_room(asked: Asked, day: Int, who: Str, me: TestClient) {
       == asked.points(it => it.who == forecaster.name)
     expect forecaster.moves.filter(it => not it.is_hindsight).filter_map(it => it.points)
       == counted.points(it => it.who == forecaster.name)
+    expect forecaster.moves.filter(it => not it.ends_halfway).map(it => Int(it.to))
+      == asked.changes.filter(it => it.who == forecaster.name).map(it => it.to)
     expect forecaster.last_counted == counted.number_of(forecaster.name)
   }
 }

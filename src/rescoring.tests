@@ -16,7 +16,13 @@ type Person = ann | bo | cy
 type Hour = Int where 0 <= it <= 5
 type PostNumber = Int where 1 <= it <= 3
 
-data Number { who: Person, percent: Percent, post_number: PostNumber, hour: Hour }
+data Number {
+  who: Person,
+  percent: Percent,
+  post_number: PostNumber,
+  second: PostNumber?,
+  hour: Hour,
+}
 
 // Each of the three has written a post, and they gave these numbers in this order.
 fn office_with(numbers: [Number]) -> State {
@@ -43,6 +49,7 @@ fn office_with(numbers: [Number]) -> State {
       revisions: own[1..].map(it => Revision {
         percent: it.percent,
         post_number: it.post_number,
+        second_post_number: it.second.map(number => Int(number)),
         at: hour(it.hour),
       }),
     }
@@ -89,4 +96,32 @@ test "the scores are as if no hindsight number had been given, and clearing the 
 
   record(edit timed, outcome, none)
   expect scores_in(timed) == scores_in(untimed) and room_in(timed) == room_in(untimed)
+}
+
+// Every figure that Ann is sent which stands for someone's number, or is worked out from those.
+fn numbers_in(db: State) -> List<Text> {
+  (ann, shown) = (fake_user("ann"), room_in(db))
+  (front, table) = (board.get(ann, hour(9), db), standings.get(ann, hour(9), db, :all_time))
+  scored = table.people.filter(it => it.question_count > 0).sorted_by(it => it.id[..])
+  percents = [shown.median, shown.first_median]
+    + shown.forecasters.flat_map(it => [some(Int(it.last)), it.last_counted.map(last => Int(last))])
+    + shown.posts.map(it => it.author_percent.map(percent => Int(percent)))
+    + front.unsettled.flat_map(it => [it.glimpse?.median, it.glimpse?.mine.map(mine => Int(mine))])
+    + front.settled.flat_map(it => [it.median, it.mine.map(mine => Int(mine))])
+  percents.map(it => "{it else -1}") + scored.map(it => "{it.gained} {it.last_brier else -1.0}")
+}
+
+test "naming a second post changes no median, Brier score, badge or number on the board" (
+  numbers: List<Number>,
+  known: Hour,
+  outcome: Outcome?,
+) {
+  var shared = office_with(numbers)
+  var unshared = office_with(numbers.map(it => Number { ..it, second: none }))
+  if outcome is some(recorded) {
+    record(edit shared, recorded, hour(known))
+    record(edit unshared, recorded, hour(known))
+  }
+
+  expect numbers_in(shared) == numbers_in(unshared)
 }
