@@ -32,11 +32,11 @@ pub spec fn gain(from: Int, to: Int, truth: Int) -> Int {
 }
 
 // Their number once they had made that many revisions.
-pub spec fn number_after(path: Path, count: Int) -> Int {
+pub spec fn number_after(path: Path, count: Int) -> Percent {
   if count == 0 { path.first } else { path.revisions[count - 1].percent }
 }
 
-pub spec fn last_number(path: Path) -> Int { number_after(path, path.revisions.size) }
+pub spec fn last_number(path: Path) -> Percent { number_after(path, path.revisions.size) }
 
 // The net distance between a forecaster's first and last numbers.
 pub spec fn net_gain(path: Path, truth: Int) -> Int { gain(path.first, last_number(path), truth) }
@@ -53,10 +53,9 @@ pub spec fn moves_in(path: Path, i: Int) -> [Move] {
 
   Revision { percent: to, post_number, at, second_post_number } = path.revisions[i]
   forecaster_id = path.forecaster_id
-  from = if i == 0 { path.first } else { path.revisions[i - 1].percent }
-  second = second_post_number else {
-    return [Move { forecaster_id, post_number, from, to, at, ends_halfway: false }]
-  }
+  from = number_after(path, i)
+  second = second_post_number
+    else return [Move { forecaster_id, post_number, from, to, at, ends_halfway: false }]
 
   middle = halfway(from, to)
   [
@@ -152,10 +151,10 @@ pub proof fn add_up(path: Path, truth: Percent) {
 }
 
 // Each move begins where the one before it ended, so the numbers between cancel out.
-proof fn add_up_so_far(path: Path, truth: Percent, count: Int) {
+pub proof fn add_up_so_far(path: Path, truth: Percent, count: Int) {
   require 0 <= count <= path.revisions.size
 
-  claim moves_of(path)[..count].sum(it => points(it, truth))
+  claim moves_up_to(path, count).sum(it => points(it, truth))
     == gain(path.first, number_after(path, count), truth)
 
   if count > 0 { add_up_so_far(path, truth, count - 1) }
@@ -184,16 +183,61 @@ pub proof fn own_add_up(paths: [Path], id: Str, truth: Percent) {
   }
 }
 
-// A revision changes only its own post's total, and a no scores each total the other way.
-pub proof fn revision_adds_its_move(earlier: Path, later: Path, newest: Revision) {
-  require later.first == earlier.first, later.revisions == earlier.revisions + [newest]
+// A revision changes only the totals of the posts that it names, and a no scores each total the
+// other way.
+pub proof fn revision_adds_its_moves(earlier: Path, later: Path, newest: Revision) {
+  require later.forecaster_id == earlier.forecaster_id, later.first == earlier.first
+  require later.revisions == earlier.revisions + [newest]
+
+  spec from = last_number(earlier)
+  spec middle = if newest.second_post_number is none {
+    newest.percent
+  } else {
+    halfway(from, newest.percent)
+  }
 
   claim every number: Int {
-    change = if number == newest.post_number { newest.percent - last_number(earlier) } else { 0 }
+    change = (if number == newest.post_number { middle - from } else { 0 })
+      + (if number == newest.second_post_number { newest.percent - middle } else { 0 })
     given(later, number, 100) == given(earlier, number, 100) + change
       and given(earlier, number, 0) == -given(earlier, number, 100)
       and given(later, number, 0) == -given(later, number, 100)
   }
+
+  same_start_same_moves(earlier, later, earlier.revisions.size)
+  prove identical(moves_of(later), moves_of(earlier) + moves_in(later, earlier.revisions.size))
+}
+
+// The moves that count are those of the revisions that count, and the hindsight ones follow them.
+// So the halves of a shared move are never parted.
+pub proof fn counted_moves_come_first(path: Path, known_at: Moment?) {
+  spec kept = counted_moves_of(path, known_at)
+  claim identical(kept, moves_up_to(path, counted_revisions(path, known_at)))
+  claim kept.size <= moves_of(path).size and identical(kept, moves_of(path)[..kept.size])
+
+  count = counted_revisions(path, known_at)
+  if counted(path, known_at) is some(shorter) { same_start_same_moves(shorter, path, count) }
+  earlier_moves_come_first(path, count, path.revisions.size)
+}
+
+// A revision's moves don't depend on the revisions after it.
+proof fn same_start_same_moves(a: Path, b: Path, count: Int) {
+  require a.forecaster_id == b.forecaster_id, a.first == b.first
+  require 0 <= count <= min(a.revisions.size, b.revisions.size)
+  require every i in 0..count { a.revisions[i] == b.revisions[i] }
+
+  claim identical(moves_up_to(a, count), moves_up_to(b, count))
+
+  if count > 0 { same_start_same_moves(a, b, count - 1) }
+}
+
+proof fn earlier_moves_come_first(path: Path, fewer: Int, more: Int) {
+  require 0 <= fewer <= more <= path.revisions.size
+
+  spec (start, whole) = (moves_up_to(path, fewer), moves_up_to(path, more))
+  claim start.size <= whole.size and identical(start, whole[..start.size])
+
+  if fewer < more { earlier_moves_come_first(path, fewer, more - 1) }
 }
 
 // Leaving out hindsight moves is the same as taking the moves of the paths that count.

@@ -20,11 +20,14 @@ pub fn Debate.counted_paths(self) -> List<Path> {
 pub fn Debate.counted_moves(self) -> List<Move> {
   claim is_permutation(result, credit.all_moves(credit.counted_paths(self)))
   claim every i in 1..result.size { result[i - 1].at <= result[i].at }
+  claim identical(result, oldest_first(credit.all_moves(credit.counted_paths(self))))
 
   known_at = @question.known_at()
   proof credit.counted_moves_agree(@paths, known_at)
-  @paths.flat_map(it => it.counted_moves(known_at)).sorted_by(move => move.at)
+  oldest_first(@paths.flat_map(it => it.counted_moves(known_at)))
 }
+
+fn oldest_first(take moves: List<Move>) -> List<Move> { moves.sorted_by(move => move.at) }
 
 pub fn Debate.path_of(self, forecaster_id: Str) -> Path? {
   @paths.first_where(it => it.forecaster_id == forecaster_id)
@@ -85,13 +88,6 @@ pub proof fn hindsight_changes_no_score(timed: Debate, unsaid: Debate) {
   claim identical(timed.ranking(), unsaid.ranking())
   claim timed.median() == unsaid.median() and timed.first_median() == unsaid.first_median()
 
-  known_at = timed.question.known_at()
-  credit.counted_moves_agree(timed.paths, known_at)
-  credit.counted_moves_agree(unsaid.paths, none)
   prove identical(timed.counted_paths(), unsaid.counted_paths())
-  prove identical(
-    timed.paths.flat_map(it => it.counted_moves(known_at)),
-    unsaid.paths.flat_map(it => it.counted_moves(none)),
-  )
   prove identical(timed.counted_moves(), unsaid.counted_moves())
 }

@@ -123,7 +123,7 @@ export mutation revise(
   spec so_far = path
   revision = Revision { percent, post_number, second_post_number, at: tx.now }
   path.revisions.push(revision)
-  proof credit.revision_adds_its_move(so_far, path, revision)
+  proof credit.revision_adds_its_moves(so_far, path, revision)
   db.paths.put((question_id, tx.user_id), Private(question_id, path))
 }
 

@@ -45,7 +45,13 @@ pub fn post(author: TestClient, id: Str, text: PostText) -> Int {
   author.send(Server.posts.add(id, none, text))
 }
 
-pub fn revise(forecaster: TestClient, id: Str, percent: Percent, crediting: Int, second: Int? = none) {
+pub fn revise(
+  forecaster: TestClient,
+  id: Str,
+  percent: Percent,
+  crediting: Int,
+  second: Int? = none,
+) {
   mine = room_of(forecaster, id).forecasters.first_where(it => it.is_me)
   seen = Seen.of(mine?.moves.count(it => not it.ends_halfway) else 0)
   forecaster.send(Server.forecasts.revise(id, seen, crediting, percent, second_post_number: second))

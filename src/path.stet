@@ -63,6 +63,11 @@ pub fn Path.changed_at(self) -> Moment { @revisions.last()?.at else @began_at }
 
 // Their number at that time, or none if they hadn't given one yet.
 pub fn Path.percent_at(self, time: Moment) -> Percent? {
+  // It's a number that they gave, and never a halfway point.
+  claim if result is some(percent) {
+    percent == @first or @revisions.any(it => it.percent == percent)
+  }
+
   if time < @began_at { return none }
   @revisions.last_where(revision => revision.at <= time)?.percent else @first
 }
@@ -111,6 +116,9 @@ pub fn Path.moves(self) -> List<Move> {
   // Each revision is one move for each post that it named.
   claim identical(result, credit.moves_of(self))
 
+  // The page counts revisions by this.
+  claim result.count(move => not move.ends_halfway) == @revisions.size
+
   // Whatever happens, the credits add up to the net distance from the first number to the last.
   claim result.sum(move => move.points(100)) == @last() - @first
   claim result.sum(move => move.points(0)) == @first - @last()
@@ -122,6 +130,7 @@ pub fn Path.moves(self) -> List<Move> {
 pub fn Path.counted_moves(self, known_at: Moment?) -> List<Move> {
   claim identical(result, credit.counted_moves_of(self, known_at))
 
+  proof credit.counted_moves_come_first(self, known_at)
   size = @counted_size(known_at)
   if size == 0 { return [] }
   @moves_up_to(size - 1)

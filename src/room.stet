@@ -154,7 +154,7 @@ fn show_path(db: State, user: User, debate: Debate, saved: Path) -> Forecaster {
   (moves, counted_size) = (saved.moves(), saved.counted_moves(known_at).size)
   shown = List.filled_by(moves.size, i => show_move(db, debate, moves[i], i >= counted_size))
   proof {
-    if truth is some(known) { both_parts_add_up(shown, saved, counted_size, known) }
+    if truth is some(known) { both_parts_add_up(shown, saved, known_at, known) }
   }
 
   Forecaster {

@@ -61,7 +61,7 @@ spec fn shows_path(shown: Forecaster, saved: Path, question: Question) -> Bool {
     and shown.moves.size == moves.size
     and (every i, move in shown.moves { shows_move(move, moves[i], truth) })
     and (every i, move in shown.moves {
-      move.is_hindsight == credit.is_hindsight(saved, i + 1, known_at)
+      move.is_hindsight == (i >= credit.counted_moves_of(saved, known_at).size)
     })
     and shown.last_counted == counted.map(it => credit.last_number(it))
     and if truth is some(known) {
@@ -90,8 +90,8 @@ spec fn hindsight_points(move: ShownMove) -> Int {
 }
 
 spec fn shows_move(shown: ShownMove, move: Move, truth: Int?) -> Bool {
-  (shown.post_number, shown.from, shown.to, shown.at)
-      == (move.post_number, move.from, move.to, move.at)
+  (shown.post_number, shown.from, shown.to, shown.at, shown.ends_halfway)
+      == (move.post_number, move.from, move.to, move.at, move.ends_halfway)
     and if truth is some(known) {
       shown.points == credit.points(move, known)
     } else {
@@ -101,38 +101,45 @@ spec fn shows_move(shown: ShownMove, move: Move, truth: Int?) -> Bool {
 
 // ## Lemmas
 
-// The moves up to `size` lead to the last number that counts, and the rest to the very last.
-proof fn both_parts_add_up(shown: [ShownMove], saved: Path, size: Int, truth: Percent) {
-  require shown.size == saved.revisions.size, 0 <= size <= shown.size
+// The moves that count lead to the last number that counts, and the rest to the very last.
+proof fn both_parts_add_up(shown: [ShownMove], saved: Path, known_at: Moment?, truth: Percent) {
+  spec moves = credit.moves_of(saved)
+  spec size = credit.counted_moves_of(saved, known_at).size
+
+  require shown.size == moves.size
   require every i, move in shown {
-    shows_move(move, credit.moves_of(saved)[i], truth) and move.is_hindsight == (i >= size)
+    shows_move(move, moves[i], truth) and move.is_hindsight == (i >= size)
   }
 
-  spec turning = credit.number_after(saved, size)
+  spec count = credit.counted_revisions(saved, known_at)
+  spec turning = credit.number_after(saved, count)
   claim shown.sum(counted_points) == credit.gain(saved.first, turning, truth)
   claim shown.sum(hindsight_points) == credit.gain(turning, credit.last_number(saved), truth)
 
-  parts_add_up_so_far(shown, saved, size, truth, shown.size)
+  credit.counted_moves_come_first(saved, known_at)
+  credit.add_up_so_far(saved, truth, count)
+  credit.add_up(saved, truth)
+  parts_add_up_so_far(shown, moves, size, truth, shown.size)
 }
 
 proof fn parts_add_up_so_far(
   shown: [ShownMove],
-  saved: Path,
+  moves: [Move],
   size: Int,
   truth: Percent,
   count: Int,
 ) {
-  require shown.size == saved.revisions.size, 0 <= size <= shown.size, 0 <= count <= shown.size
+  require shown.size == moves.size, 0 <= size <= shown.size, 0 <= count <= shown.size
   require every i, move in shown {
-    shows_move(move, credit.moves_of(saved)[i], truth) and move.is_hindsight == (i >= size)
+    shows_move(move, moves[i], truth) and move.is_hindsight == (i >= size)
   }
 
-  spec turning = credit.number_after(saved, min(size, count))
-  claim shown[..count].sum(counted_points) == credit.gain(saved.first, turning, truth)
+  spec counted = moves[..min(size, count)].sum(it => credit.points(it, truth))
+  claim shown[..count].sum(counted_points) == counted
   claim shown[..count].sum(hindsight_points)
-    == credit.gain(turning, credit.number_after(saved, count), truth)
+    == moves[..count].sum(it => credit.points(it, truth)) - counted
 
-  if count > 0 { parts_add_up_so_far(shown, saved, size, truth, count - 1) }
+  if count > 0 { parts_add_up_so_far(shown, moves, size, truth, count - 1) }
 }
 
 proof fn filtering_finds_moves(
