@@ -2,6 +2,8 @@
 
 A discussion board for a forecast office. A shift lead poses a question, and forecasters give a percentage and argue their case. Whenever they change their number, they name the colleague's post that moved them. Once the lead has recorded what happened, the posts are ranked by how many points they moved people toward the truth or away from it.
 
+Two posts can share a move. The first takes the forecaster halfway and the second goes on from there, so 30 to 60 is 30 → 45 and 45 → 60. Points are whole, so the first post gets an odd one, and a move of a single point can't be shared.
+
 One forecaster can credit one post with a net 100 points at most, up or down. That limit is for each post, so swings that are spread over several posts are allowed, since an honest week can look like that. One person can therefore still give a colleague, or cost them, more than 100 points on a question.
 
 With a yes or a no, the lead can say when the answer became known, then or at any time afterward. Numbers from that time on are *hindsight*. They stay on show, and are left out of every score.
@@ -25,7 +27,8 @@ The proofs are about the server, and about calls that return. They take Stet's s
 ### What can't be saved
 No call to the server can do any of these. They're also checked before each change is saved.
 - Give or change a number at or after the cutoff, or once a lead has closed the question or recorded its outcome.
-- Save a revision that leaves the number as it was, or that credits the forecaster's own post, a late post, or one that isn't in that thread.
+- Save a revision that leaves the number as it was, or that credits the forecaster's own post, a late post, or one that isn't in that thread. That goes for both posts of a shared move.
+- Save a revision that names one post twice, or that shares a single point between two.
 - Save a revision that takes one forecaster's total for one post beyond 100 either way, or further beyond it.
 - Save a post as in time if its question has closed, or as late if it's open.
 - Give a number, write a post or pose a question in someone else's name.
@@ -39,12 +42,13 @@ No call to the server can do any of these. They're also checked before each chan
 These go by the server's clock. If that's set back across a cutoff, the question is open again until the cutoff comes round, unless a lead has closed it or recorded its outcome. They're rules about changes, so nothing checks rows that were saved some other way.
 
 ### What a call does
-- Giving a number, revising, posting, and posing, editing, closing and settling a question are each accepted just when the rules in NOTES.md allow it, apart from the day's allowance (below), and save what was asked for. So a revision credits the very post that was named. Refusing an edit from a screen that's behind is only tested.
+- Giving a number, revising, posting, and posing, editing, closing and settling a question are each accepted just when the rules in NOTES.md allow it, apart from the day's allowance (below), and save what was asked for. So a revision credits the very posts that were named, in their order. A shared move is saved as one revision, with the number that was entered, and one that's refused changes no number. Refusing an edit from a screen that's behind is only tested.
 - Recording an outcome, with a time or without, changes no number and no post. A correction leaves the first record, and so the question's period in the standings, as it was.
 - Withdrawing an invitation removes that person's name, and nobody else's.
 
 ### The scoring, from the saved rows to the reply
-- **A question's screen** is sent all of that question's saved numbers and posts, and no others, with the late posts marked. Each revision is one credit, for the post that it named.
+- **A question's screen** is sent all of that question's saved numbers and posts, and no others, with the late posts marked. Each revision is one credit for the post that it named, or two halves for the two.
+- **A shared move's halves** go from the old number to the halfway point, and from there to the new one. They differ by a point at most, and the first is never the shorter. Both count or neither does. The medians on a question's screen, and each forecaster's last number there, come from the numbers that were given, and never from a halfway point.
 - **Hindsight** is just the numbers from the standing record's time on, and that forecaster's later ones. The screen is sent which they are and how many, and which posts are from that time on and aren't late. The rest count, and with no time they all do. The ranking and the medians are just what they would be if no hindsight number had been given.
 - **A forecaster's points that count** add up to the net distance from their first number to the last that counts, whether the answer is yes or no. With their hindsight points, they add up to the distance to their very last.
 - **The ranking** has just the posts with a credit that counts, once each, with the points of just those credits. Together they have all the points that count. They're in order, and those that tie share a place, with the earlier first. There's no ranking without a yes or a no.
@@ -60,10 +64,11 @@ A change is refused if it would leave an account without a name, or let someone 
 ## What's only tested
 - Brier scores, the best posts in the standings, the board and the archive, and people's names wherever they're shown. A test plays random seasons of some twenty questions against the server and a plain model, and compares what they say. Another checks that all of those scores are as if no hindsight number had been given, even if the clock ran backward, and that clearing the time brings them back.
 - The number beside a post's author, and whether it's marked as hindsight.
+- That naming a second post changes no Brier score, no number on the board and no number beside an author.
 - That a refusal says why, and that no sequence of calls panics.
 - That no other reply gives away a blind question's numbers and posts, or an email address. A test changes the secret, and compares all that outsiders are sent, whoever's id they pass. A script adds a query that reads as a colleague, and expects it not to compile.
-- Size. A script floods the built server with the largest posts, and a test checks that no list of questions holds more than a few threads in memory. The standings still keep every revision of their period. With twelve people and 36 revisions on each, 4,400 questions took 0.4 s and 38 MB, out of the 256 MB that a request may use.
-- Everything on the page, including the chart, the office's range, and that a correction's dialog keeps the exact time.
+- Size. A script floods the built server with the largest posts, and a test checks that no list of questions holds more than a few threads in memory. The standings still keep every revision of their period. With twelve people and 36 revisions on each, and every one of those shared, 4,400 questions took under 80 MB, out of the 256 MB that a request may use.
+- Everything on the page, including the chart, the office's range, what the dialog says that each post will get, and that a correction's dialog keeps the exact time.
 - Accounts, invitations and roles, people acting at once, lost replies, crashes and restarts.
 
 Nothing can tell that two accounts belong to one person, so that's up to the leads who invite them. The rule against crediting your own post is about accounts.
