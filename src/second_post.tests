@@ -112,7 +112,12 @@ test "a second post is offered once there are two that you could name" {
     tab = office.ann.open_tab("/questions/{id}")
     tab.click("Revise my number")
     expect tab.count(css("dialog select")) == 1
+    tab.type("Your new number", "60")
+    tab.type(first, "1")
+    tab.click("Move my number")
+    expect credits(office, id) == [(1, 30, 60)]
 
+    tab.click("Revise my number")
     _ = post(office.cy, id, "That means snow in the valley.")
     expect becomes_true(5s, () => tab.is_visible(second))
     expect tab.value(second) == ""
