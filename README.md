@@ -22,10 +22,13 @@ Open http://127.0.0.1:8080, sign in with those, and invite your shift leads and 
     stet accept            # records the saved types, after they change
 
 ## What's proved
-The proofs are about the server, and about calls that return. They take Stet's store at its word, and trust its sign-in to say who is calling.
+The proofs are about what the server saves and sends, and not about how the page shows it. They trust Stet's store, and its sign-in to say who is calling. They also have these limits:
+- **They're about accounts, and not people.** A lead who invites a second address of their own can use it to credit their own posts, or to read a blind question.
+- **They go by the server's clock.** If that's set back across a cutoff, the question is open again until the cutoff comes round, even to people who have read a blind one by then. It stays closed if a lead has closed it or recorded its outcome.
+- **They don't promise a reply.** A thread that's too large for the server's memory stops every screen that needs it (see Size, below).
 
 ### What can't be saved
-No call to the server can do any of these. They're also checked before each change is saved.
+No call to the server can do any of these. They're also checked before each change is saved, but nothing checks data that was saved some other way.
 - Give or change a number at or after the cutoff, or once a lead has closed the question or recorded its outcome.
 - Save a revision that leaves the number as it was, or that credits the forecaster's own post, a late post, or one that isn't in that thread. That goes for both posts of a shared move.
 - Save a revision that names one post twice, or that shares a single point between two.
@@ -36,42 +39,41 @@ No call to the server can do any of these. They're also checked before each chan
 - Record that the answer became known before the question was posed, or in the future, or on a question that's being called off.
 - Move a cutoff that has passed, set one in the past, or reword a question that has a number or has closed.
 - Add or lift a question's blind start, or change who posed it.
-- Give someone a name that's invisible, or that a colleague has. Which names count as invisible, or as the same, is only tested. Characters that merely look alike, such as a Latin and a Cyrillic o, aren't caught.
+- Give someone a name that the server takes to be invisible, or the same as a colleague's. How it tells is only tested, and some names get past it: one with a Cyrillic o for a Latin one, or with an unusual blank, can look just like a colleague's, or like none.
 - Pose, change or settle a question, or set someone else's name, unless the caller is a lead or an admin.
 
-These go by the server's clock. If that's set back across a cutoff, the question is open again until the cutoff comes round, unless a lead has closed it or recorded its outcome. They're rules about changes, so nothing checks rows that were saved some other way.
-
 ### What a call does
-- Giving a number, revising, posting, and posing, editing, closing and settling a question are each accepted just when the rules in NOTES.md allow it, apart from the day's allowance (below), and save what was asked for. So a revision credits the very posts that were named, in their order. A shared move is saved as one revision, with the number that was entered, and one that's refused changes no number. Refusing an edit from a screen that's behind is only tested.
+- A number, a revision or a post is accepted just when the rules in NOTES.md allow it, and is saved as it was entered. So is posing, editing, closing or settling a question. The proof leaves out two refusals: of a change past the day's allowance, and of an edit that clashes with another lead's.
+- A revision credits the very posts that were named, in their order. A shared move is saved as one revision, and one that's refused changes no number.
 - Recording an outcome, with a time or without, changes no number and no post. A correction leaves the first record, and so the question's period in the standings, as it was.
 - Withdrawing an invitation removes that person's name, and nobody else's.
 
 ### The scoring, from the saved rows to the reply
-- **A question's screen** is sent all of that question's saved numbers and posts, and no others, with the late posts marked. Each revision is one credit for the post that it named, or two halves for the two.
+- **A question's screen** is sent all of that question's saved numbers and posts, and no others, with each post's text and author, and the late ones marked. Each revision is one credit for the post that it named, or two halves for the two.
 - **A shared move's halves** go from the old number to the halfway point, and from there to the new one. They differ by a point at most, and the first is never the shorter. Both count or neither does. The medians on a question's screen, and each forecaster's last number there, come from the numbers that were given, and never from a halfway point.
-- **Hindsight** is just the numbers from the standing record's time on, and that forecaster's later ones. The screen is sent which they are and how many, and which posts are from that time on and aren't late. The rest count, and with no time they all do. The ranking and the medians are just what they would be if no hindsight number had been given.
+- **Hindsight** begins when the answer became known, according to the latest record of the outcome. A number from then on is hindsight, and so are that forecaster's later ones. The rest count, and with no time they all do. The screen is sent which numbers are hindsight and how many, and which posts are from then on and aren't late. The ranking and the medians are just what they would be if no hindsight number had been given.
 - **A forecaster's points that count** add up to the net distance from their first number to the last that counts, whether the answer is yes or no. With their hindsight points, they add up to the distance to their very last.
-- **The ranking** has just the posts with a credit that counts, once each, with the points of just those credits. Together they have all the points that count. They're in order, and those that tie share a place, with the earlier first. There's no ranking without a yes or a no.
-- **The office's number** there is the median of each forecaster's last number that counts, with a half rounded up.
-- **The standings** take in every question that was first settled in the period, and no other, and only the numbers that count. Each person has the points of their own posts, their place, and the count and net gain of their own forecasts. The authors have between them all that the forecasters gained, and "Who moved you" adds up to what you gained. That no question is counted twice, and how long each period is, are only tested.
+- **The ranking** lists each post that has a credit that counts, once, and no others. A post has the points of those credits, so together they have all the points that count. The best comes first, and those that tie share a place, with the earlier first. There's no ranking without a yes or a no.
+- **The office's number** on a question's screen is the median of each forecaster's last number that counts, with a half rounded up.
+- **The standings** take in just the questions that were first settled in the period and now have a yes or a no, and only the numbers that count. Each person has the points of their own posts, a place that follows from those, how many questions they were scored on, and how much closer to the truth they came. The authors have between them all that the forecasters gained, and "Who moved you" adds up to what you gained. That no question is counted twice, and how long each period is, are only tested.
 
 ### A blind start
-While a blind question is open, its numbers and posts are hidden from just the people who haven't given a number, whoever posed it. So every first number on it comes from someone who can't read it at that moment. The compiler checks that no query can read one except through that decision, and that the decision is about the query's own caller. It doesn't check the time or the data that a query hands to that decision, so a new query has to pass on the server's own. For people who are kept out, the question's screen and its card on the board are the same whatever the numbers and posts are, and so are the refusals if they try to post, revise or record an outcome. The proof says nothing of timing, and leaves the other replies to a test.
+- While a blind question is open, its numbers and posts are hidden from just the people who haven't given a number, even the lead who posed it. So they're still hidden from you when you give your first.
+- If you're kept out, the question's screen and its card on the board tell you nothing of them but how many people have given a number. Nor does a refusal, if you try to post, revise or record an outcome. The server's other replies are only tested, and nothing covers how long a reply takes or when it comes.
+- No query can read a thread without asking whether its own caller may. The compiler checks that it asks, but not that it passes the server's own time and data, so take care over that in a new one.
 
 ## What's checked as it runs
 A change is refused if it would leave an account without a name, or let someone rename a colleague who has accepted their invitation. So is one that would take someone past a day's allowance of changes, even if its call would otherwise be accepted. Neither is proved.
 
 ## What's only tested
 - Brier scores, the best posts in the standings, the board and the archive, and people's names wherever they're shown. A test plays random seasons of some twenty questions against the server and a plain model, and compares what they say. Another checks that all of those scores are as if no hindsight number had been given, even if the clock ran backward, and that clearing the time brings them back.
-- The number beside a post's author, and whether it's marked as hindsight.
+- The rest of a question's screen: its heading and outcome, which numbers are yours, the order and times of the posts, what each replies to, and the words that the ranking quotes. Also the number beside a post's author, and whether it's marked as hindsight.
 - That naming a second post changes no Brier score, no number on the board and no number beside an author.
 - That a refusal says why, and that no sequence of calls panics.
 - That no other reply gives away a blind question's numbers and posts, or an email address. A test changes the secret, and compares all that outsiders are sent, whoever's id they pass. A script adds a query that reads as a colleague, and expects it not to compile.
-- Size. A script floods the built server with the largest posts, and a test checks that no list of questions holds more than a few threads in memory. The standings still keep every revision of their period. With twelve people and 36 revisions on each, and every one of those shared, 4,400 questions took under 80 MB, out of the 256 MB that a request may use.
+- Size. A script sends the built server one account's daily allowance of the largest posts, and a test checks that no list of questions holds more than a few threads in memory. But about 8,500 such posts in one thread stop its screen and the board, and once it's settled, the archive and the standings. The standings also hold every revision of their period in memory. With twelve people and 36 revisions on each question, and every one of those shared, 4,400 questions took under 80 MB, out of the 256 MB that a request may use.
 - Everything on the page, including the chart, the office's range, what the dialog says that each post will get, and that a correction's dialog keeps the exact time.
 - Accounts, invitations and roles, people acting at once, lost replies, crashes and restarts.
-
-Nothing can tell that two accounts belong to one person, so that's up to the leads who invite them. The rule against crediting your own post is about accounts.
 
 ## Finding your way
 - src/ is the server. Start at state.stet and rules.stet for what's saved, access.stet for who may see it, and path.stet and scoring.stet for the points.
