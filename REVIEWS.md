@@ -33,3 +33,35 @@ README.md or NOTES.md names each of these. I tried them, and each could hurt som
 - If you press Reply while your last post is still being sent, the reply is dropped when that post is saved. What you've typed since stays, but no longer as a reply.
 - If a lead erases one part of a recorded time, the dialog says "With no time, every number counts" and hides "Clear the time", but refuses to save until every part is erased or retyped.
 - A name of 100 letters with no space makes a question's screen wider than the window, and pushes the ledger's figures out of sight.
+
+## 2027-01-09, of dd25ab0
+I found two small bugs, and no wrong score, lost data or leak. The code hasn't changed since the review above, so its findings stand and aren't repeated.
+
+I looked where that one didn't, with the built server, Chromium and a small SMTP relay of my own:
+- **Accounts:** inviting someone again, odd addresses, a relay that refuses one, old links after a change of password, an ADMIN_EMAIL that's already a member's, and two people taking turns at one browser.
+- **Saved data:** a release build started on data from 695c63f, which kept every score. The old build on new data, a journal cut short, a missing folder with DATA_THERE and a second server on one folder were each refused with a reason.
+- **The page:** changes that arrive while a dialog is open, Back and reload with something typed, nine tabs, a phone, five time zones, 30 forecasters, and the tables' sorting and search.
+- **Size:** 1,200 settled questions among 100 people. The standings matched my own sums, before a kill and after it, and they and the archive each took under 0.1 s.
+
+I couldn't try a backup, since this toolchain lacks the part that writes out/backup. I didn't try a relay with TLS, or a proxy.
+
+### Bugs, worst first
+1. **Inviting someone again gets round the day's allowance.**
+   - Input: a lead invites Eve at eve@example.com, and sends that same invitation 699 more times.
+   - Right: the 501st is refused. NOTES.md allows one person 500 changes a day, and says that invitations count.
+   - Seen: all 700 were accepted, the relay got 700 mails, and the lead could still pose a question. A lead who had already been refused for reaching 500 could repeat an invitation too, and it was mailed. So one lead's account can flood any outside address from the office's own. If the name is different each time, the 501st is refused.
+2. **"Edit the question" gets stuck if the first number arrives while the lead is rewording.**
+   - Input: Lee opens Edit on "Snow by Friday?", and types "Snow by Saturday?". Before Lee saves, Ann gives 30. Lee then sets a later cutoff, and presses Save.
+   - Right: the dialog locks the wording that Ann answered, and Lee can still move the cutoff. NOTES.md lets a lead change any open question, and fixes only its wording.
+   - Seen: the dialog says "The wording is fixed", over a locked field that reads "Snow by Saturday?", which was never saved. Every Save is refused with "Someone has given a number for this wording", and Lee can't type the old wording back. The only way out is to cancel and start again, and nothing says so.
+
+### A known gap, for the owner to decide
+- **Rewording a question can reverse what a post says, and nothing shows it.** NOTES.md allows rewording until there's a number, even if there are posts. On "Snow by Friday?", with no blind start, Bo posted "Almost certainly yes." An admin reworded it to "Dry until Friday?", and Ann went from 30 to 80, naming that post. On a no, Bo had −50 for having been right. The screen doesn't say that the question was reworded, or by whom, and Bo can't edit the post.
+
+### Smaller things that I noticed
+- Ann types 80 on "Rain?", goes to the board, and comes Back after it has been reworded to "Dry?". Her 80 is filled in again, and is saved with no warning. If she stays on the screen, she's warned.
+- No date on a question's screen has a year. An outcome that was corrected after 400 days reads "Tue, Apr 4", above the first record's "Mon, Mar 1", so it seems to have been corrected after five weeks.
+- Over plain HTTP by a name such as nas.lan, six windows on show in one browser hold up saving. A revision took between 8 and 16 s to reach the server, which could miss a cutoff. Background tabs don't do this, and nor does 127.0.0.1.
+- If the relay refuses an address, the invitation still succeeds, and People lists it as "Invited" like any other. The mail itself names neither the board nor who sent the invitation.
+- "Who moved you" says "You haven't credited anyone's post" to someone whose only credit is hindsight.
+- With 30 forecasters, the names beside the chart overlap. On a phone they're cut to about seven letters, so Alexandra Petrov and Alexandra Papadopoulos read the same.
