@@ -137,6 +137,20 @@ pub fn Change.posts_are_marked(self) -> Bool {
 
 pub fn Change.posts_are_fixed(self) -> Bool { @after.posts.all_old_rows(@before.posts, _ => false) }
 
+// A request holds a whole thread in memory. A thread gains one post at a time, and one that was
+// saved past a limit only stops growing.
+pub fn Change.threads_are_limited(self) -> Bool {
+  @after.posts.all_changes(@before.posts, ((question_id, number), _, row) => {
+    post = inside(row) else return true
+    reader = private_rows.read_as(question_id)
+    own = @before.posts.keys_in(:under(question_id)).count(key => {
+      @before.posts.read(key, earlier => earlier.read(reader)?.author_id == post.author_id) == true
+    })
+
+    number == @before.posts.count_under(question_id) + 1 and number <= 2_000 and own < 500
+  })
+}
+
 // ## Numbers
 
 pub fn Change.paths_are_own(self) -> Bool {

@@ -159,6 +159,12 @@ pub State is saved_state.Stored {
     fixed_posts = tx.keeps_rule("a post is never edited or removed", change.posts_are_fixed())
     proved require fixed_posts
 
+    limited_threads = tx.keeps_rule(
+      "a thread takes 2,000 posts, and 500 from one person",
+      change.threads_are_limited(),
+    )
+    proved require limited_threads
+
     own_numbers =
       tx.keeps_rule("nobody gives or changes a number for someone else", change.paths_are_own())
     proved require own_numbers

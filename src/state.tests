@@ -226,6 +226,27 @@ test "a post is never edited or removed" {
   expect not is_allowed(each("bo", "lee"), db => db.posts.remove(("snow", 2)))
 }
 
+// Returns whether Bo may add to a thread that has that many posts, of which he wrote `own`.
+fn may_add_to(total: Int, own: Int) -> Bool {
+  var sample = sample_state()
+  for number in 1..=total {
+    put_post(edit sample, number, if number <= own { "bo" } else { "ann" }, hour(0))
+  }
+
+  is_allowed("bo", before: sample, db => put_post(edit db, total + 1, "bo", hour(1)))
+}
+
+test "a thread takes 2,000 posts, and 500 from one person" {
+  expect may_add_to(1_999, own: 499)
+  expect not may_add_to(each(2_000, 2_500), own: 0)
+  expect not may_add_to(1_000, own: each(500, 600))
+
+  // Several at once could pass a limit together.
+  expect not is_allowed("bo", db => {
+    for number in [3, 4] { put_post(edit db, number, "bo", hour(1)) }
+  })
+}
+
 test "nobody gives or changes a number for someone else" {
   expect is_allowed("bo", db => begin(edit db, "bo", hour(1)))
   expect not is_allowed(each("ann", "lee"), db => begin(edit db, "bo", hour(1)))
