@@ -37,6 +37,7 @@
 ### Posts
 - Nobody posts in someone else's name.
 - A post is never edited or removed, so it always says what it said when it moved someone.
+- No new post takes a thread past 2,000 posts, or past 500 from one person, late ones included. So no amount of new posting in one thread stops its question, the board, the archive or the standings from opening.
 
 ### Questions
 - Only a lead poses or changes a question, or records its outcome. A question is never removed.
@@ -73,13 +74,14 @@
 - A scheduled cutoff goes by the server's clock. If that's set back across it, the question is open again until the cutoff comes round, though by then everyone may have read a blind one. Close now or a recorded outcome keeps it closed.
 - An open question can be reworded until it has a number, even if it has posts, since a post may be asking for just that.
 - The thread stays open after the cutoff. A post is marked as late just if its question had closed when it was written, whatever happens to the clock or the cutoff afterward.
+- A post that's past a thread's limit is refused with the reason, and what was typed stays. Someone whom a blind start keeps out is only told to give a number first. A full thread still takes numbers and credit, and one that was saved past a limit keeps all its posts.
 - A blind start is the default. It doesn't hide how many people have given a number, and you can't post until you can read. A lead needs no number to edit, close or settle the question.
 - A post that a lead has already saved on their own blind question stays, and can be credited. Until they give a number, it's hidden from them like the rest.
 - The office's number is the median of everyone's latest that counts, with a half rounded up.
 - Of the best posts in the standings, those that tie are listed with the most recently settled question first. People who tie are listed by name.
 - A question belongs to a period of the standings by when its outcome was first recorded.
 - A question can have 160 characters, what counts as a yes 1,000, a post 4,000 and an observation 500.
-- One person can save 500 changes in a day, counted from midnight UTC. Posts, numbers, changes to questions and names all count, and so do invitations. Signing in, giving a role and disabling someone don't. That still lets an account add 8 MB a day, and about three weeks of that in one thread would stop the board, so a lead has that long to disable them.
+- One person can save 500 changes in a day, counted from midnight UTC. Posts, numbers, changes to questions and names all count, and so do invitations. Signing in, giving a role and disabling someone don't.
 - People choose their own names. Two who really share one need an initial, and look-alike letters from another alphabet aren't caught.
 - An admin whom the settings add is called Admin, or Admin 2 and so on if that's taken, until they change it.
 - Someone who has been disabled keeps their posts, numbers and points.

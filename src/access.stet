@@ -161,6 +161,13 @@ pub fn Viewer.post(self, db: State, number: Int) -> Post {
   copy (row.read(@reader) else fail no_such_post())
 }
 
+// This looks at each post where it lies, since copying a whole thread would hold up other changes.
+pub fn Viewer.own_post_count(self, db: State) -> Int {
+  db.posts.keys_in(:under(@reader.owner)).count(key => {
+    db.posts.read(key, row => row.read(@reader)?.author_id == @user_id) == true
+  })
+}
+
 pub fn may_credit(user_id: Str, saved: Post) -> Bool { saved.author_id != user_id }
 
 fn no_such_post() -> calls.CallError { calls.not_found("There's no such post in this thread.") }

@@ -16,11 +16,13 @@ with scenarios
 // Each call that someone could go on making, and that adds to what's saved.
 type Repeatable = posting | revising | asking | correcting | inviting
 
-// Has Lee make that call, which he has made `count` times before.
+// Has Lee make that call, which he has made `count` times before. He posts in both threads by turns,
+// so as not to reach a thread's own limit.
 fn repeat(office: Office, kind: Repeatable, count: Int, open: Text, settled: Text) -> Reply {
   lee = office.lee
   match kind {
-    :posting => lee.post_call(Server.posts.add(open, none, "Colder."))
+    :posting =>
+      lee.post_call(Server.posts.add(if count % 2 == 0 { open } else { settled }, none, "Colder."))
     :revising => lee.post_call(Server.forecasts.revise(open, Seen.of(count), 1, Percent(count % 2)))
     :asking => lee.post_call(Server.questions.ask(snow, hour(99), false))
     :correcting =>
@@ -84,8 +86,9 @@ test "of several posts that race for the last of a day's allowance, just one is 
     office = staffed()
     id = ask(office.lee)
     for _ in 0..499 { _ = post(office.bo, id, "Colder.") }
+    other = ask(office.lee, title: "Fog?")
     statuses =
-      tasks.map_index(3, _ => office.bo.post_call(Server.posts.add(id, none, "Me!")).status())
+      tasks.map_index(3, _ => office.bo.post_call(Server.posts.add(other, none, "Me!")).status())
     expect statuses.sorted() == [200, 409, 409]
   })
 }

@@ -1,7 +1,11 @@
+import tasks
 import test_tabs { css }
-import server/scenarios { becomes_true, wait }
+import server/scenarios { TestClient, becomes_true, kill, start, wait }
+import ./board
 import ./main { play }
-import ./office { ask, post, room_of, say, staffed }
+import ./office { ask, hour, post, revise, room_of, say, settle, staffed }
+import ./people { invited }
+import ./standings
 
 with scenarios
 
@@ -58,5 +62,89 @@ test "a post that's written after the cutoff is marked" with test_tabs {
     tab = office.bo.open_tab("/questions/{id}")
     expect tab.texts(css(".post header .badge")) == ["After the cutoff"]
     expect tab.has_text(css("#post-2"), "After the cutoff")
+  })
+}
+
+// ## The limits of a thread
+
+const is_full = "This thread is full. The most for one thread is 2,000 posts."
+
+const has_had_a_say =
+  "You can't post here again. The most for one person in one thread is 500 posts."
+
+fn post_often(author: TestClient, id: Str, count: Int) {
+  for _ in 0..count { _ = post(author, id, "Colder.") }
+}
+
+test "someone's 501st post in a thread is explained, and what was typed stays" with test_tabs {
+  set_time_limit(2m)
+  play(() => {
+    office = staffed()
+    (first, second) = (ask(office.lee, cutoff: hour(168)), ask(office.lee, cutoff: hour(168)))
+    say(office.bo, first, 40)
+    post_often(office.bo, first, 499)
+    wait(24h)
+    expect post(office.bo, first, "Colder still.") == 500
+
+    tab = office.bo.open_tab("/questions/{first}")
+    tab.type("Make your case", "One more thing.")
+    tab.click("Post")
+    expect tab.is_visible(has_had_a_say) and tab.value("Make your case") == "One more thing."
+    tab.close()
+
+    expect post(office.bo, second, "One more thing.") == 1
+    expect post(office.ann, first, "Enough.") == 501
+    revise(office.bo, first, 60, crediting: 501)
+  })
+}
+
+test "late posts count toward the limit, and of several that race for the last, one is saved" {
+  play(() => {
+    office = staffed()
+    id = ask(office.lee)
+    post_often(office.bo, id, 250)
+    wait(24h)
+    post_often(office.bo, id, 249)
+    statuses = tasks.map_index(3, _ => office.bo.post_call(Server.posts.add(id, 1, "Me!")).status())
+    expect statuses.sorted() == [200, 400, 400]
+    expect post(office.bo, id, "Me!") fails e and e.message == has_had_a_say
+  })
+}
+
+// test/flood.mjs fills a thread with the largest posts.
+test "a full thread takes numbers and credit but no post, and a blind start hides that it's full" {
+  set_time_limit(5m)
+  play(() => {
+    office = staffed()
+    id = ask(office.lee, cutoff: hour(168), is_blind: true)
+    say(office.ann, id, 30)
+    authors = ["Di", "Ed", "Flo", "Gus"].map(name => invited(name).0)
+    for author in authors {
+      say(author, id, 50)
+      post_often(author, id, 250)
+    }
+
+    wait(24h)
+    for author in authors { post_often(author, id, 250) }
+    expect post(office.ann, id, "May I?") fails e and e.message == is_full
+    expect post(office.cy, id, "May I?") fails e
+      and e.message == "Give your first number before you join the argument."
+
+    say(office.bo, id, 50)
+    revise(office.ann, id, 70, crediting: 2_000)
+    settle(office.lee, id, :yes)
+    expect post(office.cy, id, "Well done.") fails e and e.message == is_full
+
+    for is_restarted in [false, true] {
+      if is_restarted {
+        kill()
+        start([])
+      }
+
+      expect room_of(office.cy, id).ranking.map(it => (it.number, it.net)) == [(2_000, 40)]
+      expect office.cy.send(Server.board.get()).settled[0].best_post?.net == 40
+      expect office.cy.send(Server.board.archive())[0].best_post?.net == 40
+      expect office.cy.send(Server.standings.get(:year)).best_posts.map(it => it.net) == [40]
+    }
   })
 }

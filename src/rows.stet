@@ -12,6 +12,11 @@ pub spec fn post(db: State, question_id: Str, number: Int) -> Post? {
   db.posts.row((question_id, number))?.read(private_rows.read_as(question_id))
 }
 
+pub spec fn post_count_by(db: State, question_id: Str, author_id: Str) -> Int {
+  db.posts.keys_in(:under(question_id))
+    .count(key => post(db, question_id, key.1)?.author_id == author_id)
+}
+
 pub spec fn is_open(db: State, question_id: Str, now: Moment) -> Bool {
   db.questions.row(question_id) is some(asked)
     and now < asked.cutoff

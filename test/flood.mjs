@@ -4,8 +4,9 @@
 import assert from "node:assert/strict";
 import { withServer } from "./helpers/server.mjs";
 
-// The first takes the most memory, the second is the longest as JSON, and the third has most words.
-const texts = { snow: "🌨".repeat(4_000), escapes: "\u0001".repeat(4_000), words: "a ".repeat(2_000) };
+// The first takes the most memory, and the second is the longest as JSON.
+const texts = { snow: "🌨".repeat(4_000), escapes: "\u0001".repeat(4_000) };
+const wording = { title: "Snow by Friday?", criteria: "" };
 
 // Returns how many posts were saved before one was refused.
 async function flood(author, id, text) {
@@ -22,13 +23,14 @@ async function flood(author, id, text) {
 async function openScreens(reader, id, postCount, settledCount) {
   assert.equal((await reader.call("room/get", { id })).room.posts.length, postCount);
   assert.equal((await reader.call("board/get")).settled.length, settledCount);
-  assert.equal((await reader.call("board/archive")).length, settledCount);
+  const archive = await reader.call("board/archive");
+  assert.deepEqual(archive.map((it) => it.best_post.net), Array(settledCount).fill(40));
   const standings = await reader.call("standings/get", { period: "all_time" });
   assert.equal(standings.question_count, settledCount);
 }
 
 for (const [earlier, [kind, text]] of Object.entries(texts).entries()) {
-  const id = await withServer("lee", (lee) => lee.ask("Snow by Friday?"));
+  const id = await withServer("lee", (lee) => lee.ask(wording));
   let postCount = 0;
   for (let author = 0; author < 20; author++) {
     const count = await withServer(`${kind}${author}`, (client) => flood(client, id, text));
@@ -36,8 +38,10 @@ for (const [earlier, [kind, text]] of Object.entries(texts).entries()) {
     postCount += count;
   }
 
-  assert.ok(postCount >= 2_000, `only ${postCount} posts were saved`);
+  assert.equal(postCount, 2_000);
   await withServer("lee", async (lee) => {
+    await lee.call("forecasts/begin", { question_id: id, seen: wording, percent: 30 });
+    await lee.call("forecasts/revise", { question_id: id, seen: 0, post_number: 2_000, percent: 70 });
     await openScreens(lee, id, postCount, earlier);
     await lee.call("questions/settle", { id, seen: 0, outcome: "yes", observation: "" });
     await openScreens(lee, id, postCount, earlier + 1);

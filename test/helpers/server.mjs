@@ -47,8 +47,8 @@ class Client {
   }
 
   // Returns the id of a question that's open for an hour.
-  ask(title) {
+  ask(wording) {
     const cutoff = new Date(Date.now() + 3_600_000).toISOString();
-    return this.call("questions/ask", { wording: { title, criteria: "" }, cutoff, is_blind: false });
+    return this.call("questions/ask", { wording, cutoff, is_blind: false });
   }
 }
