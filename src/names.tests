@@ -37,6 +37,57 @@ test "nobody can post with no name on show" {
   })
 }
 
+const is_in_use = "A colleague already has that name. Add a surname or an initial."
+const has_no_letter = "Enter a name that has a letter or a digit."
+const has_direction = "A name can't have a character that forces the direction of text."
+
+test "a name that's drawn as a colleague's, or as nobody's, is refused, and so is an invitation" {
+  play(() => {
+    office = staffed()
+    refusals: List<(UserName, Text)> = [
+      ("Bo\u{2800}", is_in_use),
+      ("B\u{200a}o", is_in_use),
+      ("\u{202e}oB", has_direction),
+      ("\u{2800}", has_no_letter),
+      ("B o", is_in_use),
+      ("Bo.", is_in_use),
+      ("...", has_no_letter),
+    ]
+
+    (name, refusal) = each(refusals)
+    expect rename(office.ann, name) fails e and e.message == refusal
+    inviting = Server.people.invite(name, "lee2@example.com", :forecaster)
+    expect office.lee.send(inviting) fails e and e.message == refusal
+    expect office.lee.send(Server.people.list()).map(it => it.name).sorted()
+      == ["Admin", "Ann", "Bo", "Cy", "Lee"]
+  })
+}
+
+test "a name may have initials, digits, accents and punctuation, in any alphabet" {
+  play(() => {
+    office = staffed()
+    wanted: List<UserName> = [
+      "Bo L.",
+      "Bo 2",
+      "Bö",
+      "O'Neil-Díaz",
+      "李明",
+      "דנה",
+      "علی\u{200c}رضا",
+      "B\u{43e}",
+    ]
+    for name in wanted {
+      rename(office.ann, name)
+      expect office.ann.send(Server.account.me()).name == name
+    }
+
+    // His own name is his to respell, and once he has given it up, anyone may take it.
+    rename(office.bo, "BO.")
+    rename(office.bo, "Robert")
+    rename(office.ann, "Bo")
+  })
+}
+
 test "your own name is yours to respell, and the form says when one is taken" with test_tabs {
   play(() => {
     tab = staffed().ann.open_tab("/account")
