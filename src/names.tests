@@ -1,4 +1,5 @@
 import calls { Edit }
+import random { Rng }
 import tasks
 import test_tabs
 import server/scenarios { TestClient, kill, start }
@@ -121,4 +122,96 @@ test "an admin who is added to recover the office gets a name of their own" {
     start(["ADMIN_EMAIL=second@example.com"])
     expect signed_in("second").send(Server.account.me()).name == "Admin 2"
   })
+}
+
+// ## Every character
+//
+// These go by Unicode's own lists, and not by what names.stet takes a letter to be.
+
+fn characters_of(properties: [Str]) -> List<Char> {
+  properties
+    .flat_map(property => {
+      ranges = unicode.property_ranges(property) else panic("there's no such property")
+      ranges.chunks(2)
+        .list()
+        .flat_map(range => List.filled_by(range[1] - range[0] + 1, i => range[0] + i))
+    })
+    .filter_map(code => Char.of(code))
+}
+
+// What a reader wouldn't take for a letter or a digit. Unicode files the last few under letters and
+// marks, but they're drawn as blanks, apostrophes and a dash.
+const fillers = characters_of(["P", "S", "Z", "Cc", "Cf", "Me", "Default_Ignorable_Code_Point"])
+  + "\u{13441}\u{13442}\u{16fe4}\u{2bb}\u{2bc}\u{640}".chars.list()
+
+// Whether Ann may take `wanted` while her colleague has `theirs`.
+fn may_take(wanted: Str, theirs: Str) -> Bool {
+  var db = State {}
+  db.names.put("colleague", UserName(theirs))
+  set(edit db, "ann", UserName(wanted)) catch _ { return false }
+  true
+}
+
+test "no blank, sign or invisible character makes a name, or makes a colleague's into a new one" {
+  set_time_limit(2m)
+  for filler in fillers {
+    expect not may_take("{filler}.", "Bo") and not may_take("{filler}\u{301}", "Bo")
+    for wanted in [
+      "{filler}Zoë",
+      "Z{filler}oë",
+      "Zoe{filler}\u{308}",
+      "Zoë{filler}",
+      "Zoë.{filler}\u{301}",
+    ] {
+      expect not may_take(wanted, "Zoë")
+    }
+  }
+}
+
+test "no character that forces the direction of text is let into a name" {
+  expect not may_take("Ann{each(characters_of(["Bidi_Control"]))}", "Bo")
+}
+
+// Each is a letter or a digit, in the ways that it might be typed.
+const spellings: List<List<Text>> = [
+  ["b", "B", "Ｂ", "𝐛"],
+  ["o", "O"],
+  ["ö", "Ö", "o\u{308}"],
+  ["σ", "Σ", "ς"],
+  ["2", "２"],
+  ["ד"],
+  ["ل"],
+  ["李"],
+  ["क"],
+  ["कि"],
+  ["한", "\u{1112}\u{1161}\u{11ab}"],
+]
+
+type Letter = Int where 0 <= it < spellings.size
+
+// Writes out those letters, with a random spelling of each, and fillers among them.
+fn typed(letters: [Letter], edit rng: Rng) -> Text {
+  var name = "."
+  for letter in letters {
+    name.add(spellings[letter][rng.below(spellings[letter].size)])
+    for _ in 0..rng.below(3) { name.push_char(fillers[rng.below(fillers.size)]) }
+  }
+
+  name
+}
+
+test "two names clash just if they have the same letters and digits, however they're written" (
+  seed: Int,
+  theirs: (Letter, Letter, Letter),
+  other: Letter,
+) {
+  var rng = random.new(seed)
+  (a, b, c) = theirs
+  colleague = typed([a, b, c], edit rng)
+  versions: List<List<Letter>> = [[a, b, c], [a, other, c], [c, b, a], [a, b], [a, b, c, other]]
+  for letters in versions {
+    wanted = typed(letters, edit rng)
+    is_forced = characters_of(["Bidi_Control"]).any(it => wanted.contains("{it}"))
+    expect may_take(wanted, colleague) == (letters != [a, b, c] and not is_forced)
+  }
 }
