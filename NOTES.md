@@ -12,7 +12,9 @@
 - A **shift lead** can also pose a question, change or close any open one, record what happened, and invite or disable forecasters.
 - An **admin** can do all that a lead can, and gives out the roles.
 - Only leads and admins see email addresses.
-- Every account has a name that can be seen, and nobody can take a colleague's, whatever its case or spacing. Once someone has accepted their invitation, only they can change it.
+- Every account has a name. Once someone has accepted their invitation, only they can change it.
+- Nobody can take a colleague's name by adding or changing blanks, punctuation or invisible characters. Names are compared by their visible letters, with their accents, and their digits, whatever their case. A new name, or an invitation's, has a letter or a digit, and no character that forces the direction of text.
+- A name that's already saved stays, even if it would be refused now, and its owner works as before.
 
 ### Numbers and credit
 - Nobody can credit a post that their own account wrote.
@@ -82,7 +84,8 @@
 - A question belongs to a period of the standings by when its outcome was first recorded.
 - A question can have 160 characters, what counts as a yes 1,000, a post 4,000 and an observation 500.
 - One person can save 500 changes in a day, counted from midnight UTC. Posts, numbers, changes to questions and names all count, and so do invitations. Signing in, giving a role and disabling someone don't.
-- People choose their own names. Two who really share one need an initial, and look-alike letters from another alphabet aren't caught.
+- People choose their own names, and two who really share one need an initial. Someone whose saved name would be refused now can save it again unchanged, but can't go back to it once they've given it up.
+- In a name, a "letter" that's drawn as a blank, an apostrophe or the stroke that stretches an Arabic word counts as punctuation, and so does a sign such as ™. The left-to-right and right-to-left marks count as forcing the direction, and the joiners that Persian needs don't.
 - An admin whom the settings add is called Admin, or Admin 2 and so on if that's taken, until they change it.
 - Someone who has been disabled keeps their posts, numbers and points.
 - An invitation can be withdrawn until it's accepted, which ends its link and frees the address. Only an admin can withdraw one to be a lead or an admin.

@@ -3,31 +3,89 @@ import error
 import unicode
 import ./state { State, UserName }
 
-// A name as it reads, without its case, its spacing or any character that can't be seen.
-pub fn as_read(name: Str) -> Text {
-  var visible = ""
-  for character in unicode.nfkc(name).chars {
-    if not unicode.is_default_ignorable(character) { visible.push_char(character) }
-  }
-
-  unicode.name_key(unicode.words(visible).join(" "))
+// A name's visible letters, with their accents, and its digits, without their case. A stray accent
+// is one that follows a blank or a sign.
+fn as_read(name: Str, keeps_strays: Bool = false) -> Text {
+  // The first pass keeps a sign such as ™ from turning into letters, and the second takes the
+  // brackets from what was ⑴.
+  unicode.name_key(letters_of(unicode.nfkc(letters_of(name, keeps_strays)), keeps_strays))
 }
 
-expect ["Bo Li", " bo  LI ", "Bo\u{a0}Li", "B\u{ad}o Li\u{200e}", "Ｂo Li"].all(
-  it => as_read(it) == "bo li"
+expect ["Bo Li", " bo  LI ", "Bo\u{a0}Li", "B\u{ad}o Li\u{200e}", "Ｂo-Li™"].all(
+  it => as_read(it) == "boli"
 )
 
 expect as_read("Zoë") == as_read("Zoe\u{308}") and as_read("Zoë") != as_read("Zoe")
+expect as_read("Bo ⑴") == "bo1"
 
-// Whether anyone but that person has a name that reads like this one.
+fn letters_of(name: Str, keeps_strays: Bool) -> Text {
+  var kept = "", is_on_letter = false
+  for character in name.chars {
+    match kind_of(character) {
+      :letter_or_digit => {
+        kept.push_char(character)
+        is_on_letter = true
+      }
+      :accent => if is_on_letter or keeps_strays { kept.push_char(character) }
+      :blank_or_sign => is_on_letter = false
+      :invisible => {}
+    }
+  }
+
+  kept
+}
+
+type Kind = letter_or_digit | accent | blank_or_sign | invisible
+
+fn kind_of(character: Char) -> Kind {
+  if unicode.is_default_ignorable(character) { return :invisible }
+
+  // Unicode files these under letters and marks, but they're drawn as blanks, as signs such as an
+  // apostrophe, or as the stroke that stretches an Arabic word.
+  if character is '\u{13441}' | '\u{13442}' | '\u{16fe4}' | '\u{2b9}'..='\u{2df}' | '\u{2ee}'
+      | '\u{640}' {
+    return :blank_or_sign
+  }
+
+  match unicode.category(character) {
+    :nonspacing_mark | :spacing_mark => :accent
+    :decimal_number | :letter_number | :other_number => :letter_or_digit
+    else => if unicode.is_letter(character) { :letter_or_digit } else { :blank_or_sign }
+  }
+}
+
+pub fn has_letter_or_digit(name: Str) -> Bool { not as_read(name).is_empty() }
+
+// Any of these can have a name's letters drawn in another order.
+pub fn forces_direction(name: Str) -> Bool {
+  name.chars.any(
+    it => it is '\u{61c}' | '\u{200e}' | '\u{200f}' | '\u{202a}'..='\u{202e}'
+      | '\u{2066}'..='\u{2069}'
+  )
+}
+
+// Whether anyone but that person has a name that reads like this one. A stray accent may look like
+// a sign, or be drawn on the letter before a narrow blank, so names are read both ways.
 pub fn is_taken(db: State, user_id: Str, name: Str) -> Bool {
-  wanted = as_read(name)
-  db.names.all().to_list().any(((id, other)) => id != user_id and as_read(other) == wanted)
+  (plain, with_strays) = (as_read(name), as_read(name, keeps_strays: true))
+  db.names.all().to_list().any(((id, other)) => {
+    id != user_id and (as_read(other) == plain or as_read(other, keeps_strays: true) == with_strays)
+  })
 }
 
 // The library's sign-ups call this too, and can only fail with an `error.Error`.
 pub fn set(edit db: State, user_id: Str, name: UserName) {
-  if as_read(name).is_empty() { fail error.bad_request("Enter a name that can be seen.") }
+  // A name that's already saved stays, even if it would be refused now.
+  if db.names.get(user_id) == name { return }
+
+  if not has_letter_or_digit(name) {
+    fail error.bad_request("Enter a name that has a letter or a digit.")
+  }
+
+  if forces_direction(name) {
+    fail error.bad_request("A name can't have a character that forces the direction of text.")
+  }
+
   if is_taken(db, user_id, name) {
     fail error.bad_request("A colleague already has that name. Add a surname or an initial.")
   }

@@ -82,7 +82,11 @@ test "a name says who someone is" {
   named.names.put("ann", "Ann")
   named.names.put("bo", "Bo")
   expect is_allowed("ann", before: named, db => db.names.put("ann", each("ANN", "Bo K")))
-  expect not is_allowed("ann", before: named, db => db.names.put("ann", each("bo", "\u{200e}")))
+  expect not is_allowed(
+    "ann",
+    before: named,
+    db => db.names.put("ann", each("bo", "B.o", "\u{200e}", "...", "\u{202e}oB")),
+  )
 }
 
 // Returns whether Lee, the lead, may give that name to Ann's account, or else remove her name.
