@@ -11,46 +11,61 @@ if (chromium === undefined) {
   process.exit(0);
 }
 
-// Runs in the page. Gives each match's characters, without the blanks, both as they're written and
-// as they're drawn, which is line by line from left to right.
+// Runs in the page. Gives the characters of each paragraph in the matches, without the blanks, both
+// as they're written and as they're drawn, which is line by line from left to right.
 function readText(selector) {
-  return [...document.querySelectorAll(selector)].map((element) => {
-    const characters = [];
+  const paragraphs = new Map();
+  for (const element of document.querySelectorAll(selector)) {
     const nodes = document.createTreeWalker(element, NodeFilter.SHOW_TEXT);
-    while (nodes.nextNode()) {
-      for (const { 0: character, index } of nodes.currentNode.data.matchAll(/[^\s\p{C}]/gu)) {
+    for (let node = nodes.nextNode(); node !== null; node = nodes.nextNode()) {
+      let block = node.parentElement;
+      while (["inline", "contents"].includes(getComputedStyle(block).display)) block = block.parentElement;
+      if (!paragraphs.has(block)) paragraphs.set(block, []);
+      for (const { 0: character, index } of node.data.matchAll(/[^\s\p{C}\u2800]/gu)) {
         const range = new Range();
-        range.setStart(nodes.currentNode, index);
-        range.setEnd(nodes.currentNode, index + character.length);
+        range.setStart(node, index);
+        range.setEnd(node, index + character.length);
         const box = range.getBoundingClientRect();
-        if (box.width > 0) characters.push({ character, box });
+        if (box.width > 0) paragraphs.get(block).push({ character, box });
       }
     }
+  }
 
-    const text = () => characters.map((it) => it.character).join("");
-    const written = text();
-    characters.sort(({ box: a }, { box: b }) =>
-      Math.abs(a.bottom - b.bottom) > a.height / 2 ? a.bottom - b.bottom : a.left - b.left,
-    );
+  const text = (characters) => characters.map((it) => it.character).join("");
+  const byPlace = ({ box: a }, { box: b }) =>
+    Math.abs(a.bottom - b.bottom) > a.height / 2 ? a.bottom - b.bottom : a.left - b.left;
+  return [...paragraphs.values()].map((it) => ({ written: text(it), drawn: text(it.toSorted(byPlace)) }));
+}
 
-    return { written, drawn: text() };
-  });
+// Runs in the page. Tooltips and a select's options can't be measured, so this draws their text.
+function drawHiddenText() {
+  const copies = document.getElementById("copies") ?? document.createElement("div");
+  document.body.appendChild(Object.assign(copies, { id: "copies" })).replaceChildren();
+  for (const element of document.querySelectorAll("[data-tip], option")) {
+    const copy = copies.appendChild(document.createElement("p"));
+    copy.textContent = element.dataset.tip ?? element.textContent;
+  }
 }
 
 async function drawn(tab, selector) {
   return (await tab.evaluate(readText, selector)).map((it) => it.drawn);
 }
 
-// No call can save some of these names any more, so the page is sent them in place of `names`.
+// No call can save some of these names any more, so until the page is next loaded, this puts one
+// in place of `names` in every reply.
 async function replaceNames(tab, names, replacement) {
   const inPage = (names, replacement) => {
-    const parse = JSON.parse;
-    JSON.parse = (text) => parse(text, (_, value) => (names.includes(value) ? replacement : value));
+    const send = fetch;
+    globalThis.fetch = async (...request) => {
+      const reply = await send(...request);
+      if (!reply.ok || !reply.headers.get("content-type")?.includes("json")) return reply;
+      const replace = (_, value) => (names.includes(value) ? replacement : value);
+      return new Response(JSON.stringify(await reply.json(), replace), reply);
+    };
   };
 
-  const source = `(${inPage})(...${JSON.stringify([names, replacement])})`;
-  const added = await tab.send("Page.addScriptToEvaluateOnNewDocument", { source });
-  return () => tab.send("Page.removeScriptToEvaluateOnNewDocument", added);
+  await tab.load("/account");
+  await tab.evaluate(inPage, names, replacement);
 }
 
 const backward = (name) => [...name].reverse().join("");
@@ -63,7 +78,8 @@ function person(login, name) {
   });
 }
 
-const [dana, layla, bo] = [await person("cy", "דנה"), await person("ann", "ليلى"), await person("bo", "Bo")];
+const [dana, layla] = [await person("cy", "דנה"), await person("ann", "ليلى")];
+const [bo, lee] = [await person("bo", "Bo"), await person("lee", "Lee")];
 const wording = { title: "Snow by Friday?", criteria: "" };
 
 // Returns the id of a question on which post 1, by Bo, has moved both of the others.
@@ -79,21 +95,73 @@ async function debate() {
   return question_id;
 }
 
-await withServer("bo", () =>
-  withTab(layla, async (tab) => {
-    const settled = await debate();
-    await bo.call("questions/settle", { id: settled, seen: 0, outcome: "yes", observation: "" });
-    await tab.visit(`/questions/${settled}`, ".post");
-    assert.deepEqual(await drawn(tab, "#post-1 .moves li"), [
-      `${backward("דנה")}20%→60%+40`,
-      `${backward("ليلى")}35%→47%+12`,
-    ]);
+// Each name, and how it's drawn. None has a character that the screens use for anything else.
+const awkwardNames = [
+  ["דנה", backward("דנה")],
+  ["ليلى", backward("ليلى")],
+  ["٢", "٢"],
+  ["דנה כ!", backward("דנהכ!")],
+  ["ωβ דנה", `ωβ${backward("דנה")}`],
 
+  // These try to run on past their own end.
+  ["\u202eωβ", "βω"],
+  ["\u2067דנה", backward("דנה")],
+  ["ω\u2069\u202eβ", "ωβ"],
+  ["ω\u2029דנה", `ω${backward("דנה")}`],
+  ["ω\u0085דנה", `ω${backward("דנה")}`],
+
+  // These try to have their letters drawn in another order, and so as someone else's name.
+  ["׳ω׳β", "׳ω׳β"],
+  ["\u2800ה\u2800נ\u2800ד", backward("הנד")],
+];
+
+// Checks that everything on show is drawn in the order that it's written, apart from the name.
+async function checkScreen(tab, name) {
+  await tab.evaluate(drawHiddenText);
+  const mask = (text) => text.replaceAll(new RegExp(`[${name}]+`, "gu"), "NAME");
+  const paragraphs = await tab.evaluate(readText, "body");
+  assert.ok(paragraphs.some((it) => mask(it.written).includes("NAME")), "it has no name");
+  const turned = paragraphs.filter((it) => mask(it.drawn) !== mask(it.written));
+  assert.deepEqual(turned.map((it) => mask(it.drawn)), [], `with the name ${JSON.stringify(name)}`);
+}
+
+async function checkScreens(tab, name, open, settled) {
+  await tab.visit(`/questions/${open}`, ".credit");
+  await tab.click("#post-2 .credit", "dialog [role=status]");
+  await checkScreen(tab, name);
+  await tab.visit(`/questions/${settled}`, ".ledger .moves");
+  await tab.click(".question-heading button", "dialog option");
+  await checkScreen(tab, name);
+  const others = { "/": ".best-post", "/archive": ".row-link", "/standings": ".standings", "/people": "select" };
+  for (const [path, selector] of Object.entries(others)) {
+    await tab.visit(path, selector);
+    await checkScreen(tab, name);
+  }
+}
+
+await withServer("bo", () =>
+  withTab(lee, async (tab) => {
+    const [open, settled] = [await debate(), await debate()];
+    await lee.call("forecasts/begin", { question_id: open, seen: wording, percent: 50 });
+    await lee.call("forecasts/revise", { question_id: open, seen: 0, post_number: 2, percent: 55 });
+    await bo.call("posts/add", { question_id: settled, reply_to: 2, text: "2 cm, at most." });
+    await bo.call("questions/settle", { id: settled, seen: 0, outcome: "no", observation: "" });
+    await bo.call("questions/settle", { id: settled, seen: 1, outcome: "yes", observation: "" });
+    await tab.load(`/questions/${settled}`);
+    const credits = [`${backward("דנה")}20%→60%`, "+40", `${backward("ليلى")}35%→47%`, "+12"];
+    assert.deepEqual(await drawn(tab, "#post-1 .moves"), credits);
     assert.deepEqual(await drawn(tab, ".ranking small"), ["Bo·#1", `${backward("דנה")}·#2`]);
     assert.deepEqual(await drawn(tab, ".ranking .points"), ["+52", "+11"]);
 
+    for (const [name, asDrawn] of awkwardNames) {
+      await replaceNames(tab, ["דנה", "ليلى", "Bo", "Lee"], name);
+      await checkScreens(tab, name, open, settled);
+      await tab.visit(`/questions/${settled}`, ".post");
+      assert.equal((await drawn(tab, "#post-1 .moves"))[2], `${asDrawn}35%→47%`);
+    }
+
     await replaceNames(tab, ["ليلى"], "\u202eoB");
     await tab.visit(`/questions/${settled}`, ".post");
-    assert.equal((await drawn(tab, "#post-1 .moves li"))[1], "Bo35%→47%+12");
+    assert.equal((await drawn(tab, "#post-1 .moves"))[2], "Bo35%→47%");
   }),
 );

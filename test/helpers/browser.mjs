@@ -85,10 +85,27 @@ class Tab {
     }
   }
 
-  // Loads a screen, and waits until it has drawn that element.
-  async visit(path, selector) {
+  // Loads a screen afresh, and waits until the page's script has taken it over.
+  async load(path) {
     await this.evaluate(() => document.body.replaceChildren());
     await this.send("Page.navigate", { url: URL + path });
+    await this.waitFor("body:not([aria-busy]) main");
+  }
+
+  // Goes to a screen by a link, so that its data is fetched, and waits for an element of its own.
+  async visit(path, selector) {
+    await this.evaluate((href) => {
+      const link = Object.assign(document.createElement("a"), { href });
+      document.body.appendChild(link).click();
+      link.remove();
+    }, path);
+
+    await this.waitFor(selector);
+  }
+
+  // Clicks `target`, and waits until that has drawn an element.
+  async click(target, selector) {
+    await this.evaluate((it) => document.querySelector(it).click(), target);
     await this.waitFor(selector);
   }
 }
