@@ -16,8 +16,8 @@ with scenarios
 // Each call that someone could go on making, and that adds to what's saved.
 type Repeatable = posting | revising | asking | correcting | inviting
 
-// Has Lee make that call, which he has made `count` times before. He posts in both threads by turns,
-// so as not to reach a thread's own limit.
+// Has Lee make that call, which he has made `count` times before. He posts in both threads by
+// turns, so as not to reach a thread's own limit.
 fn repeat(office: Office, kind: Repeatable, count: Int, open: Text, settled: Text) -> Reply {
   lee = office.lee
   match kind {

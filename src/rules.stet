@@ -40,7 +40,10 @@ pub fn Change.members_keep_names(self, members: Members) -> Bool {
 pub fn Change.names_are_distinct(self) -> Bool {
   @after.names.all_changes(@before.names, (id, was, new) => {
     name = new else return true
-    was == name or (names.has_letter_or_digit(name) and not names.forces_direction(name) and not names.is_taken(@after, id, name))
+    was == name
+      or (names.has_letter_or_digit(name)
+        and not names.forces_direction(name)
+        and not names.is_taken(@after, id, name))
   })
 }
 
