@@ -86,6 +86,7 @@
 - One person can save 500 changes in a day, counted from midnight UTC. Posts, numbers, changes to questions and names all count, and so do invitations. Signing in, giving a role and disabling someone don't.
 - People choose their own names, and two who really share one need an initial. Someone whose saved name would be refused now can save it again unchanged, but can't go back to it once they've given it up.
 - In a name, a "letter" that's drawn as a blank, an apostrophe or the stroke that stretches an Arabic word counts as punctuation, and so does a sign such as ™. The left-to-right and right-to-left marks count as forcing the direction, and the joiners that Persian needs don't.
+- Wherever a name appears, the figures and words around it are drawn as they are for any other. The name itself runs in the direction of its first letter.
 - An admin whom the settings add is called Admin, or Admin 2 and so on if that's taken, until they change it.
 - Someone who has been disabled keeps their posts, numbers and points.
 - An invitation can be withdrawn until it's accepted, which ends its link and frees the address. Only an admin can withdraw one to be a lead or an admin.

@@ -4,6 +4,7 @@ import locale
 import extra/data_table { DataTable }
 import ../../share/terms { Outcome }
 import ../../src/board { SettledQuestion }
+import ./direction { isolated }
 import ./figures { Points, percent_or_dash }
 import ./heading { OutcomeBadge }
 import ./layout { Office }
@@ -63,7 +64,7 @@ view ArchiveScreen() at "/archive" in Office {
         "outcome" => <OutcomeBadge outcome={row.outcome}/>
         "median" => "{percent_or_dash(row.median)}"
         "mine" => "{percent_or_dash(row.mine)}"
-        "author" => "{row.author else "–"}"
+        "author" => "{isolated(row.author else "–")}"
         else => if row.points is some(points) { <Points points={points}/> } else { "–" }
       }
     }

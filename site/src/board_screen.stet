@@ -3,6 +3,7 @@ import icons { Icon }
 import ../../src/account
 import ../../src/board { Card, Glimpse, SettledQuestion }
 import ./clock { RefreshAt }
+import ./direction { isolated }
 import ./figures { Points, Spread, percent_or_dash }
 import ./heading { OutcomeBadge, Timing }
 import ./layout { Office }
@@ -98,7 +99,7 @@ view SettledRow(question: SettledQuestion) {
     if question.best_post is some(post) {
       <a class="best-post" href="/questions/{question.id}#post-{post.number}">
         <span>{post.excerpt}</span>
-        <small class="muted">"{post.author} moved us " <Points points={post.net}/></small>
+        <small class="muted">"{isolated(post.author)} moved us " <Points points={post.net}/></small>
       </a>
     }
   </li>

@@ -3,6 +3,7 @@
 import locale
 import ../../src/room { Forecaster, Room }
 import ./clock { day_and_time }
+import ./direction { isolated }
 import ./figures
 import ./plot { Axis, Spacing }
 
@@ -74,11 +75,11 @@ view Plot(room: Room, axis: Axis) {
             class.hindsight={ends_in_hindsight}
             style.bottom="{@heights[i]}%"
             aria-pressed={is_singled_out}
-            data-tip="Single out {forecaster.name}"
+            data-tip="Single out {isolated(forecaster.name)}"
             on.click={@singled_out = if is_singled_out { none } else { forecaster.id }}
           >
             <b>"{forecaster.last}%"</b>
-            " {forecaster.name}"
+            " {isolated(forecaster.name)}"
             if ends_in_hindsight { <small>" hindsight"</small> }
           </button>
         </div>
@@ -110,7 +111,7 @@ view Line(forecaster: Forecaster, axis: Axis) {
     if not hindsight.is_empty() { <polyline class="hindsight" points={hindsight}/> }
   </svg>
 
-  began = "{forecaster.name} began at {forecaster.first}%{in_hindsight_if(forecaster.last_counted is none)}"
+  began = "{isolated(forecaster.name)} began at {forecaster.first}%{in_hindsight_if(forecaster.last_counted is none)}"
 
   <span
     class="start"
@@ -123,7 +124,7 @@ view Line(forecaster: Forecaster, axis: Axis) {
     style.bottom="{forecaster.first}%"
   ></span>
   for i, move in forecaster.moves key i {
-    moved = "{move.post_author}'s #{move.post_number} moved {move.forecaster} from {move.from}% to {move.to}%{in_hindsight_if(move.is_hindsight)}"
+    moved = "{isolated(move.post_author)}'s #{move.post_number} moved {isolated(move.forecaster)} from {move.from}% to {move.to}%{in_hindsight_if(move.is_hindsight)}"
 
     <a
       class="dot"

@@ -3,6 +3,7 @@ import widgets/relative_time { RelativeTime }
 import ../../share/terms { Outcome, Phase }
 import ../../src/room { QuestionPage, Room, ShownVerdict }
 import ./clock { day_and_time, local_and_utc }
+import ./direction { isolated }
 import ./lead_tools { LeadTools }
 
 pub view Heading(question: QuestionPage, is_lead: Bool) {
@@ -13,7 +14,9 @@ pub view Heading(question: QuestionPage, is_lead: Bool) {
       if not question.wording.criteria.is_blank() {
         <p class="prose">{question.wording.criteria}</p>
       }
-      <p><small>"Posed by {question.asker} on {day_and_time(question.asked_at)}"</small></p>
+      <p>
+        <small>"Posed by {isolated(question.asker)} on {day_and_time(question.asked_at)}"</small>
+      </p>
     </hgroup>
     if is_lead { <LeadTools question={question}/> }
   </header>
@@ -61,10 +64,10 @@ view Verdicts(verdicts: [ShownVerdict], room: Room?) {
         }
       </p>
     }
-    <small>"Recorded by {standing.lead} on {day_and_time(standing.at)}"</small>
+    <small>"Recorded by {isolated(standing.lead)} on {day_and_time(standing.at)}"</small>
     for i, earlier in verdicts[..verdicts.size - 1] key i {
       <small>
-        "This corrects what {earlier.lead} recorded on {day_and_time(earlier.at)}: "
+        "This corrects what {isolated(earlier.lead)} recorded on {day_and_time(earlier.at)}: "
         <del>
           "{earlier.outcome.label}. "
           if earlier.known_at is some(time) { "Known on {local_and_utc(time)}. " }

@@ -7,6 +7,7 @@ import widgets/menus
 import widgets/toasts
 import widgets/tooltips
 import ../../src/account
+import ./direction { isolated }
 import ./sign_in { SignInAgain }
 
 // Goes around every screen, including the sign-in form.
@@ -65,7 +66,7 @@ view AccountMenu(me: account.Me) {
   <menus.Menu aria-label="Account menu" class="ghost">
     view label() {
       <Avatar name={me.name}/>
-      <span class="wide-only">{me.name}</span>
+      <span class="wide-only">{isolated(me.name)}</span>
     }
     <menus.MenuLink href="/account">"Your account"</menus.MenuLink>
     <menus.MenuItem on.click={Server.sign_out("/")}>"Sign out"</menus.MenuItem>

@@ -3,6 +3,7 @@ import calls
 import ../../share/terms { Percent }
 import ../../src/forecasts
 import ../../src/room { Forecaster, QuestionPage, Room }
+import ./direction { isolated }
 import ./figures { Hindsight, Points }
 
 pub view FirstNumberForm(question: QuestionPage) {
@@ -44,7 +45,11 @@ pub view MyNumber(room: Room, mine: Forecaster, is_open: Bool, on.revise) {
       </div>
       for i, move in mine.moves key i {
         <div>
-          <dt><a href="#post-{move.post_number}">"#{move.post_number} {move.post_author}"</a></dt>
+          <dt>
+            <a href="#post-{move.post_number}">
+              "#{move.post_number} {isolated(move.post_author)}"
+            </a>
+          </dt>
           <dd>
             "→ {move.to}%" if move.is_hindsight { <Hindsight/> }
           </dd>

@@ -6,6 +6,7 @@ import widgets/toasts
 import ../../src/account
 import ../../src/people { Person }
 import ../../src/roles { Role }
+import ./direction { isolated }
 import ./layout { Field, Office }
 
 view PeopleScreen() at "/people" in Office {
@@ -61,7 +62,7 @@ view InviteForm(is_admin: Bool) {
 view PersonRow(person: Person, is_admin: Bool) {
   <li tabindex="-1">
     <Avatar name={person.name}/>
-    <div>{person.name}<small>"{person.role.title} · {person.email}"</small></div>
+    <div>{isolated(person.name)}<small>"{person.role.title} · {person.email}"</small></div>
     if person.is_invited { <span class="badge">"Invited"</span> }
     if person.is_disabled { <span class="badge danger">"Disabled"</span> }
     if person.may_change { <PersonMenu person={person} is_admin={is_admin}/> }

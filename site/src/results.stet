@@ -3,6 +3,7 @@ import fields
 import extra/data_table
 import ../../src/ranking { RankedPost }
 import ../../src/room { Forecaster, Room }
+import ./direction { isolated }
 import ./figures { Hindsight, Points, PullBar }
 
 // Any more would push the chart off the screen.
@@ -63,7 +64,8 @@ pub view RankedPosts(posts: [RankedPost], limit: Size? = none, names_question: B
         <a href="/questions/{post.question_id}#post-{post.number}">
           <span>{post.excerpt}</span>
           <small>
-            "{post.author} · " if names_question { "{post.question}" } else { "#{post.number}" }
+            "{isolated(post.author)} · "
+            if names_question { "{post.question}" } else { "#{post.number}" }
           </small>
         </a>
         <PullBar toward={post.toward} away={post.away} scale={scale}/>
@@ -132,7 +134,7 @@ pub view Ledger(forecasters: [Forecaster], has_time: Bool) {
         is_last_hindsight = figures.ends_in_hindsight(forecaster)
 
         match field {
-          "name" => "{row.name}"
+          "name" => "{isolated(row.name)}"
           "first" => <span>
             "{row.first}%" if is_first_hindsight { <Hindsight/> }
           </span>
@@ -163,7 +165,7 @@ view Credits(forecaster: Forecaster) {
     <ul class="moves">
       for i, move in forecaster.moves key i {
         <li class.hindsight={move.is_hindsight}>
-          <a href="#post-{move.post_number}">"#{move.post_number} {move.post_author} "</a>
+          <a href="#post-{move.post_number}">"#{move.post_number} {isolated(move.post_author)} "</a>
           if move.points is some(points) {
             <Points points={points} is_hindsight={move.is_hindsight}/>
           }

@@ -7,6 +7,7 @@ import ../../share/halves
 import ../../share/terms { Percent }
 import ../../src/forecasts
 import ../../src/room { Forecaster, Room }
+import ./direction { isolated }
 import ./my_number { PercentField }
 import ./thread { find_post }
 
@@ -79,7 +80,9 @@ pub view ReviseDialog(
 
 view PostOptions(room: Room) {
   for post in room.posts if post.may_credit {
-    <option value={post.number}>"#{post.number} {post.author}: {excerpt(post.text, 50)}"</option>
+    <option value={post.number}>
+      "#{post.number} {isolated(post.author)}: {excerpt(post.text, 50)}"
+    </option>
   }
 }
 
@@ -87,7 +90,7 @@ type Half = first | second
 
 fn half_preview(author: Str, from: Percent, to: Percent, half: Half) -> Text {
   if not halves.can_be_shared(from, to) {
-    return "{author}'s post will be credited with half of a move of 2 points or more."
+    return "{isolated(author)}'s post will be credited with half of a move of 2 points or more."
   }
 
   middle = halves.halfway(from, to)
@@ -96,9 +99,9 @@ fn half_preview(author: Str, from: Percent, to: Percent, half: Half) -> Text {
 
 fn preview(author: Str, change: Int) -> Text {
   if change == 0 {
-    return "{author}'s post will be credited with however far you move."
+    return "{isolated(author)}'s post will be credited with however far you move."
   }
 
   direction = if change > 0 { "up" } else { "down" }
-  "{author}'s post will be credited with moving you {direction} {change.abs().with_noun("point", "points")}."
+  "{isolated(author)}'s post will be credited with moving you {direction} {change.abs().with_noun("point", "points")}."
 }

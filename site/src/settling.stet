@@ -8,6 +8,7 @@ import ../../share/terms { Observation, Outcome }
 import ../../src/questions
 import ../../src/room { QuestionPage, ShownVerdict }
 import ./clock { local_and_utc }
+import ./direction { isolated }
 import ./layout { Field }
 
 data Finding { outcome: Outcome, observation: Observation, known_at: Moment? }
@@ -45,7 +46,9 @@ pub view SettleDialog(question: QuestionPage, on.close) {
         </p>
       }
       if question.verdicts.last() is some(last) {
-        <p class="alert">"{last.lead} recorded “{last.outcome.label}”. That will stay on show."</p>
+        <p class="alert">
+          "{isolated(last.lead)} recorded “{last.outcome.label}”. That will stay on show."
+        </p>
       }
       <fieldset name="outcome">
         <legend>"What happened?"</legend>
@@ -96,7 +99,7 @@ view KnownAtFields(question: QuestionPage, edit known_at: Draft<Moment?>) {
         <option value="">"Choose a post…"</option>
         for post in @posts {
           <option value={post.number}>
-            "#{post.number} {post.author}: {excerpt(post.text, 50)}"
+            "#{post.number} {isolated(post.author)}: {excerpt(post.text, 50)}"
           </option>
         }
       </select>

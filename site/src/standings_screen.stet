@@ -4,6 +4,7 @@ import router
 import extra/data_table
 import ../../share/terms { Period }
 import ../../src/standings { Influence, Standing }
+import ./direction { isolated }
 import ./figures { Points, PullBar }
 import ./layout { Office }
 import ./results { RankedPosts }
@@ -84,7 +85,7 @@ view PeopleTable(people: [Standing]) {
         "name" => <span class="person">
           <b class="place">"{person.place}"</b>
           <Avatar name={person.name}/>
-          <span>{person.name}</span>
+          <span>{isolated(person.name)}</span>
         </span>
         "pull" => <PullBar toward={person.toward} away={person.away} scale={@scale}/>
         "net" => <Points points={person.net}/>
@@ -110,7 +111,9 @@ view Influences(influences: [Influence], empty: Str) {
   <ul class="list influences">
     for influence in influences {
       <li>
-        <span class="person"><Avatar name={influence.name}/><span>{influence.name}</span></span>
+        <span class="person">
+          <Avatar name={influence.name}/><span>{isolated(influence.name)}</span>
+        </span>
         <PullBar toward={influence.toward} away={influence.away} scale={scale}/>
         <Points points={influence.net}/>
       </li>

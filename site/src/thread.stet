@@ -6,6 +6,7 @@ import ../../share/excerpts { excerpt }
 import ../../src/posts
 import ../../src/room { Room, ShownMove, ShownPost }
 import ./clock { day_and_time }
+import ./direction { isolated }
 import ./figures { Hindsight, Points }
 
 pub view Thread(question_id: Text, room: Room, is_open: Bool, may_revise: Bool, on.credit: Int) {
@@ -43,7 +44,7 @@ view PostCard(post: ShownPost, parent: ShownPost?, may_credit: Bool, on.credit, 
   <article class="post" id="post-{post.number}" aria-label="Post {post.number}">
     <header>
       <Avatar name={post.author}/>
-      <strong>{post.author}</strong>
+      <strong>{isolated(post.author)}</strong>
       if post.author_percent is some(percent) {
         <span class="badge" tabindex="0" data-tip="Their number when they wrote this">
           "at {percent}%"
@@ -89,7 +90,7 @@ view PostCard(post: ShownPost, parent: ShownPost?, may_credit: Bool, on.credit, 
 view MoveChip(move: ShownMove) {
   <li class.hindsight={move.is_hindsight}>
     <Icon name={if move.to > move.from { icons.trending_up } else { icons.trending_down }}/>
-    "{move.forecaster} {move.from}% → {move.to}%"
+    "{isolated(move.forecaster)} {move.from}% → {move.to}%"
     if move.points is some(points) {
       <Points points={points} is_hindsight={move.is_hindsight}/>
     }
@@ -99,7 +100,7 @@ view MoveChip(move: ShownMove) {
 
 view Quote(post: ShownPost) {
   <a class="quote" href="#post-{post.number}">
-    "#{post.number} {post.author}: {excerpt(post.text, 90)}"
+    "#{post.number} {isolated(post.author)}: {excerpt(post.text, 90)}"
   </a>
 }
 
