@@ -71,6 +71,31 @@ test "a lead rewords a question until it has a number, and then can only move it
   })
 }
 
+const was_not_saved = "Your rewording wasn't saved."
+
+test "a number that arrives during a rewording locks the saved wording, and the cutoff still saves"
+    with test_tabs {
+  play(() => {
+    office = staffed()
+    id = ask(office.lee)
+    lee = office.lee.open_tab("/questions/{id}")
+    lee.click("Edit")
+    lee.type("Question", "Snow by Saturday?")
+    lee.type("What counts as a yes", "Any flake at all.")
+    lee.type("Cutoff", "2027-03-02T12:00")
+    say(office.ann, id, 30)
+    scenarios.wait(5s)
+
+    expect lee.is_disabled("Question") and lee.value("Question") == snow.title
+    expect lee.is_disabled("What counts as a yes")
+      and lee.value("What counts as a yes") == snow.criteria
+    expect lee.has_text(css("dialog"), was_not_saved) and lee.value("Cutoff") == "2027-03-02T12:00"
+    lee.click("Save")
+    page = office.ann.send(Server.room.get(id))
+    expect page.cutoff == hour(27) and page.wording == snow and lee.count(css("dialog")) == 0
+  })
+}
+
 test "a lead's edit from a screen that's behind doesn't undo another lead's" {
   play(() => {
     office = staffed()
