@@ -96,6 +96,60 @@ test "a number that arrives during a rewording locks the saved wording, and the 
   })
 }
 
+// When Lee's page hears of the first number, and of another lead's rewording that comes before it.
+type Hearing = as_they_come | both_together | after_his_save
+
+test "whatever was typed and whenever the number comes, the dialog locks what was answered"
+    with test_tabs {
+  set_time_limit(5m)
+  play(() => {
+    office = staffed()
+    (id, di) = (ask(office.lee), invited("Di", :lead).0)
+    lee = office.lee.open_tab("/questions/{id}")
+    lee.click("Edit")
+    typed: List<(Text, Text)> = each(
+      [],
+      [("Question", "Snow by Saturday?")],
+      [("Question", "")],
+      [("What counts as a yes", "Any flake at all.")],
+      [("Question", "Snow by Saturday?"), ("Question", snow.title)],
+    )
+
+    lee.type("Cutoff", "2027-03-02T12:00")
+    for (field, text) in typed { lee.type(field, text) }
+
+    (hearing, is_reworded) = (each(Hearing.all), each(false, true))
+    if hearing is not :as_they_come { lee.set_network(:offline) }
+    if is_reworded {
+      _ = di.send(Server.questions.amend(id, Edit.of(as_asked, reworded)))
+    }
+
+    scenarios.wait(1s)
+    say(office.ann, id, 30)
+    if hearing is :after_his_save { lee.click("Save") }
+    lee.set_network(:ok)
+    scenarios.wait(1m)
+
+    answered = if is_reworded { reworded.wording } else { snow }
+    has_lost_typing = typed.size == 1
+    if lee.count(css("dialog")) > 0 {
+      expect (lee.value("Question"), lee.value("What counts as a yes"))
+        == (answered.title, answered.criteria)
+      expect lee.is_disabled("Question") and lee.is_disabled("What counts as a yes")
+      expect lee.has_text(css("dialog"), was_not_saved) == has_lost_typing
+      lee.click("Save")
+
+      // A form stops once, to show what another lead has changed.
+      if is_reworded and lee.count(css("dialog")) > 0 { lee.click("Save") }
+    } else {
+      expect hearing is :after_his_save and not has_lost_typing
+    }
+
+    page = office.ann.send(Server.room.get(id))
+    expect page.cutoff == hour(27) and page.wording == answered and lee.count(css("dialog")) == 0
+  })
+}
+
 test "a lead's edit from a screen that's behind doesn't undo another lead's" {
   play(() => {
     office = staffed()
