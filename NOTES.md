@@ -74,7 +74,7 @@
 - A lead can call a question off. It then has no ranking, and doesn't count in the standings.
 - A cutoff has to be within the next year, and the moment of the cutoff is already too late.
 - A scheduled cutoff goes by the server's clock. If that's set back across it, the question is open again until the cutoff comes round, though by then everyone may have read a blind one. Close now or a recorded outcome keeps it closed.
-- An open question can be reworded until it has a number, even if it has posts, since a post may be asking for just that.
+- An open question can be reworded until it has a number, even if it has posts, since a post may be asking for just that. If the first number comes while a lead is editing, their dialog goes back to the saved wording and locks it, says so if they had changed it, and keeps their cutoff.
 - The thread stays open after the cutoff. A post is marked as late just if its question had closed when it was written, whatever happens to the clock or the cutoff afterward.
 - A post that's past a thread's limit is refused with the reason, and what was typed stays. Someone whom a blind start keeps out is only told to give a number first. A full thread still takes numbers and credit, and one that was saved past a limit keeps all its posts.
 - A blind start is the default. It doesn't hide how many people have given a number, and you can't post until you can read. A lead needs no number to edit, close or settle the question.

@@ -43,6 +43,20 @@ fn close_now(id: Text) {
 view AmendDialog(question: QuestionPage, on.close) {
   var draft = Draft.of(Terms { wording: question.wording, cutoff: question.cutoff })
   live is_answered = question.headcount > 0
+  var has_lost_rewording = false
+
+  // Locking the fields doesn't take back what was typed in them, which every Save would then send.
+  task restore_wording {
+    run while @is_answered
+    restart on @draft.wording.value()
+
+    // Another lead's rewording may have come with the number, and reaches the draft after the draw.
+    await next_draw()
+    if @draft.wording.value() != question.wording {
+      @draft.wording.set(question.wording)
+      @has_lost_rewording = true
+    }
+  }
 
   <dialog.Dialog aria-label="Edit the question" on.close={on.close()}>
     <form
@@ -57,6 +71,7 @@ view AmendDialog(question: QuestionPage, on.close) {
       if @is_answered {
         <p class="muted">"The wording is fixed, since someone has given a number."</p>
       }
+      if @has_lost_rewording { <p class="alert warning" role="alert">"Your rewording wasn't saved."</p> }
       <Field label="Question" value={edit @draft.wording.title} disabled={@is_answered} required/>
       <label>
         "What counts as a yes"
