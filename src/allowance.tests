@@ -1,15 +1,16 @@
 import calls { Seen }
 import tasks
 import test_tabs
-import server/scenarios { Reply, kill, start, wait }
+import server/scenarios { Reply, anonymous, checkpoint, kill, start, wait }
 import ../share/terms { Percent }
-import ./account { signed_in }
+import ./account { mailed_code, signed_in }
 import ./forecasts
 import ./main { play }
 import ./office { Office, ask, hour, post, room_of, say, snow, staffed }
 import ./people
 import ./posts
 import ./questions
+import ./reset
 
 with scenarios
 
@@ -90,5 +91,29 @@ test "of several posts that race for the last of a day's allowance, just one is 
     statuses =
       tasks.map_index(3, _ => office.bo.post_call(Server.posts.add(other, none, "Me!")).status())
     expect statuses.sorted() == [200, 409, 409]
+  })
+}
+
+test "repeating an invitation counts, and one that's refused sends no mail and ends no link" {
+  set_time_limit(5m)
+  play(() => {
+    lee = staffed().lee
+    (inviting, began) = (Server.people.invite("Eve", "eve@example.com", :forecaster), checkpoint())
+    var code = ""
+    for _ in 0..500 {
+      since = checkpoint()
+      lee.send(inviting)
+      code = mailed_code("eve", since)
+    }
+
+    expect lee.send(inviting) fails e and e.message.contains("the most for one day")
+    expect ask(lee) fails e and e.message.contains("the most for one day")
+    wait(1h)
+    expect began.outgoing_calls("MAIL eve@example.com").size == 500
+    anonymous().send(Server.reset.set_password(code, "a-password"))
+    expect signed_in("eve").send(Server.account.me()).name == "Eve"
+
+    wait(14h)
+    lee.send(Server.people.invite("Flo", "flo@example.com", :forecaster))
   })
 }
