@@ -10,6 +10,7 @@ import server/compression
 import server/config
 import server/earlier_pages
 import server/http
+import server/password_reset
 import server/private_rows
 import server/saved_state
 import ./access
@@ -24,6 +25,10 @@ claim never uses private_rows.read_as except [
   access.writer_for,
   state.State.rules,
 ]
+
+// The one way to mail an invitation is by the change that counts it toward the day's allowance.
+claim never uses password_reset.invite except [people.Invitation.save]
+claim never uses password_reset.queue_code except [people.Invitation.save]
 
 fn main() {
   system.private_file_modes()  // so that this machine's other users can't read what it saves

@@ -13,6 +13,7 @@ import ./account_mail
 import ./names
 import ./roles
 import ./roles { Role }
+import ./rows
 import ./state { database, State }
 
 // If the role went to whoever joined first, a stranger could take over a new server. If no admin
@@ -62,6 +63,12 @@ data Invitation { name: UserName, email: Text, role: Role }
 
 Invitation is backend.Change {
   fn save(self, staff: Staff, edit db: State, edit tx: Tx) {
+    // Each mail takes one of the day's changes.
+    claim if succeeds {
+      rows.changes_today(db, old tx.user_id, old tx.now)
+        == rows.changes_today(old db, old tx.user_id, old tx.now) + 1
+    }
+
     if @role is not :forecaster { roles.check_at_least(staff.role, :admin) }
     member = password_reset.invite(edit tx, @email, members.as_staff(staff), database)
     members.set_role(edit tx, member.id, @role.rank(), members.as_staff(staff), database)
