@@ -83,7 +83,7 @@
 - Of the best posts in the standings, those that tie are listed with the most recently settled question first. People who tie are listed by name.
 - A question belongs to a period of the standings by when its outcome was first recorded.
 - A question can have 160 characters, what counts as a yes 1,000, a post 4,000 and an observation 500.
-- One person can save 500 changes in a day, counted from midnight UTC. Posts, numbers, changes to questions and names all count, and so do invitations. Signing in, giving a role and disabling someone don't.
+- One person can save 500 changes in a day, counted from midnight UTC. Posts, numbers, changes to questions and names all count, and so does each invitation, repeated or not. One that's refused sends no mail, and leaves the last link working. Signing in, giving a role and disabling someone don't.
 - People choose their own names, and two who really share one need an initial. Someone whose saved name would be refused now can save it again unchanged, but can't go back to it once they've given it up.
 - In a name, a "letter" that's drawn as a blank, an apostrophe or the stroke that stretches an Arabic word counts as punctuation, and so does a sign such as ™. The left-to-right and right-to-left marks count as forcing the direction, and the joiners that Persian needs don't.
 - Wherever a name appears, the figures and words around it are drawn as they are for any other. The name itself runs in the direction of its first letter.

@@ -14,11 +14,19 @@ pub fn count_change(before: State, edit after: State, user_id: Str, now: Moment)
     and after.questions.all_changes(before.questions, (_, _, _) => false)
     and after.paths.all_changes(before.paths, (_, _, _) => false)
     and after.posts.all_changes(before.posts, (_, _, _) => false)
-  if is_free { return }
+  if not is_free { after.usage.put(user_id, one_more(before, user_id, now)) }
+}
 
+// For a change that may touch none of those tables, such as one that only sends mail. If it does
+// touch one, it still counts once, since `count_change` starts from the count before it.
+pub fn count_anyway(edit db: State, user_id: Str, now: Moment) {
+  db.usage.put(user_id, one_more(db, user_id, now))
+}
+
+fn one_more(db: State, user_id: Str, now: Moment) -> Usage {
   day = time.date(now)
-  so_far = if before.usage.get(user_id) is some(last) and last.day == day { last.count } else { 0 }
-  after.usage.put(user_id, Usage { day, count: so_far + 1 })
+  so_far = if db.usage.get(user_id) is some(last) and last.day == day { last.count } else { 0 }
+  Usage { day, count: so_far + 1 }
 }
 
 pub fn is_kept(before: State, after: State) -> Bool {

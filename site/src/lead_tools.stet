@@ -71,7 +71,9 @@ view AmendDialog(question: QuestionPage, on.close) {
       if @is_answered {
         <p class="muted">"The wording is fixed, since someone has given a number."</p>
       }
-      if @has_lost_rewording { <p class="alert warning" role="alert">"Your rewording wasn't saved."</p> }
+      if @has_lost_rewording {
+        <p class="alert warning" role="alert">"Your rewording wasn't saved."</p>
+      }
       <Field label="Question" value={edit @draft.wording.title} disabled={@is_answered} required/>
       <label>
         "What counts as a yes"
