@@ -1,8 +1,7 @@
 # Notes
 
 ## Open questions about the spec
-- **How should two posts share an odd move?** Each is to get half, but percentages and points are whole everywhere. For now the first post gets the odd point, up or down, so 30 to 55 is 30 → 43 and 43 → 55. A move of one point can't be shared, since the second post would be ranked for moving nobody. The other choice is half points in every score. The halfway point isn't saved, so a later change would rescore the odd moves that were shared before it.
-- **Should SPEC.md still say "exactly one post"?** Two posts can now share a revision. Each point of movement still goes to exactly one post, so the credits add up as it promises.
+There are none.
 
 ## Rules that must always hold
 
@@ -21,6 +20,8 @@
 - Nobody gives or changes a number after the cutoff.
 - Each revision changes the number, and credits one post or two different ones, which are in the same thread. Every credit moves the forecaster by at least a point.
 - Two posts share a move by halves: the first takes the forecaster halfway, and the second goes on from there. Each half is a credit like any other, and every rule here applies to it.
+- There are no half points. The first post gets an odd point, up or down, so 30 to 55 is 30 → 43 and 43 → 55. A move of one point can't be shared.
+- Each point of a move goes to exactly one post, which is what SPEC.md means by "exactly one post".
 - A shared move is one revision, which is saved whole or not at all. Its halves both count, or are both hindsight.
 - The halfway point is never taken for the forecaster's number, by a median, a Brier score, the board or the badge on a post.
 - A post that was written after the cutoff earns no credit.
