@@ -10,6 +10,21 @@ With a yes or a no, the lead can say when the answer became known, then or at an
 
 Each question has a chart of everyone's path, and can have a *blind start*, which hides the others' numbers and posts until you've given your own, even if you posed the question. The standings add up the points across questions, beside each forecaster's Brier score. [NOTES.md](NOTES.md) has the rules.
 
+## Limits
+A thread takes 2,000 posts, and 500 from any one person, late ones included. A full thread still takes numbers and credit. One person can save 500 changes a day, and each invitation is one of them.
+
+Names are compared by their visible letters, with their accents, and their digits, so "B o" and "bo." are both Bo. Two things that can mislead are allowed: look-alike letters, such as a Cyrillic о for a Latin o, and a name that a colleague has given up. A name that's already saved stays, even if it would be refused now.
+
+### What could still grow too large
+Nothing is ever removed, and a request may use 256 MB and ten seconds of the processor. Only the day's allowance slows these down, so a lead has to notice and disable the account.
+- **Revisions on one question.** With a full thread of the largest posts and the longest names, 25,000 shared revisions opened, and 30,000 stopped that question's screen, though not the board. That's two months of one account's allowance. With short names, 60,000 opened.
+- **Corrections of one outcome,** which are all kept with the question, and read by every screen that lists it.
+- **The number of questions.** The board reads every unsettled thread, and the archive and the standings every settled one, at about 20 ms for a full thread of the largest posts. So some hundreds of those would stop them. The standings also hold every revision of their period. With twelve people and 36 shared revisions on each question, 4,400 questions took under 80 MB.
+- **The number of people,** since each new name is compared with all the others, and People lists them all.
+- **All the data together,** which has to fit in half of the server's memory. One account can add 8 MB a day.
+- **A thread that was saved before the limit** stays as it is. With about 8,500 of the largest posts, it still stops its own screen and the board, and once it's settled, the archive and the standings.
+- **The page,** which draws a whole thread. A full one of the largest posts takes Chromium about 7 seconds. If its posts are mostly line breaks, it takes longer, and can be taller than a browser will scroll.
+
 ## Starting it
 It's written in Stet, and its tests need Node 22.15 or later.
 
@@ -18,14 +33,14 @@ It's written in Stet, and its tests need Node 22.15 or later.
 Open http://127.0.0.1:8080, sign in with those, and invite your shift leads and forecasters under People. `stet run` prints each invitation's link instead of mailing it. The server also starts with no settings, but accounts are by invitation only, so nobody can sign in until there's an admin. Admins can demote or disable each other.
 
     stet prove             # proves the claims
-    stet test --scripts    # runs the tests, floods the built server, and opens its page in Chromium
+    stet test --scripts    # runs the tests, floods the built server, and reads its page in Chromium
     stet accept            # records the saved types, after they change
 
 ## What's proved
 The proofs are about what the server saves and sends, and not about how the page shows it. They trust Stet's store, and its sign-in to say who is calling. They also have these limits:
 - **They're about accounts, and not people.** A lead who invites a second address of their own can use it to credit their own posts, or to read a blind question.
 - **They go by the server's clock.** If that's set back across a cutoff, the question is open again until the cutoff comes round, even to people who have read a blind one by then. It stays closed if a lead has closed it or recorded its outcome.
-- **They don't promise a reply.** A thread that's too large for the server's memory stops every screen that needs it (see Size, below).
+- **They don't promise a reply.** Data that's too large for a request stops every screen that needs it (see Limits, above).
 
 ### What can't be saved
 No call to the server can do any of these. They're also checked before each change is saved, but nothing checks data that was saved some other way.
@@ -34,18 +49,20 @@ No call to the server can do any of these. They're also checked before each chan
 - Save a revision that names one post twice, or that shares a single point between two.
 - Save a revision that takes one forecaster's total for one post beyond 100 either way, or further beyond it.
 - Save a post as in time if its question has closed, or as late if it's open.
+- Add a post that takes a thread past 2,000, or past 500 from its author.
 - Give a number, write a post or pose a question in someone else's name.
 - Edit or remove an earlier number, a post or a recorded outcome, or remove a question.
 - Record that the answer became known before the question was posed, or in the future, or on a question that's being called off.
 - Move a cutoff that has passed, set one in the past, or reword a question that has a number or has closed.
 - Add or lift a question's blind start, or change who posed it.
-- Give someone a name that the server takes to be invisible, or the same as a colleague's. How it tells is only tested, and some names get past it: one with a Cyrillic o for a Latin one, or with an unusual blank, can look just like a colleague's, or like none.
+- Give someone a new name that the server takes to be a colleague's, to have no letter or digit, or to force the direction of text. How it tells is only tested.
 - Pose, change or settle a question, or set someone else's name, unless the caller is a lead or an admin.
 
 ### What a call does
 - A number, a revision or a post is accepted just when the rules in NOTES.md allow it, and is saved as it was entered. So is posing, editing, closing or settling a question. The proof leaves out two refusals: of a change past the day's allowance, and of an edit that clashes with another lead's.
 - A revision credits the very posts that were named, in their order. A shared move is saved as one revision, and one that's refused changes no number.
 - Recording an outcome, with a time or without, changes no number and no post. A correction leaves the first record, and so the question's period in the standings, as it was.
+- An invitation, repeated or not, adds one to its sender's count for the day, and no other call can mail one. That the count is then saved as just one more is only tested.
 - Withdrawing an invitation removes that person's name, and nobody else's.
 
 ### The scoring, from the saved rows to the reply
@@ -71,8 +88,10 @@ A change is refused if it would leave an account without a name, or let someone 
 - That naming a second post changes no Brier score, no number on the board and no number beside an author.
 - That a refusal says why, and that no sequence of calls panics.
 - That no other reply gives away a blind question's numbers and posts, or an email address. A test changes the secret, and compares all that outsiders are sent, whoever's id they pass. A script adds a query that reads as a colleague, and expects it not to compile.
-- Size. A script sends the built server one account's daily allowance of the largest posts, and a test checks that no list of questions holds more than a few threads in memory. But about 8,500 such posts in one thread stop its screen and the board, and once it's settled, the archive and the standings. The standings also hold every revision of their period in memory. With twelve people and 36 revisions on each question, and every one of those shared, 4,400 questions took under 80 MB, out of the 256 MB that a request may use.
-- Everything on the page, including the chart, the office's range, what the dialog says that each post will get, and that a correction's dialog keeps the exact time.
+- How names are compared. A test tries every blank, sign and invisible character that Unicode lists.
+- Size. A script fills a thread of the built server with the largest posts, and asks for that question, the board, the archive and the standings, before a restart and after it. A test checks that no list of questions holds more than a few threads in memory.
+- That no name turns round the figures and words beside it. A script asks Chromium where each character is drawn, on every screen that shows people's names.
+- Everything on the page, including the chart, the office's range, what the dialog says that each post will get, that a correction's dialog keeps the exact time, and that the Edit dialog locks the wording that was answered.
 - Accounts, invitations and roles, people acting at once, lost replies, crashes and restarts.
 
 ## Finding your way

@@ -1,5 +1,5 @@
 // Limits how much one person can save in a day. Nothing is ever removed, so without this, one
-// account could make a thread too large to open, or fill the server, in seconds.
+// account could make a question too large to open, or fill the server, in seconds.
 import time
 import ./state { State }
 
@@ -17,7 +17,7 @@ pub fn count_change(before: State, edit after: State, user_id: Str, now: Moment)
   if not is_free { after.usage.put(user_id, one_more(before, user_id, now)) }
 }
 
-// For a change that may touch none of those tables, such as one that only sends mail. If it does
+// For a change that may touch none of those tables, as a repeated invitation does. If it does
 // touch one, it still counts once, since `count_change` starts from the count before it.
 pub fn count_anyway(edit db: State, user_id: Str, now: Moment) {
   db.usage.put(user_id, one_more(db, user_id, now))
