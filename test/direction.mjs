@@ -14,12 +14,13 @@ if (chromium === undefined) {
 // Runs in the page. Gives the characters of each paragraph in the matches, without the blanks, both
 // as they're written and as they're drawn, which is line by line from left to right.
 function readText(selector) {
+  const isInline = (element) => ["inline", "contents"].includes(getComputedStyle(element).display);
   const paragraphs = new Map();
   for (const element of document.querySelectorAll(selector)) {
     const nodes = document.createTreeWalker(element, NodeFilter.SHOW_TEXT);
     for (let node = nodes.nextNode(); node !== null; node = nodes.nextNode()) {
       let block = node.parentElement;
-      while (["inline", "contents"].includes(getComputedStyle(block).display)) block = block.parentElement;
+      while (isInline(block)) block = block.parentElement;
       if (!paragraphs.has(block)) paragraphs.set(block, []);
       for (const { 0: character, index } of node.data.matchAll(/[^\s\p{C}\u2800]/gu)) {
         const range = new Range();
@@ -34,7 +35,8 @@ function readText(selector) {
   const text = (characters) => characters.map((it) => it.character).join("");
   const byPlace = ({ box: a }, { box: b }) =>
     Math.abs(a.bottom - b.bottom) > a.height / 2 ? a.bottom - b.bottom : a.left - b.left;
-  return [...paragraphs.values()].map((it) => ({ written: text(it), drawn: text(it.toSorted(byPlace)) }));
+  const bothWays = (it) => ({ written: text(it), drawn: text(it.toSorted(byPlace)) });
+  return [...paragraphs.values()].map(bothWays);
 }
 
 // Runs in the page. Tooltips and a select's options can't be measured, so this draws their text.
@@ -132,7 +134,13 @@ async function checkScreens(tab, name, open, settled) {
   await tab.visit(`/questions/${settled}`, ".ledger .moves");
   await tab.click(".question-heading button", "dialog option");
   await checkScreen(tab, name);
-  const others = { "/": ".best-post", "/archive": ".row-link", "/standings": ".standings", "/people": "select" };
+  const others = {
+    "/": ".best-post",
+    "/archive": ".row-link",
+    "/standings": ".standings",
+    "/people": "select",
+  };
+
   for (const [path, selector] of Object.entries(others)) {
     await tab.visit(path, selector);
     await checkScreen(tab, name);
