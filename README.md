@@ -62,7 +62,7 @@ No call to the server can do any of these. They're also checked before each chan
 - A number, a revision or a post is accepted just when the rules in NOTES.md allow it, and is saved as it was entered. So is posing, editing, closing or settling a question. The proof leaves out two refusals: of a change past the day's allowance, and of an edit that clashes with another lead's.
 - A revision credits the very posts that were named, in their order. A shared move is saved as one revision, and one that's refused changes no number.
 - Recording an outcome, with a time or without, changes no number and no post. A correction leaves the first record, and so the question's period in the standings, as it was.
-- An invitation, repeated or not, adds one to its sender's count for the day, and no other call can mail one. That the count is then saved as just one more is only tested.
+- An invitation, repeated or not, adds one to its sender's count for the day, and no other call can invite anyone. That it's then saved as just one more is only tested. “Forgot your password?” mails a link too, and has Stet's own limit of one in ten minutes for each account.
 - Withdrawing an invitation removes that person's name, and nobody else's.
 
 ### The scoring, from the saved rows to the reply

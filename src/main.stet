@@ -26,7 +26,7 @@ claim never uses private_rows.read_as except [
   state.State.rules,
 ]
 
-// The one way to mail an invitation is by the change that counts it toward the day's allowance.
+// The one way to invite someone is by the change that counts it toward the day's allowance.
 claim never uses password_reset.invite except [people.Invitation.save]
 claim never uses password_reset.queue_code except [people.Invitation.save]
 
