@@ -81,7 +81,7 @@ There are none.
 - A blind start is the default. It doesn't hide how many people have given a number, and you can't post until you can read. A lead needs no number to edit, close or settle the question.
 - A post that a lead has already saved on their own blind question stays, and can be credited. Until they give a number, it's hidden from them like the rest.
 - The office's number is the median of everyone's latest that counts, with a half rounded up.
-- Of the best posts in the standings, those that tie are listed with the most recently settled question first. People who tie are listed by name.
+- Of the best posts in the standings, those that tie are listed with the most recently settled question first. People who tie are listed by the character codes of their names, so Zoe comes before de Vries and Émile.
 - A question belongs to a period of the standings by when its outcome was first recorded.
 - A question can have 160 characters, what counts as a yes 1,000, a post 4,000 and an observation 500.
 - One person can save 500 changes in a day, counted from midnight UTC. Posts, numbers, changes to questions and names all count, and so does each invitation, repeated or not. One that's refused sends no mail, and leaves the last link working. Signing in, giving a role and disabling someone don't.

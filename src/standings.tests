@@ -1,3 +1,4 @@
+import calls { Edit }
 import test_tabs { BrowserTab, css }
 import server/scenarios { wait }
 import ../share/terms { Outcome }
@@ -81,6 +82,19 @@ test "a forecaster's figures take in every question that they answered" {
     expect column(tab, 3) == ["+100", "0"] and column(tab, 4) == ["0", "+100"]
     expect column(tab, 5) == ["0", "4"]
     expect column(tab, 6) == ["–", "0.445"] and column(tab, 7) == ["–", "0.225"]
+  })
+}
+
+test "people who tie are listed by the character codes of their names" {
+  play(() => {
+    office = staffed()
+    _ = office.ann.send(Server.account.rename(Edit.of("Ann", "Émile")))
+    _ = office.bo.send(Server.account.rename(Edit.of("Bo", "de Vries")))
+    _ = office.cy.send(Server.account.rename(Edit.of("Cy", "Zoe")))
+    id = ask(office.lee)
+    for person in [copy office.ann, copy office.bo, copy office.cy] { say(person, id, 30) }
+    settle(office.lee, id, :yes)
+    expect names(office.lee.open_tab("/standings"), ".standings") == ["Zoe", "de Vries", "Émile"]
   })
 }
 
