@@ -1,5 +1,5 @@
 // Scenes get their users from `joined`, `signed_in` and `join_by_form`, and from people.tests.
-import test_tabs { BrowserTab, open_tab }
+import test_tabs { BrowserTab, css, open_tab }
 import server/scenarios {
   Checkpoint, Reply, TestClient, anonymous, as_user, becomes_true, checkpoint, last_as_reply,
 }
@@ -55,6 +55,32 @@ pub fn sign_in_by_form(tab: BrowserTab, name: Str, password: Str) {
   tab.type("Email", "{name}@example.com")
   tab.type("Password", password)
   tab.click("Sign in")
+}
+
+test "a visitor can only sign in, and is told how to get an account" with scenarios, test_tabs {
+  play(() => {
+    tab = open_tab("/")
+    expect tab.texts(css("button")) == ["Sign in"]
+    expect tab.is_visible("New here? Ask your shift lead for an invitation.")
+  })
+}
+
+test "someone whose session ends signs in on the same screen, and posts what they had typed"
+    with scenarios, test_tabs {
+  play(() => {
+    ((lee, _), (ann, ann_id)) = (invited("Lee", :lead), invited("Ann"))
+    tab = ann.open_tab("/questions/{ask(lee)}")
+    tab.type("Make your case", "Too warm.")
+    lee.send(Server.people.set_disabled(ann_id, true))
+    lee.send(Server.people.set_disabled(ann_id, false))
+    expect becomes_true(1m, () => tab.is_visible("Your session has ended."))
+    expect tab.texts(css("dialog button")) == ["Sign in", "Continue as a visitor", "Dismiss"]
+
+    sign_in_by_form(tab, "Ann", "a-password")
+    expect tab.value("Make your case") == "Too warm."
+    tab.click("Post")
+    expect tab.texts(css(".post strong, .post .prose")) == ["Ann", "Too warm."]
+  })
 }
 
 test "signing in takes the right password, which its owner can change" with scenarios, test_tabs {

@@ -1,4 +1,4 @@
-import calls { Seen }
+import calls { Edit, Seen }
 import tasks
 import test_tabs
 import server/scenarios { Reply, anonymous, checkpoint, kill, start, wait }
@@ -7,12 +7,15 @@ import ./account { mailed_code, signed_in }
 import ./forecasts
 import ./main { play }
 import ./office { Office, ask, hour, post, room_of, say, snow, staffed }
-import ./people
+import ./people { invited, still_invited }
 import ./posts
 import ./questions
 import ./reset
 
 with scenarios
+
+const is_used_up =
+  "You've saved 500 changes today, which is the most for one day. You can go on after midnight UTC."
 
 // Each call that someone could go on making, and that adds to what's saved.
 type Repeatable = posting | revising | asking | correcting | inviting
@@ -74,9 +77,7 @@ test "a post that's over the limit is explained, and what was typed stays" with 
     tab = office.bo.open_tab("/questions/{other}")
     tab.type("Make your case", "One more thing.")
     tab.click("Post")
-    expect tab.is_visible(
-      "You've saved 500 changes today, which is the most for one day. You can go on after midnight UTC."
-    )
+    expect tab.is_visible(is_used_up)
     expect tab.value("Make your case") == "One more thing."
       and tab.count(test_tabs.css(".post")) == 0
   })
@@ -115,5 +116,24 @@ test "repeating an invitation counts, and one that's refused sends no mail and e
 
     wait(14h)
     lee.send(Server.people.invite("Flo", "flo@example.com", :forecaster))
+  })
+}
+
+test "a first invitation counts once, and what changes no name is free at the limit" {
+  play(() => {
+    ((lee, _), (_, cy_id)) = (invited("Lee", :lead), invited("Cy"))
+    (id, (eve_id, _)) = (ask(lee), still_invited("Eve"))
+    wait(24h)
+    for _ in 0..499 { _ = post(lee, id, "Colder.") }
+    lee.send(Server.people.invite("Flo", "flo@example.com", :forecaster))
+
+    expect lee.send(Server.people.withdraw(eve_id)) fails e and e.message == is_used_up
+    expect lee.send(Server.account.rename(Edit.of("Lee", "Leena"))) fails e
+      and e.message == is_used_up
+    expect lee.send(Server.account.rename(Edit.of("Lee", "Lee"))) == "Lee"
+    lee.send(Server.people.set_disabled(cy_id, true))
+    lee.send(Server.people.set_disabled(cy_id, false))
+    expect lee.send(Server.people.list()).map(it => it.name).sorted()
+      == ["Admin", "Cy", "Eve", "Flo", "Lee"]
   })
 }

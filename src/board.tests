@@ -78,6 +78,25 @@ test "a correction doesn't bring an old question back to the top, and a misleadi
   })
 }
 
+test "a search of the archive finds just the questions that match, with the newest first" {
+  play(() => {
+    office = staffed()
+    for (title, outcome) in [
+      ("Snow by Friday?", Outcome.yes),
+      ("Fog at dawn?", :no),
+      ("Freezing fog?", :called_off),
+    ] {
+      wait(1m)
+      settle(office.lee, ask(office.lee, title: Title(title)), outcome)
+    }
+
+    tab = office.ann.open_tab("/archive")
+    tab.type(css("input[type=search]"), "fog")
+    wait(1s)
+    expect tab.texts(css(".row-link")) == ["Freezing fog?", "Fog at dawn?"]
+  })
+}
+
 test "a new office's archive says that it's empty" {
   play(() => {
     expect staffed().ann.open_tab("/archive").is_visible("No question has been settled yet.")

@@ -29,6 +29,58 @@ test "a post and its reply appear for a colleague, with each author's number" wi
   })
 }
 
+test "someone who takes back a reply keeps their text, and their post quotes nothing"
+    with test_tabs {
+  play(() => {
+    office = staffed()
+    id = ask(office.lee)
+    _ = post(office.bo, id, "Plenty cold.")
+    tab = office.ann.open_tab("/questions/{id}")
+    tab.click("Reply to #1")
+    tab.type("Make your case", "Too warm.")
+    expect tab.texts(css(".quote")) == ["#1 Bo: Plenty cold."]
+    tab.click("Don't reply")
+    expect tab.value("Make your case") == "Too warm."
+    tab.click("Post")
+    expect tab.texts(css("#post-2 .prose")) == ["Too warm."] and tab.count(css(".quote")) == 0
+  })
+}
+
+test "a long post is cut shortest in a dialog, less in a reply, and least in the ranking"
+    with test_tabs {
+  play(() => {
+    office = staffed()
+    id = ask(office.lee)
+    say(office.ann, id, 30)
+    _ = post(
+      office.bo,
+      id,
+      "Cold air is pooling in the valley, and the wet-bulb zero has dropped to 300 m since the noon sounding, so expect snow by the evening rush and more of it overnight.",
+    )
+
+    (ann, lee) = (office.ann.open_tab("/questions/{id}"), office.lee.open_tab("/questions/{id}"))
+    offered: List<Text> = ["Choose a post…", "#1 Bo: Cold air is pooling in the valley, and the…"]
+    ann.click("This moved me: #1")
+    lee.click("Record the outcome")
+    expect ann.texts(css("dialog option")) == offered and lee.texts(css("dialog option")) == offered
+    ann.type("Your new number", "55")
+    ann.click("Move my number")
+
+    ann.click("Reply to #1")
+    ann.type("Make your case", "Agreed.")
+    ann.click("Post")
+    expect ann.texts(css("#post-2 .quote")) == [
+      "#1 Bo: Cold air is pooling in the valley, and the wet-bulb zero has dropped to 300 m since the…",
+    ]
+
+    lee.click("It happened")
+    lee.click("Record it")
+    expect lee.texts(css(".ranking a > span")) == [
+      "Cold air is pooling in the valley, and the wet-bulb zero has dropped to 300 m since the noon sounding, so expect snow by the evening rush…",
+    ]
+  })
+}
+
 test "a blank post is explained, and isn't saved" with test_tabs {
   play(() => {
     office = staffed()
