@@ -1,14 +1,11 @@
 // A blind start binds the lead who posed the question, like anyone else.
-import calls { Seen }
 import test_tabs { BrowserTab, css }
 import server/backend { fake_user }
-import server/private_rows { Private }
-import server/saved_state
 import server/scenarios
 import ./main { play }
-import ./office { ask, hour, post, revise, room_of, say, settle, snow, staffed }
+import ./office { ask, hour, post, revise, room_of, say, settle, staffed }
 import ./question { Question }
-import ./state { Post }
+import ./saved_office { office_with, revise_as, room_in, say_as, snow_question }
 
 with scenarios, test_tabs
 
@@ -91,30 +88,13 @@ test "the form for posing a question says that a blind start binds you too" {
 }
 
 test "a post that they've already saved doesn't let them in, and can still be credited" {
-  var db = State {}
-  db.questions.insert("snow", Question {
-    wording: snow,
-    asker_id: "lee",
-    asked_at: hour(0),
-    cutoff: hour(3),
-    is_blind: true,
-  })
-
-  opening = Post {
-    number: 1,
-    author_id: "lee",
-    text: "Mind the front.",
-    reply_to: none,
-    at: hour(0),
-  }
-
-  db.posts.insert(("snow", 1), Private("snow", opening))
-
-  var tx = saved_state.fake_tx("ann", hour(1))
-  ann = fake_user("ann")
-  forecasts.begin(ann, edit db, edit tx, "snow", Seen.of(snow), 30)
-  forecasts.revise(ann, edit db, edit tx, "snow", Seen.of(0), 1, 55)
-  shown = room.get(ann, hour(1), db, "snow").room else panic("she has given a number")
-  expect shown.posts.map(it => (it.text, it.moves.size)) == [("Mind the front.", 1)]
+  var db = office_with(
+    question: Question { ..snow_question, is_blind: true },
+    authors: ["lee"],
+    was_in_time: none,
+  )
+  say_as(edit db, "ann", 30)
+  revise_as(edit db, "ann", 55, crediting: 1)
+  expect room_in(db).posts.map(it => (it.text, it.moves.size)) == [("Colder.", 1)]
   expect room.get(fake_user("lee"), hour(1), db, "snow").room is none
 }

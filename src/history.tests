@@ -1,43 +1,25 @@
 // An office's history only grows, and one request has much less memory than the store.
 import tasks
 import server/backend { fake_user }
-import server/private_rows { Private }
 import ../share/terms { Outcome, Percent, Period }
 import ./board
-import ./office { hour, snow }
-import ./path { path_of }
-import ./question { Question, Verdict }
+import ./office { hour }
+import ./question { Question }
+import ./saved_office { add_verdict, path_of, put_path, put_post, snow_question }
 import ./standings
-import ./state { Post, State }
+import ./state { State }
 
 // Adds a question with that many of the longest posts. Bo wrote them, and each has moved Ann.
 fn add_question(edit db: State, post_count: Int, outcome: Outcome?) {
   id = "question {db.questions.size()}"
-  var question = Question {
-    wording: snow,
-    asker_id: "lee",
-    asked_at: hour(0),
-    cutoff: hour(99),
-    is_blind: false,
-  }
-
-  if outcome is some(known) {
-    question.verdicts.push(Verdict {
-      outcome: known,
-      observation: "",
-      lead_id: "lee",
-      at: hour(99),
-    })
-  }
-
-  db.questions.insert(id, question)
+  db.questions.insert(id, Question { ..snow_question, cutoff: hour(99) })
+  if outcome is some(known) { add_verdict(edit db, known, hour(99), question_id: id) }
   for number in 1..=post_count {
-    post = Post { number, author_id: "bo", text: "🌨".repeat(4_000), reply_to: none, at: hour(0) }
-    db.posts.insert((id, number), Private(id, post))
+    put_post(edit db, number, "bo", text: "🌨".repeat(4_000), question_id: id)
   }
 
-  path = path_of("ann", 0, List.filled_by(post_count, i => (Percent(i + 1), i + 1)))
-  db.paths.insert((id, "ann"), Private(id, path))
+  steps = List.filled_by(post_count, i => (Percent(i + 1), i + 1))
+  put_path(edit db, path_of("ann", 0, steps), question_id: id)
 }
 
 // Enough for a few threads of twenty posts, at 16 KB each.

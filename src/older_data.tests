@@ -1,17 +1,12 @@
 // An office that was saved before threads had a limit, and when more names were allowed. No call
 // can make one now, so these tests build its rows, and then run the mutations and the rules on
 // them.
-import calls { Edit, Seen }
-import server/backend { Tx, User, fake_user }
-import server/private_rows { Private }
-import server/saved_state
+import calls { Edit }
+import server/backend { fake_user }
 import ./account
-import ./forecasts
-import ./office { hour, snow }
 import ./posts
-import ./question { Question }
-import ./room
-import ./state { Post, State, UserName }
+import ./saved_office { act, office_with, revise_as, room_in, say_as, snow_question }
+import ./state { State, UserName }
 
 const saved_names: List<(Text, UserName)> = [
   ("mary_ann", "Mary Ann"),
@@ -22,34 +17,11 @@ const saved_names: List<(Text, UserName)> = [
 
 // Bo has written 2,500 posts about snow, and nobody has written about fog.
 fn older_office() -> State {
-  var db = State {}
+  var db = office_with(authors: List.filled(2_500, "bo"), was_in_time: none)
+  db.questions.insert("fog", snow_question)
   for (id, name) in saved_names { db.names.put(id, name) }
   db.names.put("bo", "Bo")
-  for id in ["snow", "fog"] {
-    db.questions.insert(id, Question {
-      wording: snow,
-      asker_id: "lee",
-      asked_at: hour(0),
-      cutoff: hour(3),
-      is_blind: false,
-    })
-  }
-
-  for number in 1..=2_500 {
-    post = Post { number, author_id: "bo", text: "Colder.", reply_to: none, at: hour(0) }
-    db.posts.insert(("snow", number), Private("snow", post))
-  }
-
   db
-}
-
-// Makes a call as that person, which has to keep the rules unless it's refused.
-fn act<E>(edit db: State, user_id: Str, call: fn(User, edit State, edit Tx) fails E) {
-  var after = copy db, tx = saved_state.fake_tx(user_id, hour(1))
-  call(fake_user(user_id), edit after, edit tx)
-  saved_state.run_rules(db, after, edit tx)
-  expect tx.broken_rule is none
-  db = after
 }
 
 fn rename(edit db: State, user_id: Str, name: UserName) {
@@ -68,30 +40,14 @@ fn post(edit db: State, user_id: Str, id: Text) {
 test "people whose names would now be refused work as before, even in a thread that's too long" {
   var db = older_office()
   for (id, name) in saved_names {
-    act(
-      edit db,
-      id,
-      (user, state, tx) => forecasts.begin(user, edit state, edit tx, "snow", Seen.of(snow), 30),
-    )
-    act(
-      edit db,
-      id,
-      (user, state, tx) => forecasts.revise(
-        user,
-        edit state,
-        edit tx,
-        "snow",
-        Seen.of(0),
-        2_500,
-        40,
-      ),
-    )
+    say_as(edit db, id, 30)
+    revise_as(edit db, id, 40, crediting: 2_500)
     post(edit db, id, "fog")
     expect post(edit db, id, "snow") fails e and "{e}".contains("This thread is full.")
     rename(edit db, id, name)
   }
 
-  shown = room.get(fake_user("bo"), hour(2), db, "snow").room else panic("it isn't blind")
+  shown = room_in(db, reader_id: "bo")
   expect shown.posts.size == 2_500
   expect shown.posts[2_499].moves.map(it => (it.forecaster, Int(it.from), Int(it.to))).sorted()
     == saved_names.map(((_, name)) => (Text(name), 30, 40)).sorted()

@@ -1,14 +1,5 @@
 import ./office { hour }
-
-// Builds a path from a first number, and each revision's number and post. They're an hour apart.
-pub fn path_of(forecaster_id: Str, first: Percent, steps: [(Percent, Int)]) -> Path {
-  var path = Path { forecaster_id, first, began_at: hour(0) }
-  for i, (percent, post_number) in steps {
-    path.revisions.push(Revision { percent, post_number, at: hour(i + 1) })
-  }
-
-  path
-}
+import ./saved_office { path_of }
 
 test "a forecaster who overshoots and comes back credits each post with its own move" {
   moves = path_of("ann", 30, [(80, 2), (55, 1)]).moves()

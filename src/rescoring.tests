@@ -1,16 +1,15 @@
 // Compares an office that has recorded a time with one in which no hindsight number was ever given.
 // The numbers are saved directly, so that their times can tie or run backward.
 import server/backend { fake_user }
-import server/private_rows { Private }
 import ../share/terms { Outcome, Percent }
 import ./board { SettledQuestion }
-import ./office { hour, snow }
+import ./office { hour }
 import ./path { Path, Revision }
-import ./question { Question, Verdict }
+import ./question { Question }
 import ./ranking { RankedPost }
-import ./room { Room }
+import ./saved_office { add_verdict, office_with, put_path, room_in, snow_question }
 import ./standings { Standings }
-import ./state { Post, State, UserName }
+import ./state { State, UserName }
 
 type Person = ann | bo | cy
 type Hour = Int where 0 <= it <= 5
@@ -25,24 +24,15 @@ data Number {
 }
 
 // Each of the three has written a post, and they gave these numbers in this order.
-fn office_with(numbers: [Number]) -> State {
-  var db = State {}
-  db.questions.insert("snow", Question {
-    wording: snow,
-    asker_id: "lee",
-    asked_at: hour(0),
-    cutoff: hour(6),
-    is_blind: false,
-  })
-
-  for i, who in Person.all {
+fn office_after(numbers: [Number]) -> State {
+  var db = office_with(question: Question { ..snow_question, cutoff: hour(6) }, authors: [
+    "ann", "bo", "cy",
+  ])
+  for who in Person.all {
     db.names.put(who.name, UserName.of(who.name) else panic("it's a name"))
-    post = Post { number: i + 1, author_id: who.name, text: "So.", reply_to: none, at: hour(0) }
-    db.posts.insert(("snow", i + 1), Private("snow", post))
-
     own = numbers.filter(it => it.who == who)
     first = own.first() else continue
-    path = Path {
+    put_path(edit db, Path {
       forecaster_id: who.name,
       first: first.percent,
       began_at: hour(first.hour),
@@ -52,28 +42,20 @@ fn office_with(numbers: [Number]) -> State {
         second_post_number: it.second.map(number => Int(number)),
         at: hour(it.hour),
       }),
-    }
-
-    db.paths.insert(("snow", who.name), Private("snow", path))
+    })
   }
 
   db
 }
 
-fn record(edit db: State, outcome: Outcome, known_at: Moment?) {
-  verdict = Verdict { outcome, observation: "", lead_id: "lee", at: hour(9), known_at }
-  expect db.questions.update("snow", it => it.verdicts.push(verdict))
-}
-
-fn room_in(db: State) -> Room {
-  room.get(fake_user("ann"), hour(9), db, "snow").room else panic("it's settled")
-}
+// When the outcome is recorded and the scores are read.
+const now = hour(9)
 
 // Every score that Ann is sent.
 fn scores_in(db: State) -> (List<RankedPost>, Int?, Int?, Standings, List<SettledQuestion>) {
-  (ann, shown) = (fake_user("ann"), room_in(db))
-  table = standings.get(ann, hour(9), db, :all_time)
-  (shown.ranking, shown.median, shown.first_median, table, board.archive(ann, hour(9), db))
+  (ann, shown) = (fake_user("ann"), room_in(db, now: now))
+  table = standings.get(ann, now, db, :all_time)
+  (shown.ranking, shown.median, shown.first_median, table, board.archive(ann, now, db))
 }
 
 test "the scores are as if no hindsight number had been given, and clearing the time undoes that" (
@@ -88,20 +70,21 @@ test "the scores are as if no hindsight number had been given, and clearing the 
   }
 
   outcome = if did_happen { Outcome.yes } else { Outcome.no }
-  var timed = office_with(numbers), untimed = office_with(numbers), unsaid = office_with(in_time)
-  record(edit timed, outcome, hour(known))
-  record(edit untimed, outcome, none)
-  record(edit unsaid, outcome, none)
+  var timed = office_after(numbers), untimed = office_after(numbers), unsaid = office_after(in_time)
+  add_verdict(edit timed, outcome, now, known_at: hour(known))
+  add_verdict(edit untimed, outcome, now)
+  add_verdict(edit unsaid, outcome, now)
   expect scores_in(timed) == scores_in(unsaid)
 
-  record(edit timed, outcome, none)
-  expect scores_in(timed) == scores_in(untimed) and room_in(timed) == room_in(untimed)
+  add_verdict(edit timed, outcome, now)
+  expect scores_in(timed) == scores_in(untimed)
+    and room_in(timed, now: now) == room_in(untimed, now: now)
 }
 
 // Every figure that Ann is sent which stands for someone's number, or is worked out from those.
 fn numbers_in(db: State) -> List<Text> {
-  (ann, shown) = (fake_user("ann"), room_in(db))
-  (front, table) = (board.get(ann, hour(9), db), standings.get(ann, hour(9), db, :all_time))
+  (ann, shown) = (fake_user("ann"), room_in(db, now: now))
+  (front, table) = (board.get(ann, now, db), standings.get(ann, now, db, :all_time))
   scored = table.people.filter(it => it.question_count > 0).sorted_by(it => it.id[..])
   percents = [shown.median, shown.first_median]
     + shown.forecasters.flat_map(it => [some(Int(it.last)), it.last_counted.map(last => Int(last))])
@@ -116,11 +99,11 @@ test "naming a second post changes no median, Brier score, badge or number on th
   known: Hour,
   outcome: Outcome?,
 ) {
-  var shared = office_with(numbers)
-  var unshared = office_with(numbers.map(it => Number { ..it, second: none }))
+  var shared = office_after(numbers)
+  var unshared = office_after(numbers.map(it => Number { ..it, second: none }))
   if outcome is some(recorded) {
-    record(edit shared, recorded, hour(known))
-    record(edit unshared, recorded, hour(known))
+    add_verdict(edit shared, recorded, now, known_at: hour(known))
+    add_verdict(edit unshared, recorded, now, known_at: hour(known))
   }
 
   expect numbers_in(shared) == numbers_in(unshared)

@@ -1,4 +1,4 @@
-import ./path { path_of }
+import ./saved_office { path_of }
 
 fn ranked(paths: [path.Path], truth: Percent) -> List<(Int, Int, Int)> {
   scores = rank_posts(paths.flat_map(it => it.moves()), truth)

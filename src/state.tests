@@ -2,36 +2,15 @@
 // would notice if a rule were weakened or removed.
 import system { FakeDisk, FakeLog }
 import ../share/terms { Percent }
-import ./office { hour, snow }
+import ./office { hour }
 import ./question { Verdict }
-import ./path { Revision, path_of }
-
-const snow_question = Question {
-  wording: snow,
-  asker_id: "lee",
-  asked_at: hour(0),
-  cutoff: hour(3),
-  is_blind: false,
-}
+import ./path { Revision }
+import ./saved_office { office_with, path_of, put_path, put_post, snow_question }
 
 // Lee, who is the only lead, has asked about snow, and Ann and Bo have written posts 1 and 2.
 // Ann said 30%, and then Bo's post moved her to 40%.
 fn sample_state() -> State {
-  var sample = State {}
-  sample.questions.insert("snow", snow_question)
-  put_path(edit sample, path_of("ann", 30, [(40, 2)]))
-  put_post(edit sample, 1, "ann", hour(0))
-  put_post(edit sample, 2, "bo", hour(0))
-  sample
-}
-
-fn put_post(edit db: State, number: Int, author_id: Str, at: Moment, was_in_time: Bool? = true) {
-  post = Post { number, author_id, text: "The front has slowed.", reply_to: none, at, was_in_time }
-  db.posts.put(("snow", number), Private("snow", post))
-}
-
-fn put_path(edit db: State, path: Path) {
-  db.paths.put(("snow", path.forecaster_id), Private("snow", path))
+  office_with(authors: ["ann", "bo"], paths: [path_of("ann", 30, [(40, 2)])])
 }
 
 fn begin(edit db: State, forecaster_id: Str, at: Moment) {
@@ -209,24 +188,24 @@ test "only a yes or a no became known, between the posing and now" {
 }
 
 test "nobody posts in someone else's name, or backdates a post" {
-  expect is_allowed("bo", db => put_post(edit db, 3, "bo", hour(1)))
-  expect not is_allowed(each("ann", "lee"), db => put_post(edit db, 3, "bo", hour(1)))
-  expect not is_allowed("bo", db => put_post(edit db, 3, "bo", hour(0)))
+  expect is_allowed("bo", db => put_post(edit db, 3, "bo", at: hour(1)))
+  expect not is_allowed(each("ann", "lee"), db => put_post(edit db, 3, "bo", at: hour(1)))
+  expect not is_allowed("bo", db => put_post(edit db, 3, "bo", at: hour(0)))
 }
 
 test "a post says whether it was in time" {
-  expect not is_allowed("bo", db => put_post(edit db, 3, "bo", hour(1), was_in_time: false))
-  expect not is_allowed("bo", db => put_post(edit db, 3, "bo", hour(1), was_in_time: none))
-  expect not is_allowed("bo", now: hour(3), db => put_post(edit db, 3, "bo", hour(3)))
+  expect not is_allowed("bo", db => put_post(edit db, 3, "bo", at: hour(1), was_in_time: false))
+  expect not is_allowed("bo", db => put_post(edit db, 3, "bo", at: hour(1), was_in_time: none))
+  expect not is_allowed("bo", now: hour(3), db => put_post(edit db, 3, "bo", at: hour(3)))
   expect is_allowed(
     "bo",
     now: hour(3),
-    db => put_post(edit db, 3, "bo", hour(3), was_in_time: false),
+    db => put_post(edit db, 3, "bo", at: hour(3), was_in_time: false),
   )
 }
 
 test "a post is never edited or removed" {
-  expect not is_allowed("bo", db => put_post(edit db, 2, "bo", hour(1)))
+  expect not is_allowed("bo", db => put_post(edit db, 2, "bo", at: hour(1)))
   expect not is_allowed(each("bo", "lee"), db => db.posts.remove(("snow", 2)))
 }
 
@@ -234,10 +213,10 @@ test "a post is never edited or removed" {
 fn may_add_to(total: Int, own: Int) -> Bool {
   var sample = sample_state()
   for number in 1..=total {
-    put_post(edit sample, number, if number <= own { "bo" } else { "ann" }, hour(0))
+    put_post(edit sample, number, if number <= own { "bo" } else { "ann" }, at: hour(0))
   }
 
-  is_allowed("bo", before: sample, db => put_post(edit db, total + 1, "bo", hour(1)))
+  is_allowed("bo", before: sample, db => put_post(edit db, total + 1, "bo", at: hour(1)))
 }
 
 test "a thread takes 2,000 posts, and 500 from one person" {
@@ -247,7 +226,7 @@ test "a thread takes 2,000 posts, and 500 from one person" {
 
   // Several at once could pass a limit together.
   expect not is_allowed("bo", db => {
-    for number in [3, 4] { put_post(edit db, number, "bo", hour(1)) }
+    for number in [3, 4] { put_post(edit db, number, "bo", at: hour(1)) }
   })
 }
 
@@ -298,9 +277,9 @@ test "a revision credits a colleague's post" {
 
 test "a post from after the cutoff earns no credit, even if the clock is set back" {
   var sample = sample_state()
-  put_post(edit sample, 3, "bo", hour(3) - 1ms, was_in_time: none)
-  put_post(edit sample, 4, "bo", hour(3), was_in_time: none)
-  put_post(edit sample, 5, "bo", hour(0), was_in_time: false)
+  put_post(edit sample, 3, "bo", at: hour(3) - 1ms, was_in_time: none)
+  put_post(edit sample, 4, "bo", at: hour(3), was_in_time: none)
+  put_post(edit sample, 5, "bo", at: hour(0), was_in_time: false)
   expect is_allowed("ann", before: sample, db => revise(edit db, 3, hour(1)))
   expect not is_allowed("ann", before: sample, db => revise(edit db, each(4, 5), hour(1)))
 }
@@ -327,8 +306,8 @@ test "nobody credits one post with over 100 points either way, or adds to more t
 fn may_share(path: Path, percent: Percent, first: Int, second: Int) -> Bool {
   var sample = sample_state(), revised = path
   put_path(edit sample, path)
-  put_post(edit sample, 3, "bo", hour(0))
-  put_post(edit sample, 4, "bo", hour(0), was_in_time: false)
+  put_post(edit sample, 3, "bo", at: hour(0))
+  put_post(edit sample, 4, "bo", at: hour(0), was_in_time: false)
   revised.revisions.push(Revision {
     percent,
     post_number: first,

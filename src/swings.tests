@@ -1,19 +1,14 @@
 // One forecaster can credit one post with 100 points either way, and no more.
-import calls { Seen }
 import test_tabs { css }
-import server/backend { fake_user }
-import server/private_rows { Private }
-import server/saved_state
 import server/scenarios
 import ../share/terms { Percent }
-import ./forecasts
+import ./hindsight { ranking_of }
 import ./main { play }
-import ./office { Office, ask, hour, post, revise, room_of, say, settle, snow, staffed }
-import ./path { path_of }
-import ./question { Question, Verdict }
-import ./room { Room }
+import ./office { Office, ask, hour, post, revise, room_of, say, settle, staffed }
+import ./question { Question }
+import ./saved_office { add_verdict, office_with, path_of, revise_as, room_in, snow_question }
 import ./standings
-import ./state { Post, State }
+import ./state { State }
 
 // Bo writes post 1, and Cy post 2.
 fn open_thread(office: Office) -> Text {
@@ -36,8 +31,6 @@ fn too_far(how_far: Str) -> Text {
   "That post would then have moved you {how_far} points in all. The most for one post is 100 either way."
 }
 
-fn points_by_post(shown: Room) -> List<(Int, Int)> { shown.ranking.map(it => (it.number, it.net)) }
-
 test "a move is refused if it takes a post's total past 100, and exactly 100 is allowed"
     with scenarios {
   play(() => {
@@ -52,7 +45,7 @@ test "a move is refused if it takes a post's total past 100, and exactly 100 is 
 
     settle(office.lee, id, :yes)
     shown = room_of(office.ann, id)
-    expect points_by_post(shown) == [(1, 100), (2, -100)] and shown.forecasters[0].net == 0
+    expect ranking_of(shown) == [(1, 100), (2, -100)] and shown.forecasters[0].net == 0
   })
 }
 
@@ -65,7 +58,7 @@ test "the limit is for each post, and not for its author" with scenarios {
 
     settle(office.lee, id, :yes)
     shown = room_of(office.ann, id)
-    expect points_by_post(shown) == [(1, 100), (3, 50), (2, -100)]
+    expect ranking_of(shown) == [(1, 100), (3, 50), (2, -100)]
     expect shown.forecasters[0].net == 50
     expect office.ann.send(Server.standings.get(:all_time)).people.map(it => (it.name, it.net))
       == [("Bo", 150), ("Ann", 0), ("Cy", -100)]
@@ -123,70 +116,50 @@ test "a shared move is refused whole if either half takes its post past 100" wit
     // Either post would be refused the whole of this move, but each has room for its half.
     revise(office.ann, id, 0, crediting: 2, second: 3)
     settle(office.lee, id, :yes)
-    expect points_by_post(room_of(office.ann, id)) == [(1, 100), (4, 50), (2, -100), (3, -100)]
+    expect ranking_of(room_of(office.ann, id)) == [(1, 100), (4, 50), (2, -100), (3, -100)]
   })
 }
 
 // ## Revisions that were saved with no limit
 
+// Her saved revisions are an hour apart, and all of them come before this.
+const later = hour(500)
+
 // An open question with two posts by Bo, on which Ann has saved these numbers.
-fn saved_with(first: Percent, steps: [(Percent, Int)]) -> State {
-  var db = State {}
-  db.questions.insert("snow", Question {
-    wording: snow,
-    asker_id: "lee",
-    asked_at: hour(0),
-    cutoff: hour(999),
-    is_blind: false,
-  })
-
-  for number in 1..=2 {
-    saved = Post { number, author_id: "bo", text: "Colder.", reply_to: none, at: hour(0) }
-    db.posts.insert(("snow", number), Private("snow", saved))
-  }
-
-  db.paths.insert(("snow", "ann"), Private("snow", path_of("ann", first, steps)))
-  db
+fn after_swings(first: Percent, steps: [(Percent, Int)]) -> State {
+  office_with(
+    question: Question { ..snow_question, cutoff: hour(999) },
+    authors: ["bo", "bo"],
+    paths: [path_of("ann", first, steps)],
+    was_in_time: none,
+  )
 }
 
-fn anns_room(db: State) -> Room {
-  room.get(fake_user("ann"), hour(500), db, "snow").room else panic("it isn't blind")
-}
-
-// Returns whether Ann's revision is accepted. It then has to pass the rules too.
-fn moves(edit db: State, percent: Percent, crediting: Int) -> Bool {
-  (before, seen) = (copy db, Seen.of(Int(anns_room(db).forecasters[0].moves.size)))
-  var tx = saved_state.fake_tx("ann", hour(500))
-  forecasts.revise(fake_user("ann"), edit db, edit tx, "snow", seen, crediting, percent) catch _ {
-    expect anns_room(db) == anns_room(before)
+// Returns whether Ann's revision is accepted. One that's refused has to change nothing.
+fn can_revise(edit db: State, percent: Percent, crediting: Int) -> Bool {
+  before = room_in(db, now: later)
+  revise_as(edit db, "ann", percent, crediting: crediting, now: later) catch _ {
+    expect room_in(db, now: later) == before
     return false
   }
 
-  saved_state.run_rules(before, db, edit tx)
-  expect tx.broken_rule is none
   true
 }
 
-fn after_a_yes(db: State) -> Room {
-  var settled = copy db
-  it_snowed = Verdict { outcome: :yes, observation: "", lead_id: "lee", at: hour(500) }
-  expect settled.questions.update("snow", it => it.verdicts.push(it_snowed))
-  anns_room(settled)
-}
-
 test "a total that's already past the limit keeps its points, and can only come back" {
-  var db = saved_with(50, List.filled_by(10, i => if i % 2 == 0 {
+  var db = after_swings(50, List.filled_by(10, i => if i % 2 == 0 {
     (Percent(0), 2)
   } else {
     (Percent(100), 1)
   }))
 
-  expect not moves(edit db, 90, crediting: 2)
-  expect moves(edit db, 90, crediting: 1)
-  expect not moves(edit db, 100, crediting: 1)
+  expect not can_revise(edit db, 90, crediting: 2)
+  expect can_revise(edit db, 90, crediting: 1)
+  expect not can_revise(edit db, 100, crediting: 1)
 
-  shown = after_a_yes(db)
-  expect points_by_post(shown) == [(1, 490), (2, -450)] and shown.forecasters[0].net == 40
+  add_verdict(edit db, :yes, later)
+  shown = room_in(db, now: later)
+  expect ranking_of(shown) == [(1, 490), (2, -450)] and shown.forecasters[0].net == 40
 }
 
 // A number and a post. Numbers near the ends and the middle often bring a total to 100 or 101.
@@ -206,12 +179,12 @@ test "whatever was saved before, a move is refused just if its post would end up
   saved: List<Step>,
   tried: List<Step>,
 ) {
-  var db = saved_with(first, saved.map(((level, number)) => (level.percent, number)))
+  var db = after_swings(first, saved.map(((level, number)) => (level.percent, number)))
   for (level, number) in tried {
-    shown = anns_room(db)
+    shown = room_in(db, now: later)
     change = level.percent - shown.forecasters[0].last
     had = shown.posts[number - 1].moves.sum(it => it.to - it.from)
     is_fair = change != 0 and min(-100, had) <= had + change <= max(100, had)
-    expect moves(edit db, level.percent, crediting: number) == is_fair
+    expect can_revise(edit db, level.percent, crediting: number) == is_fair
   }
 }
