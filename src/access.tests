@@ -4,11 +4,13 @@ import server/access_test { Customer }
 import server/request_search
 import server/scenarios { anonymous }
 import server/two_worlds
-import ./account { joined, signed_in }
+import ./account { joined }
 import ./forecasts
 import ./main { play }
-import ./office { ask, hour, post, revise, say, settle, snow, staffed }
-import ./people { invited, still_invited }
+import ./office {
+  ask, hour, invited, post, revise, say, settle, signed_in, snow, staffed, still_invited,
+}
+import ./people
 import ./posts
 import ./questions { Terms }
 import ./room

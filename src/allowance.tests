@@ -3,11 +3,14 @@ import tasks
 import test_tabs
 import server/scenarios { Reply, anonymous, checkpoint, kill, start, wait }
 import ../share/terms { Percent }
-import ./account { mailed_code, signed_in }
+import ./account
 import ./forecasts
 import ./main { play }
-import ./office { Office, ask, hour, post, room_of, say, snow, staffed }
-import ./people { invited, still_invited }
+import ./office {
+  Office, ask, hour, invited, mailed_code, post, room_of, say, signed_in, snow, staffed,
+  still_invited,
+}
+import ./people
 import ./posts
 import ./questions
 import ./reset

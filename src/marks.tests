@@ -1,9 +1,10 @@
 // How a question's screen tells hindsight from what counts.
 import test_tabs { BrowserTab, css }
 import server/scenarios { TestClient, move_clock }
-import ./hindsight { Story, morning_after, ranking_of, snowy_night, tuesday, wait_until }
 import ./main { play }
-import ./office { post, revise, room_of, settle }
+import ./office {
+  Story, morning_after, post, ranking_of, revise, room_of, settle, snowy_night, tuesday, wait_until,
+}
 import ./questions
 import ./room
 

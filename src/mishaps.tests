@@ -6,8 +6,7 @@ import server/scenarios { TestClient, anonymous, kill, start, wait }
 import ./board
 import ./forecasts
 import ./main { play }
-import ./office { ask, debated, hour, post, revise, room_of, say, settle, snow, staffed }
-import ./people { invited }
+import ./office { ask, debated, hour, invited, post, revise, room_of, settle, staffed }
 import ./questions
 import ./room
 import ./standings

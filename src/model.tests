@@ -5,11 +5,10 @@ import calls { Seen }
 import random { Rng }
 import server/scenarios { TestClient, kill, move_clock, start, wait }
 import ../share/terms { Outcome, Percent, Period }
-import ./account { signed_in }
 import ./board
 import ./forecasts
 import ./main { play }
-import ./office { ask, hour, snow, staffed }
+import ./office { ask, hour, signed_in, snow, staffed }
 import ./posts
 import ./questions
 import ./ranking { RankedPost }

@@ -3,16 +3,12 @@ import random { Rng }
 import tasks
 import test_tabs
 import server/scenarios { TestClient, kill, start }
-import ./account { signed_in }
+import ./account
 import ./main { play }
-import ./office { ask, post, room_of, staffed }
+import ./office { ask, post, rename, room_of, signed_in, staffed }
 import ./people
 
 with scenarios
-
-fn rename(person: TestClient, name: UserName) {
-  _ = person.send(Server.account.rename(Edit.of(person.send(Server.account.me()).name, name)))
-}
 
 test "nobody can post as a colleague, by taking their name" {
   play(() => {

@@ -2,26 +2,13 @@ import tasks
 import test_tabs { open_tab }
 import server/scenarios { TestClient, anonymous, checkpoint }
 import ./account
-import ./account { mailed_code, signed_in }
 import ./main { play }
-import ./office { debated, room_of, settle, staffed }
+import ./office {
+  debated, id_of, invited, mailed_code, room_of, settle, signed_in, staffed, still_invited,
+}
 import ./people
 import ./reset
-import ./roles { Role }
 import ./standings
-
-// Returns someone whom the admin has invited, and their account's id.
-pub fn invited(name: Str, role: Role = :forecaster) -> (TestClient, Text) {
-  (admin, since) = (signed_in("admin"), checkpoint())
-  admin.send(Server.people.invite(name, "{name}@example.com", role))
-  anonymous().send(Server.reset.set_password(mailed_code(name, since), "a-password"))
-  (signed_in(name), id_of(admin, name))
-}
-
-fn id_of(staff: TestClient, name: Str) -> Text {
-  everyone = staff.send(Server.people.list())
-  copy (everyone.first_where(it => it.email == "{name}@example.com") else panic("not listed")).id
-}
 
 test "an admin invites someone as a lead, demotes them, and disables them"
     with scenarios, test_tabs {
@@ -84,13 +71,6 @@ test "someone who is disabled keeps their posts, numbers and points, and can be 
 }
 
 // ## Withdrawing an invitation
-
-// Returns the id of someone who hasn't accepted yet, and the code in the link that they were sent.
-pub fn still_invited(name: Str, role: Role = :forecaster) -> (Text, Text) {
-  (admin, since) = (signed_in("admin"), checkpoint())
-  admin.send(Server.people.invite(name, "{name}@example.com", role))
-  (id_of(admin, name), mailed_code(name, since))
-}
 
 fn names_listed(staff: TestClient) -> List<Text> {
   staff.send(Server.people.list()).map(it => it.name).sorted()

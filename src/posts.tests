@@ -3,8 +3,7 @@ import test_tabs { css }
 import server/scenarios { TestClient, becomes_true, kill, start, wait }
 import ./board
 import ./main { play }
-import ./office { ask, hour, post, revise, room_of, say, settle, staffed }
-import ./people { invited }
+import ./office { ask, hour, invited, post, revise, room_of, say, settle, staffed }
 import ./standings
 
 with scenarios

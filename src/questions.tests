@@ -1,8 +1,7 @@
 import test_tabs { css }
 import server/scenarios { anonymous }
 import ./main { play }
-import ./office { ask, hour, post, revise, say, settle, snow, staffed }
-import ./people { invited }
+import ./office { ask, hour, invited, post, revise, say, settle, snow, staffed }
 import ./room
 import ./forecasts
 

@@ -1,8 +1,8 @@
 import test_tabs { BrowserTab, css }
 import server/scenarios { becomes_true }
 import ./main { play }
-import ./office { ask, debated, post, revise, say, settle, staffed }
 import ../share/terms { Percent }
+import ./office { ask, debated, post, revise, say, settle, staffed }
 
 with scenarios, test_tabs
 

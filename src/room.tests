@@ -1,11 +1,12 @@
 import test_tabs { BrowserTab, css }
 import server/scenarios { wait }
-import ./hindsight { Story, morning_after, snowy_night, tuesday, wait_until }
 import ./main { play }
-import ./office { debated, hour, revise, settle, staffed }
+import ./office {
+  Story, debated, hour, morning_after, revise, settle, snowy_night, staffed, three_posts, tuesday,
+  wait_until,
+}
 import ./questions
 import ./room
-import ./sharing { three_posts }
 
 with scenarios, test_tabs
 

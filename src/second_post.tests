@@ -2,8 +2,10 @@
 import test_tabs { BrowserTab, css }
 import server/scenarios { becomes_true, wait }
 import ./main { play }
-import ./office { Office, ask, hour, post, revise, say, settle, staffed }
-import ./sharing { credits, one_post, shared_twice, three_posts }
+import ./office {
+  Office, ask, credits, hour, one_post, post, revise, say, settle, shared_twice, staffed,
+  three_posts,
+}
 
 with scenarios, test_tabs
 

@@ -2,13 +2,11 @@
 import test_tabs { BrowserTab, css }
 import time
 import server/scenarios { wait }
-import ./account { signed_in }
-import ./hindsight {
-  Story, has_evening_scores, monday, morning_after, ranking_of, snowy_night, tuesday, wait_until,
-}
 import ./main { play }
-import ./office { ask, post, room_of, settle }
-import ./people { invited }
+import ./office {
+  Story, has_evening_scores, invited, morning_after, ranking_of, room_of, settle, signed_in,
+  tuesday,
+}
 import ./room
 
 with scenarios, test_tabs

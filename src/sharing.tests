@@ -1,36 +1,13 @@
 // Two posts can share a move. These are the ticket's cases, as the server answers them.
 import server/scenarios { move_clock, wait }
 import ./board
-import ./hindsight { monday, ranking_of, wait_until }
 import ./main { play }
-import ./office { Office, ask, hour, post, revise, room_of, say, settle, staffed }
+import ./office {
+  Office, credits, post, ranking_of, revise, room_of, settle, shared_twice, staffed, three_posts,
+}
 import ./standings { Standings }
 
 with scenarios
-
-// Ann has given 30, Bo 60 and Cy 20. Bo has written post 1.
-pub fn one_post(office: Office) -> Text {
-  id = ask(office.lee, cutoff: hour(9))
-  say(office.ann, id, 30)
-  say(office.bo, id, 60)
-  say(office.cy, id, 20)
-  _ = post(office.bo, id, "The new run is colder.")
-  id
-}
-
-// The same, with post 2 by Cy and post 3 by Bo.
-pub fn three_posts(office: Office) -> Text {
-  id = one_post(office)
-  _ = post(office.cy, id, "That means snow in the valley.")
-  _ = post(office.bo, id, "The next run agrees.")
-  id
-}
-
-// Each post's number, and where it moved someone from and to.
-pub fn credits(office: Office, id: Str) -> List<(Int, Int, Int)> {
-  moves = room_of(office.lee, id).posts.flat_map(it => it.moves)
-  moves.map(move => (move.post_number, Int(move.from), Int(move.to)))
-}
 
 fn anns_standings(office: Office) -> Standings { office.ann.send(Server.standings.get(:all_time)) }
 
@@ -111,17 +88,6 @@ test "nothing is saved if either post is your own, late, missing or the same as 
 
     expect credits(office, id).is_empty() and room_of(office.ann, id).forecasters[0].last == 30
   })
-}
-
-// Ann shares a move at 12:00 and another at 14:00, and the yes became known between them.
-pub fn shared_twice(office: Office) -> Text {
-  id = three_posts(office)
-  wait_until(monday(12h))
-  revise(office.ann, id, 60, crediting: 1, second: 2)
-  wait_until(monday(14h))
-  revise(office.ann, id, 100, crediting: 2, second: 3)
-  settle(office.lee, id, :yes, known_at: monday(13h))
-  id
 }
 
 test "both halves of a move are hindsight or neither is, and it's one number that's set aside" {

@@ -1,10 +1,8 @@
-import calls { Edit }
 import test_tabs { BrowserTab, css }
 import server/scenarios { wait }
 import ../share/terms { Outcome }
-import ./account { signed_in }
 import ./main { play }
-import ./office { Office, ask, debated, post, revise, say, settle, staffed }
+import ./office { Office, ask, debated, post, rename, revise, say, settle, signed_in, staffed }
 
 with scenarios, test_tabs
 
@@ -88,9 +86,9 @@ test "a forecaster's figures take in every question that they answered" {
 test "people who tie are listed by the character codes of their names" {
   play(() => {
     office = staffed()
-    _ = office.ann.send(Server.account.rename(Edit.of("Ann", "Émile")))
-    _ = office.bo.send(Server.account.rename(Edit.of("Bo", "de Vries")))
-    _ = office.cy.send(Server.account.rename(Edit.of("Cy", "Zoe")))
+    rename(office.ann, "Émile")
+    rename(office.bo, "de Vries")
+    rename(office.cy, "Zoe")
     id = ask(office.lee)
     for person in [copy office.ann, copy office.bo, copy office.cy] { say(person, id, 30) }
     settle(office.lee, id, :yes)

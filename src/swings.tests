@@ -2,9 +2,8 @@
 import test_tabs { css }
 import server/scenarios
 import ../share/terms { Percent }
-import ./hindsight { ranking_of }
 import ./main { play }
-import ./office { Office, ask, hour, post, revise, room_of, say, settle, staffed }
+import ./office { Office, ask, hour, post, ranking_of, revise, room_of, say, settle, staffed }
 import ./question { Question }
 import ./saved_office { add_verdict, office_with, path_of, revise_as, room_in, snow_question }
 import ./standings
