@@ -1,5 +1,5 @@
-// Only what was said before the answer was known is scored. These are the ticket's cases, as the
-// server answers them.
+// Only what was said before the answer was known is scored. This is the server's side, and
+// hindsight_page.tests and hindsight_dialog.tests have the page's.
 import server/scenarios { TestClient, move_clock, wait }
 import ./board
 import ./main { play }

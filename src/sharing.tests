@@ -1,4 +1,4 @@
-// Two posts can share a move. These are the ticket's cases, as the server answers them.
+// Two posts can share a move. This is the server's side, and sharing_page.tests has the page's.
 import server/scenarios { move_clock, wait }
 import ./board
 import ./main { play }

@@ -1,9 +1,10 @@
 // How a question's screen tells hindsight from what counts.
 import test_tabs { BrowserTab, css }
-import server/scenarios { TestClient, move_clock }
+import server/scenarios { TestClient, move_clock, wait }
 import ./main { play }
 import ./office {
-  Story, morning_after, post, ranking_of, revise, room_of, settle, snowy_night, tuesday, wait_until,
+  Story, ask, hour, morning_after, post, ranking_of, revise, room_of, say, settle, snowy_night,
+  staffed, tuesday, wait_until,
 }
 import ./questions
 import ./room
@@ -39,6 +40,39 @@ test "the ranking and the office's figures leave hindsight out, and the ledger k
       "Cy", "20%", "30%", "80% hindsight", "#1 Bo +10 #1 Bo +50 hindsight", "+10", "+50",
       "Bo", "60%", "60%", "100% hindsight", "#2 Cy +40 hindsight", "0", "+40",
       "Di", "90% hindsight", "–", "100% hindsight", "#2 Cy +10 hindsight", "Not scored", "+10",
+    ]
+  })
+}
+
+test "someone whose first number is hindsight isn't scored, and nor is the move that they share" {
+  play(() => {
+    office = staffed()
+    id = ask(office.lee)
+    say(office.ann, id, 30)
+    say(office.bo, id, 70)
+    for author in [copy office.bo, copy office.cy, copy office.lee] {
+      _ = post(author, id, "Colder.")
+    }
+
+    revise(office.ann, id, 55, crediting: 1, second: 2)
+    wait(2h)
+    say(office.cy, id, 81)
+    revise(office.cy, id, 100, crediting: 3, second: 1)
+    settle(office.lee, id, :yes, known_at: hour(1))
+
+    tab = screen_of(office.ann, id)
+    expect tab.texts(css(".ranking small, .ranking .points"))
+      == ["Bo · #1", "+13", "Cy · #2", "+12"]
+    expect tab.is_visible("1 other post has only hindsight credits.")
+    expect tab.texts(css(".office-numbers .big-number")) == ["63%"]
+    expect tab.texts(css(".office-numbers :is(dt, dd)"))[4..]
+      == ["Forecasters", "2", "Revisions", "1", "Hindsight numbers left out", "2"]
+
+    ledger = tab.texts(css(".ledger tbody td")).chunks(7).list().map(row => row.join(" | "))
+    expect ledger == [
+      "Ann | 30% | 55% | 55% | #1 Bo +13 #2 Cy +12 | +25 | 0",
+      "Bo | 70% | 70% | 70% | Never moved | 0 | 0",
+      "Cy | 81% hindsight | – | 100% hindsight | #3 Lee +10 hindsight #1 Bo +9 hindsight | Not scored | +19",
     ]
   })
 }

@@ -2,10 +2,7 @@
 import test_tabs { BrowserTab, css }
 import server/scenarios { becomes_true, wait }
 import ./main { play }
-import ./office {
-  Office, ask, credits, hour, one_post, post, revise, say, settle, shared_twice, staffed,
-  three_posts,
-}
+import ./office { Office, credits, one_post, post, revise, shared_twice, staffed, three_posts }
 
 with scenarios, test_tabs
 
@@ -198,55 +195,6 @@ test "the ledger has each half, and the last number to count beside the very las
       "#1 Bo +15 #2 Cy +15 #2 Cy +20 hindsight #3 Bo +20 hindsight",
       "+30",
       "+40",
-    ]
-  })
-}
-
-test "someone whose first number is hindsight isn't scored, and nor is the move that they share" {
-  play(() => {
-    office = staffed()
-    id = ask(office.lee)
-    say(office.ann, id, 30)
-    say(office.bo, id, 70)
-    for author in [copy office.bo, copy office.cy, copy office.lee] {
-      _ = post(author, id, "Colder.")
-    }
-
-    revise(office.ann, id, 55, crediting: 1, second: 2)
-    wait(2h)
-    say(office.cy, id, 81)
-    revise(office.cy, id, 100, crediting: 3, second: 1)
-    settle(office.lee, id, :yes, known_at: hour(1))
-
-    tab = office.ann.open_tab("/questions/{id}")
-    expect tab.texts(css(".ranking small, .ranking .points"))
-      == ["Bo · #1", "+13", "Cy · #2", "+12"]
-    expect tab.is_visible("1 other post has only hindsight credits.")
-    expect tab.texts(css(".office-numbers .big-number")) == ["63%"]
-    expect tab.texts(css(".office-numbers :is(dt, dd)"))[4..]
-      == ["Forecasters", "2", "Revisions", "1", "Hindsight numbers left out", "2"]
-    expect tab.texts(css(".ledger tbody td")) == [
-      "Ann",
-      "30%",
-      "55%",
-      "55%",
-      "#1 Bo +13 #2 Cy +12",
-      "+25",
-      "0",
-      "Bo",
-      "70%",
-      "70%",
-      "70%",
-      "Never moved",
-      "0",
-      "0",
-      "Cy",
-      "81% hindsight",
-      "–",
-      "100% hindsight",
-      "#3 Lee +10 hindsight #1 Bo +9 hindsight",
-      "Not scored",
-      "+19",
     ]
   })
 }
