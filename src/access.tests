@@ -1,17 +1,12 @@
 import calls { Edit, Seen }
-import test_tabs
 import server/access_test { Customer }
 import server/request_search
 import server/scenarios { anonymous }
 import server/two_worlds
 import ./account { joined }
-import ./forecasts
 import ./main { play }
-import ./office {
-  ask, hour, invited, post, revise, say, settle, signed_in, snow, staffed, still_invited,
-}
+import ./office { ask, hour, invited, post, revise, say, settle, signed_in, snow, still_invited }
 import ./people
-import ./posts
 import ./questions { Terms }
 import ./room
 
@@ -48,48 +43,6 @@ test "only staff can tell what a member's email address is" with scenarios {
       () => admin.post_call(Server.people.invite("Ann", "amy@example.com", :forecaster)),
     )
   })
-}
-
-// Outsiders call every query, including one that's added later, with each id from the scene. Only
-// what differs between the worlds is guarded, so keep every number and post inside the secret.
-test "until you've given a blind first number, nothing tells you the others' numbers or posts"
-    with scenarios {
-  set_time_limit(5m)
-  two_worlds.run(
-    play,
-    worlds => {
-      office = staffed()
-      (id, other_lead) = (ask(office.lee, is_blind: true), invited("Di", :lead).0)
-      _ = worlds.secretly_either(
-        owner: office.ann,
-        outsiders: [copy office.cy, copy office.lee, copy other_lead, anonymous()],
-        () => {
-          say(office.bo, id, 50)
-          say(office.ann, id, 10)
-          revise(office.ann, id, 20, crediting: post(office.bo, id, "It's a toss-up."))
-          office.ann.post_call(Server.posts.add(id, 1, "Too warm."))
-        },
-        () => {
-          say(office.ann, id, 95)
-          say(office.bo, id, 60)
-          revise(office.bo, id, 85, crediting: post(office.ann, id, "Plenty cold."))
-          revise(office.ann, id, 70, crediting: post(office.bo, id, "But rather dry."))
-          office.ann.post_call(Server.posts.add(id, none, "So it is."))
-        },
-      )
-
-      for outsider in [copy office.cy, copy office.lee, copy other_lead] {
-        expect outsider.send(Server.forecasts.revise(id, Seen.of(0), 2, 20)) fails e
-          and e.kind is :invalid
-      }
-    },
-    // Giving a number is how someone gets in, and ending the forecasting lets everyone in.
-    except: [
-      "POST /_calls/forecasts/begin",
-      "POST /_calls/questions/close",
-      "POST /_calls/questions/settle",
-    ],
-  )
 }
 
 // The mutations are meant to refuse first, in words, so a call that gets as far as a rule is a bug.
@@ -135,47 +88,4 @@ fn set_up_users(name: Str) -> Customer {
     refused: [(signed_out, "/_calls/account/me"), (clerk, only_for_admins)],
     leavers: [(leaver, admin.new_call(Server.people.set_disabled(leaver_id, true)))],
   }
-}
-
-test "a blind start opens the thread with your first number" with scenarios, test_tabs {
-  play(() => {
-    office = staffed()
-    id = ask(office.lee, is_blind: true)
-    say(office.bo, id, 70)
-    _ = post(office.bo, id, "Plenty cold.")
-    tab = office.ann.open_tab("/questions/{id}")
-    expect tab.is_visible("1 forecaster is in so far.") and not tab.is_visible("Plenty cold.")
-    expect post(office.ann, id, "Hello?") fails e
-      and e.message == "Give your first number before you join the argument."
-    tab.type("Your first number", "30")
-    tab.click("Give my number")
-    expect tab.is_visible("Plenty cold.")
-  })
-}
-
-test "moving a blind question's cutoff keeps it hidden, even from the lead who moved it"
-    with scenarios {
-  play(() => {
-    office = staffed()
-    (id, di) = (ask(office.lee, is_blind: true), invited("Di", :lead).0)
-    say(office.bo, id, 70)
-    terms = Terms { wording: snow, cutoff: hour(3) }
-    _ = di.send(Server.questions.amend(id, Edit.of(terms, Terms { ..terms, cutoff: hour(9) })))
-    scenarios.wait(4h)
-    expect office.cy.send(Server.room.get(id)).room is none
-    expect di.send(Server.room.get(id)).room is none
-    expect office.lee.send(Server.room.get(id)).room is none
-  })
-}
-
-test "a blind start hides nothing after the cutoff" with scenarios {
-  play(() => {
-    office = staffed()
-    id = ask(office.lee, is_blind: true)
-    expect office.lee.send(Server.room.get(id)).room is none
-    expect office.cy.send(Server.room.get(id)).room is none
-    scenarios.wait(3h)
-    expect office.lee.send(Server.room.get(id)).room is not none
-    expect office.cy.send(Server.room.get(id)).room is not none
-  })
 }

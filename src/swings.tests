@@ -1,13 +1,11 @@
-// One forecaster can credit one post with 100 points either way, and no more.
+// One forecaster can credit one post with 100 points either way, and no more. older_data.tests has
+// the totals that were saved before that limit.
 import test_tabs { css }
 import server/scenarios
 import ../share/terms { Percent }
 import ./main { play }
-import ./office { Office, ask, hour, post, ranking_of, revise, room_of, say, settle, staffed }
-import ./question { Question }
-import ./saved_office { add_verdict, office_with, path_of, revise_as, room_in, snow_question }
+import ./office { Office, ask, post, ranking_of, revise, room_of, say, settle, staffed }
 import ./standings
-import ./state { State }
 
 // Bo writes post 1, and Cy post 2.
 fn open_thread(office: Office) -> Text {
@@ -117,73 +115,4 @@ test "a shared move is refused whole if either half takes its post past 100" wit
     settle(office.lee, id, :yes)
     expect ranking_of(room_of(office.ann, id)) == [(1, 100), (4, 50), (2, -100), (3, -100)]
   })
-}
-
-// ## Revisions that were saved with no limit
-
-// Her saved revisions are an hour apart, and all of them come before this.
-const later = hour(500)
-
-// An open question with two posts by Bo, on which Ann has saved these numbers.
-fn after_swings(first: Percent, steps: [(Percent, Int)]) -> State {
-  office_with(
-    question: Question { ..snow_question, cutoff: hour(999) },
-    authors: ["bo", "bo"],
-    paths: [path_of("ann", first, steps)],
-    was_in_time: none,
-  )
-}
-
-// Returns whether Ann's revision is accepted. One that's refused has to change nothing.
-fn can_revise(edit db: State, percent: Percent, crediting: Int) -> Bool {
-  before = room_in(db, now: later)
-  revise_as(edit db, "ann", percent, crediting: crediting, now: later) catch _ {
-    expect room_in(db, now: later) == before
-    return false
-  }
-
-  true
-}
-
-test "a total that's already past the limit keeps its points, and can only come back" {
-  var db = after_swings(50, List.filled_by(10, i => if i % 2 == 0 {
-    (Percent(0), 2)
-  } else {
-    (Percent(100), 1)
-  }))
-
-  expect not can_revise(edit db, 90, crediting: 2)
-  expect can_revise(edit db, 90, crediting: 1)
-  expect not can_revise(edit db, 100, crediting: 1)
-
-  add_verdict(edit db, :yes, later)
-  shown = room_in(db, now: later)
-  expect ranking_of(shown) == [(1, 490), (2, -450)] and shown.forecasters[0].net == 40
-}
-
-// A number and a post. Numbers near the ends and the middle often bring a total to 100 or 101.
-type Step = (Level, PostNumber)
-type PostNumber = Int where 1 <= it <= 2
-
-table Level | percent: Percent {
-  zero      | 0
-  one       | 1
-  half      | 50
-  nearly    | 99
-  sure      | 100
-}
-
-test "whatever was saved before, a move is refused just if its post would end up too far out" (
-  first: Percent,
-  saved: List<Step>,
-  tried: List<Step>,
-) {
-  var db = after_swings(first, saved.map(((level, number)) => (level.percent, number)))
-  for (level, number) in tried {
-    shown = room_in(db, now: later)
-    change = level.percent - shown.forecasters[0].last
-    had = shown.posts[number - 1].moves.sum(it => it.to - it.from)
-    is_fair = change != 0 and min(-100, had) <= had + change <= max(100, had)
-    expect can_revise(edit db, level.percent, crediting: number) == is_fair
-  }
 }
