@@ -10,30 +10,6 @@ import ./people
 
 with scenarios
 
-test "nobody can post as a colleague, by taking their name" {
-  play(() => {
-    office = staffed()
-    id = ask(office.lee)
-    expect rename(office.ann, each("Bo", " bo ", "B\u{ad}o", "Ｂo")) fails e
-      and e.message.contains("already has that name")
-    _ = post(office.ann, id, "I was wrong, so go down to 0%.")
-    expect room_of(office.cy, id).posts[0].author == "Ann"
-  })
-}
-
-test "a lead can't invite someone under a colleague's name" {
-  play(() => {
-    inviting = Server.people.invite("Bo", "lee2@example.com", :forecaster)
-    expect staffed().lee.send(inviting) fails e and e.message.contains("already has that name")
-  })
-}
-
-test "nobody can post with no name on show" {
-  play(() => {
-    expect rename(staffed().ann, "\u{200e}") fails e and e.message.contains("Enter a name")
-  })
-}
-
 const is_in_use = "A colleague already has that name. Add a surname or an initial."
 const has_no_letter = "Enter a name that has a letter or a digit."
 const has_direction = "A name can't have a character that forces the direction of text."
@@ -42,13 +18,18 @@ test "a name that's drawn as a colleague's, or as nobody's, is refused, and so i
   play(() => {
     office = staffed()
     refusals: List<(UserName, Text)> = [
+      ("Bo", is_in_use),
+      (" bo ", is_in_use),
+      ("B\u{ad}o", is_in_use),
+      ("Ｂo", is_in_use),
       ("Bo\u{2800}", is_in_use),
       ("B\u{200a}o", is_in_use),
-      ("\u{202e}oB", has_direction),
-      ("\u{2800}", has_no_letter),
       ("B o", is_in_use),
       ("Bo.", is_in_use),
       ("...", has_no_letter),
+      ("\u{2800}", has_no_letter),
+      ("\u{200e}", has_no_letter),
+      ("\u{202e}oB", has_direction),
     ]
 
     (name, refusal) = each(refusals)
@@ -57,6 +38,10 @@ test "a name that's drawn as a colleague's, or as nobody's, is refused, and so i
     expect office.lee.send(inviting) fails e and e.message == refusal
     expect office.lee.send(Server.people.list()).map(it => it.name).sorted()
       == ["Admin", "Ann", "Bo", "Cy", "Lee"]
+
+    id = ask(office.lee)
+    _ = post(office.ann, id, "I was wrong, so go down to 0%.")
+    expect room_of(office.cy, id).posts[0].author == "Ann"
   })
 }
 
@@ -90,7 +75,7 @@ test "your own name is yours to respell, and the form says when one is taken" wi
     tab = staffed().ann.open_tab("/account")
     tab.type("Your name", "Bo")
     tab.click("Change name")
-    expect tab.is_visible("A colleague already has that name. Add a surname or an initial.")
+    expect tab.is_visible(is_in_use)
     tab.type("Your name", "ANN")
     tab.click("Change name")
     expect tab.is_visible("Your name has been changed.")
