@@ -1,9 +1,7 @@
-// Joining, signing in, and a user's own account.
+// Signing in, and a user's own account.
 import calls { Edit }
 import server/backend { Password, Session, Tx, User }
-import ../share/joining { anyone_may_join }
 import ./access
-import ./account_mail
 import ./names
 import ./state { database, State }
 
@@ -33,12 +31,10 @@ fn own_name(db: State, user_id: Str) -> UserName {
   db.names.get(user_id) else panic("every account is given a name")
 }
 
-// The page calls this twice: the first call mails a code, and the second brings it. Without that, a
-// stranger could take someone's address, and be given their records by staff who go by it. The
-// function that's passed last runs in the transaction that adds the user. It can refuse them or
-// save rows.
+// Nobody creates their own account, since a second one could credit their own posts. The page
+// doesn't call this, which is only here to tell a stranger so.
 export mutation join(
-  edit session: Session,
+  edit _session: Session,
   name: UserName,
   email: Text,
   password: Password,
@@ -46,11 +42,9 @@ export mutation join(
 ) by anyone {
   safe to repeat
 
-  if not anyone_may_join { fail calls.forbidden("You need an invitation to join.") }
-  account_mail.check_can_send()
-  backend.sign_up_with_code(edit session, email, password, code, database, (draft, user) => {
-    names.set(edit draft.state, user.id, name)
-  })
+  // Without these parameters, a caller would only be told that their fields aren't known.
+  _ = (name, email, password, code)
+  fail calls.forbidden("You need an invitation to join.")
 }
 
 export mutation sign_in(edit session: Session, email: Text, password: Password) by anyone {

@@ -73,7 +73,7 @@ pub fn is_taken(db: State, user_id: Str, name: Str) -> Bool {
   })
 }
 
-// The library's sign-ups call this too, and can only fail with an `error.Error`.
+// The library calls this too as it adds an admin, and can only fail with an `error.Error`.
 pub fn set(edit db: State, user_id: Str, name: UserName) {
   // A name that's already saved stays, even if it would be refused now.
   if db.names.get(user_id) == name { return }
