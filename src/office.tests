@@ -118,7 +118,7 @@ pub fn revise(
   second: Int? = none,
 ) {
   mine = room_of(forecaster, id).forecasters.first_where(it => it.is_me)
-  seen = Seen.of(mine?.moves.count(it => not it.ends_halfway) else 0)
+  seen = Seen.of(mine?.revisions().size else 0)
   forecaster.send(Server.forecasts.revise(id, seen, crediting, percent, second_post_number: second))
 }
 

@@ -2,6 +2,7 @@
 part proofs/room
 
 import server/backend { Now, User }
+import ../share/forecaster { Forecaster, ShownMove }
 import ../share/terms { Observation, Outcome, Percent, Phase, Wording }
 import ./access
 import ./account
@@ -42,34 +43,6 @@ pub data Room {
   ranking: List<RankedPost>,
   known_at: Moment?,  // Nothing is hindsight while this is none.
   set_aside: Int,     // how many numbers are hindsight
-}
-
-pub data Forecaster {
-  key id: Text,
-  name: Text,
-  is_me: Bool,
-  began_at: Moment,
-  first: Percent,
-  last: Percent,           // their very last, which may be hindsight
-  last_counted: Percent?,  // none if even their first is hindsight
-  moves: List<ShownMove>,
-
-  // How much closer to the truth they came with the numbers that count, and then with hindsight.
-  // Someone who isn't scored has no `net`.
-  net: Int?,
-  hindsight_net: Int?,
-}
-
-pub data ShownMove {
-  forecaster: Text,
-  post_number: Int,
-  post_author: Text,
-  from: Percent,
-  to: Percent,
-  at: Moment,
-  ends_halfway: Bool,  // It's the first of two halves, so `to` was never their number.
-  points: Int?,
-  is_hindsight: Bool,  // Its points then count nowhere.
 }
 
 pub data ShownPost {

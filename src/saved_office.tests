@@ -110,7 +110,7 @@ pub fn revise_as(
   now: Moment = hour(1),
 ) {
   mine = room_in(db, reader_id: user_id, now: now).forecasters.first_where(it => it.is_me)
-  seen = Seen.of(mine?.moves.count(it => not it.ends_halfway) else 0)
+  seen = Seen.of(mine?.revisions().size else 0)
   act(edit db, user_id, now: now, (user, state, tx) => {
     forecasts.revise(user, edit state, edit tx, "snow", seen, crediting, percent)
   })

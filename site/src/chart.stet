@@ -1,10 +1,10 @@
 // The chart of everyone's path. Only the lines are SVG, which is stretched to fit. The words and
 // the dots are laid over it, so that they keep their size on a phone.
 import locale
-import ../../src/room { Forecaster, Room }
+import ../../share/forecaster { Forecaster }
+import ../../src/room { Room }
 import ./clock { day_and_time }
 import ./direction { isolated }
-import ./figures
 import ./plot { Axis, Spacing }
 
 const color_count = 8
@@ -61,7 +61,7 @@ view Plot(room: Room, axis: Axis) {
       if room.known_at is some(known) { <KnownMark known={known} axis={axis}/> }
       for i, forecaster in room.forecasters {
         is_singled_out = @singled_out == forecaster.id
-        ends_in_hindsight = figures.ends_in_hindsight(forecaster)
+        ends_in_hindsight = forecaster.ends_in_hindsight()
 
         <div
           class="series series-{i % color_count + 1}"
@@ -111,11 +111,11 @@ view Line(forecaster: Forecaster, axis: Axis) {
     if not hindsight.is_empty() { <polyline class="hindsight" points={hindsight}/> }
   </svg>
 
-  began = "{isolated(forecaster.name)} began at {forecaster.first}%{in_hindsight_if(forecaster.last_counted is none)}"
+  began = "{isolated(forecaster.name)} began at {forecaster.first}%{in_hindsight_if(forecaster.begins_in_hindsight())}"
 
   <span
     class="start"
-    class.hindsight={forecaster.last_counted is none}
+    class.hindsight={forecaster.begins_in_hindsight()}
     role="img"
     tabindex="0"
     aria-label={began}

@@ -1,6 +1,5 @@
 // How points and percentages are written and drawn, wherever they appear.
 import ../../share/terms { Percent }
-import ../../src/room { Forecaster }
 
 // With a true minus sign, which is as wide as the plus.
 pub fn signed(points: Int) -> Text {
@@ -20,10 +19,6 @@ pub view Points(points: Int, is_hindsight: Bool = false) {
   >
     {signed(points)}
   </span>
-}
-
-pub fn ends_in_hindsight(forecaster: Forecaster) -> Bool {
-  forecaster.last_counted is none or forecaster.moves.any(it => it.is_hindsight)
 }
 
 // Follows a number or a credit that came once the answer was known.

@@ -1,8 +1,9 @@
 // Where a forecaster gives their number, and sees how it has changed.
 import calls
+import ../../share/forecaster { Forecaster }
 import ../../share/terms { Percent }
 import ../../src/forecasts
-import ../../src/room { Forecaster, QuestionPage, Room }
+import ../../src/room { QuestionPage, Room }
 import ./direction { isolated }
 import ./figures { Hindsight, Points }
 
@@ -40,7 +41,7 @@ pub view MyNumber(room: Room, mine: Forecaster, is_open: Bool, on.revise) {
       <div>
         <dt>"You began at"</dt>
         <dd>
-          "{mine.first}%" if mine.last_counted is none { <Hindsight/> }
+          "{mine.first}%" if mine.begins_in_hindsight() { <Hindsight/> }
         </dd>
       </div>
       for i, move in mine.moves key i {

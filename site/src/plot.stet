@@ -1,6 +1,6 @@
 // Where things go on the chart of everyone's path. An x runs from 0 at the left to 100 at the
 // right, and a height is a percentage, from 0 at the bottom.
-import ../../src/room { Forecaster }
+import ../../share/forecaster { Forecaster }
 
 // Revisions come in bursts, as after a model run, and spacing them evenly pulls those apart.
 pub table Spacing | label: Str {
@@ -27,8 +27,7 @@ pub fn Axis.new(
   beginnings = forecasters.map(it => it.began_at)
 
   // A shared move is one step, or the line would rest at the halfway point.
-  moves = forecasters.flat_map(it => it.moves.filter(move => not move.ends_halfway))
-  move_times = moves.map(move => move.at)
+  move_times = forecasters.flat_map(it => it.revisions()).map(revision => revision.at)
   start = beginnings.min() else until
   latest = (beginnings + move_times).max() else until
   end = max(max(until, latest), start + 1s)
@@ -84,7 +83,7 @@ pub fn Axis.corners(self, forecaster: Forecaster) -> (Text, Text) {
   }
 
   corners.push(corner(100.0, forecaster.last))
-  if forecaster.last_counted is none { return ("", corners.join(" ")) }
+  if forecaster.begins_in_hindsight() { return ("", corners.join(" ")) }
   counted = forecaster.moves.find_where(it => it.is_hindsight) else return (corners.join(" "), "")
   joint = 2 * counted + 1
   (corners[..joint + 1].join(" "), corners[joint..].join(" "))

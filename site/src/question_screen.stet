@@ -92,9 +92,7 @@ view OpenRoom(question: QuestionPage, room: Room) {
 view OfficeNumbers(room: Room) {
   (some(median), some(first_median)) = (room.median, room.first_median) else return
   numbers = room.forecasters.filter_map(it => it.last_counted)
-  revision_count = room.forecasters.sum(
-    it => it.moves.count(move => not move.is_hindsight and not move.ends_halfway)
-  )
+  revision_count = room.forecasters.flat_map(it => it.revisions()).count(it => not it.is_hindsight)
 
   <div class="card office-numbers">
     <h2>"Office median"</h2>

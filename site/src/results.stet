@@ -1,8 +1,9 @@
 // What a question's screen adds once the weather has arrived.
 import fields
 import extra/data_table
+import ../../share/forecaster { Forecaster }
 import ../../src/ranking { RankedPost }
-import ../../src/room { Forecaster, Room }
+import ../../src/room { Room }
 import ./direction { isolated }
 import ./figures { Hindsight, Points, PullBar }
 
@@ -130,17 +131,15 @@ pub view Ledger(forecasters: [Forecaster], has_time: Bool) {
     >
       view cell(row, field) {
         forecaster = forecasters.first_where(it => it.id == row.id) else return
-        is_first_hindsight = forecaster.last_counted is none
-        is_last_hindsight = figures.ends_in_hindsight(forecaster)
 
         match field {
           "name" => "{isolated(row.name)}"
           "first" => <span>
-            "{row.first}%" if is_first_hindsight { <Hindsight/> }
+            "{row.first}%" if forecaster.begins_in_hindsight() { <Hindsight/> }
           </span>
           "last_counted" => "{figures.percent_or_dash(row.last_counted)}"
           "last" => <span>
-            "{row.last}%" if is_last_hindsight { <Hindsight/> }
+            "{row.last}%" if forecaster.ends_in_hindsight() { <Hindsight/> }
           </span>
           "net" => if row.net is some(net) {
             <Points points={net}/>

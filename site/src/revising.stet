@@ -3,10 +3,11 @@ import calls
 import widgets/dialog
 import widgets/toasts
 import ../../share/excerpts { excerpt }
+import ../../share/forecaster { Forecaster }
 import ../../share/halves
 import ../../share/terms { Percent }
 import ../../src/forecasts
-import ../../src/room { Forecaster, Room }
+import ../../src/room { Room }
 import ./direction { isolated }
 import ./my_number { PercentField }
 import ./thread { find_post }
@@ -22,7 +23,7 @@ pub view ReviseDialog(
 ) {
   var percent: Percent? = mine.last
   var second: Int? = none
-  live decision = calls.deciding_on(Int(mine.moves.count(it => not it.ends_halfway)))
+  live decision = calls.deciding_on(Int(mine.revisions().size))
   live to = @percent else mine.last
 
   <dialog.Dialog aria-label="Revise your number" class="revising" on.close={on.close()}>

@@ -3,8 +3,9 @@ import avatar { Avatar }
 import icons { Icon }
 import widgets/relative_time { RelativeTime }
 import ../../share/excerpts { excerpt }
+import ../../share/forecaster { ShownMove }
 import ../../src/posts
-import ../../src/room { Room, ShownMove, ShownPost }
+import ../../src/room { Room, ShownPost }
 import ./clock { day_and_time }
 import ./direction { isolated }
 import ./figures { Hindsight, Points }
