@@ -4,8 +4,8 @@ import ../../share/forecaster { Forecaster }
 import ../../share/terms { Percent }
 import ../../src/forecasts
 import ../../src/room { QuestionPage, Room }
-import ./direction { isolated }
 import ./figures { Hindsight, Points }
+import ./post_labels { post_label }
 
 pub view FirstNumberForm(question: QuestionPage) {
   live decision = calls.deciding_on(question.wording)
@@ -47,9 +47,7 @@ pub view MyNumber(room: Room, mine: Forecaster, is_open: Bool, on.revise) {
       for i, move in mine.moves key i {
         <div>
           <dt>
-            <a href="#post-{move.post_number}">
-              "#{move.post_number} {isolated(move.post_author)}"
-            </a>
+            <a href="#post-{move.post_number}">{post_label(move.post_number, move.post_author)}</a>
           </dt>
           <dd>
             "→ {move.to}%" if move.is_hindsight { <Hindsight/> }

@@ -6,6 +6,7 @@ import ../../src/ranking { RankedPost }
 import ../../src/room { Room }
 import ./direction { isolated }
 import ./figures { Hindsight, Points, PullBar }
+import ./post_labels { post_label }
 
 // Any more would push the chart off the screen.
 const first_shown = 5
@@ -164,7 +165,7 @@ view Credits(forecaster: Forecaster) {
     <ul class="moves">
       for i, move in forecaster.moves key i {
         <li class.hindsight={move.is_hindsight}>
-          <a href="#post-{move.post_number}">"#{move.post_number} {isolated(move.post_author)} "</a>
+          <a href="#post-{move.post_number}">"{post_label(move.post_number, move.post_author)} "</a>
           if move.points is some(points) {
             <Points points={points} is_hindsight={move.is_hindsight}/>
           }

@@ -2,7 +2,6 @@
 import calls
 import widgets/dialog
 import widgets/toasts
-import ../../share/excerpts { excerpt }
 import ../../share/forecaster { Forecaster }
 import ../../share/halves
 import ../../share/terms { Percent }
@@ -10,6 +9,7 @@ import ../../src/forecasts
 import ../../src/room { Room }
 import ./direction { isolated }
 import ./my_number { PercentField }
+import ./post_labels { PostOption }
 import ./thread { find_post }
 
 // `post_number` starts as none unless they came from a post, since a default would collect credit
@@ -80,11 +80,7 @@ pub view ReviseDialog(
 }
 
 view PostOptions(room: Room) {
-  for post in room.posts if post.may_credit {
-    <option value={post.number}>
-      "#{post.number} {isolated(post.author)}: {excerpt(post.text, 50)}"
-    </option>
-  }
+  for post in room.posts if post.may_credit { <PostOption post={post}/> }
 }
 
 type Half = first | second

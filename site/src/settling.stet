@@ -3,13 +3,13 @@ import calls { Edit, Seen }
 import editing { Draft }
 import form_state
 import widgets/dialog
-import ../../share/excerpts { excerpt }
 import ../../share/terms { Observation, Outcome }
 import ../../src/questions
 import ../../src/room { QuestionPage, ShownVerdict }
 import ./clock { local_and_utc }
 import ./direction { isolated }
 import ./layout { Field }
+import ./post_labels { PostOption }
 
 data Finding { outcome: Outcome, observation: Observation, known_at: Moment? }
 
@@ -97,11 +97,7 @@ view KnownAtFields(question: QuestionPage, edit known_at: Draft<Moment?>) {
         on.change={@known_at.set(@posts.first_where(it => it.number == value)?.at)}
       >
         <option value="">"Choose a post…"</option>
-        for post in @posts {
-          <option value={post.number}>
-            "#{post.number} {isolated(post.author)}: {excerpt(post.text, 50)}"
-          </option>
-        }
+        for post in @posts { <PostOption post={post}/> }
       </select>
     </label>
   }

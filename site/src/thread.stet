@@ -2,13 +2,13 @@
 import avatar { Avatar }
 import icons { Icon }
 import widgets/relative_time { RelativeTime }
-import ../../share/excerpts { excerpt }
 import ../../share/forecaster { ShownMove }
 import ../../src/posts
 import ../../src/room { Room, ShownPost }
 import ./clock { day_and_time }
 import ./direction { isolated }
 import ./figures { Hindsight, Points }
+import ./post_labels { post_summary }
 
 pub view Thread(question_id: Text, room: Room, is_open: Bool, may_revise: Bool, on.credit: Int) {
   var reply_to: Int? = none
@@ -100,9 +100,7 @@ view MoveChip(move: ShownMove) {
 }
 
 view Quote(post: ShownPost) {
-  <a class="quote" href="#post-{post.number}">
-    "#{post.number} {isolated(post.author)}: {excerpt(post.text, 90)}"
-  </a>
+  <a class="quote" href="#post-{post.number}">{post_summary(post, 90)}</a>
 }
 
 view PostForm(question_id: Text, parent: ShownPost?, is_open: Bool, on.end_reply) {
