@@ -124,8 +124,8 @@ fn show_path(db: State, user: User, debate: Debate, saved: Path) -> Forecaster {
 
   (truth, known_at) = (debate.question.truth(), debate.question.known_at())
   counted = saved.counted(known_at)
-  (moves, counted_size) = (saved.moves(), saved.counted_moves(known_at).size)
-  shown = List.filled_by(moves.size, i => show_move(db, debate, moves[i], i >= counted_size))
+  (moves, counted_move_count) = (saved.moves(), saved.counted_moves(known_at).size)
+  shown = List.filled_by(moves.size, i => show_move(db, debate, moves[i], i >= counted_move_count))
   proof {
     if truth is some(known) { both_parts_add_up(shown, saved, known_at, known) }
   }

@@ -15,7 +15,7 @@ pub view Ranking(room: Room) {
   var shows_all = false
 
   unranked = room.posts.count(post => post.moves.is_empty() and not post.is_late)
-  set_aside =
+  hindsight_only_posts =
     room.posts.count(post => not post.moves.is_empty() and post.moves.all(it => it.is_hindsight))
 
   <section aria-labelledby="ranking-title">
@@ -25,7 +25,7 @@ pub view Ranking(room: Room) {
     </hgroup>
     if room.ranking.is_empty() {
       <p class="empty">
-        if set_aside == 0 {
+        if hindsight_only_posts == 0 {
           "Nobody changed their number, so no post has any credit."
         } else {
           "Every credit is hindsight, so no post is ranked."
@@ -42,9 +42,9 @@ pub view Ranking(room: Room) {
           }
         </button>
       }
-      if set_aside > 0 {
+      if hindsight_only_posts > 0 {
         <p class="muted">
-          "{set_aside.with_noun("other post has", "other posts have")} only hindsight credits."
+          "{hindsight_only_posts.with_noun("other post has", "other posts have")} only hindsight credits."
         </p>
       }
       if unranked > 0 {
