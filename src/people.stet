@@ -71,7 +71,7 @@ Invitation is backend.Change {
     }
 
     if @role is not :forecaster { roles.check_at_least(staff.role, :admin) }
-    allowance.count_anyway(edit db, tx.user_id, tx.now)
+    allowance.spend(edit db, tx.user_id, tx.now)
     member = password_reset.invite(edit tx, @email, members.as_staff(staff), database)
     members.set_role(edit tx, member.id, @role.rank(), members.as_staff(staff), database)
     names.set(edit db, member.id, @name)

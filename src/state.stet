@@ -86,7 +86,7 @@ pub State is saved_state.Stored {
   staff_role = Role.lead.rank()  // The lowest rank for an export that takes `Staff`.
 
   fn add_to_change(before: State, edit after: State, edit tx: saved_state.Tx) {
-    allowance.count_change(before, edit after, tx.user_id, tx.now)
+    allowance.spend_if_due(before, edit after, tx.user_id, tx.now)
   }
 
   // This runs after every change, whichever mutation, job or sign-up made it. If a rule is broken,
@@ -94,7 +94,7 @@ pub State is saved_state.Stored {
   // rules.stet spells each out, and state.tests breaks each on purpose.
   fn rules(before: State, after: State, edit tx: saved_state.Tx) {
     // A new table won't compile until it's listed here, which is a reminder to give it a rule,
-    // and to have `allowance.count_change` look at it.
+    // and to have `allowance.is_free` look at it.
     State { names: _, questions: _, paths: _, posts: _, usage: _ } = after
     change = rules.Change { before, after, user_id: tx.user_id, role: tx.role, now: tx.now }
 
@@ -102,7 +102,7 @@ pub State is saved_state.Stored {
     tx.guard_rule(
       "nobody saves more than a day's allowance",
       allowance.is_kept(before, after),
-      message: "You've saved 500 changes today, which is the most for one day. You can go on after midnight UTC.",
+      message: allowance.refusal,
     )
 
     own_names = tx.keeps_rule("only a lead can set someone else's name", change.names_are_own())
