@@ -1,6 +1,7 @@
 // The screens tell people apart by their names alone, so no two may read alike.
 import error
 import unicode
+import ../share/direction_controls
 import ./state { State, UserName }
 
 // A name's visible letters, with their accents, and its digits, without their case. A stray accent
@@ -56,12 +57,9 @@ fn kind_of(character: Char) -> Kind {
 
 pub fn has_letter_or_digit(name: Str) -> Bool { not as_read(name).is_empty() }
 
-// Any of these can have a name's letters drawn in another order.
+// Such a name can have its letters drawn in another order, and so as someone else's.
 pub fn forces_direction(name: Str) -> Bool {
-  name.chars.any(
-    it => it is '\u{61c}' | '\u{200e}' | '\u{200f}' | '\u{202a}'..='\u{202e}'
-      | '\u{2066}'..='\u{2069}'
-  )
+  name.chars.any(it => direction_controls.is_control(it))
 }
 
 // Whether anyone but that person has a name that reads like this one. A stray accent may look like

@@ -1,6 +1,7 @@
 // Keeps a name from turning round the figures and words beside it, as one in Hebrew or Arabic
 // would. This uses Unicode's isolates, since a tooltip or a select's option can't hold a <bdi>.
 import unicode
+import ../../share/direction_controls { is_control, is_isolate, left_to_right_mark }
 
 const left_to_right = '\u{2066}'
 const right_to_left = '\u{2067}'
@@ -8,7 +9,7 @@ const end_of_isolate = '\u{2069}'
 
 // Show every name through this. One that can't turn anything round is left as it is.
 pub fn isolated(name: Str) -> Text {
-  if not name.chars.any(it => is_right_to_left(it) or is_control(it)) { return name }
+  if not name.chars.any(it => can_turn_text(it)) { return name }
 
   // A browser would go by a sign or a blank too, and then draw the letters in another order.
   first = name.chars.list()
@@ -18,7 +19,7 @@ pub fn isolated(name: Str) -> Text {
   for character in name.chars {
     // A name's own isolates would unbalance these, and the end of a paragraph would close them.
     match character {
-      '\u{2066}'..='\u{2069}' => {}
+      _ if is_isolate(character) => {}
       '\n' | '\r' | '\u{1c}'..='\u{1e}' | '\u{85}' | '\u{2029}' => shown.push(' ')
       else => shown.push_char(character)
     }
@@ -28,14 +29,16 @@ pub fn isolated(name: Str) -> Text {
 }
 
 expect isolated("O'Neil-Díaz") == "O'Neil-Díaz" and isolated("李明") == "李明"
+expect isolated("Bo\u{200e}") == "Bo\u{200e}"
+expect ["Bo\u{200f}", "Bo\u{61c}", "Bo\u{202e}"].all(it => isolated(it) == "\u{2066}{it}\u{2069}")
+
+// The left-to-right mark can't, since the page already runs that way.
+fn can_turn_text(character: Char) -> Bool {
+  is_right_to_left(character) or (is_control(character) and character != left_to_right_mark)
+}
 
 // These are the blocks that Unicode keeps for such scripts.
 fn is_right_to_left(character: Char) -> Bool {
   character is '\u{590}'..='\u{8ff}' | '\u{fb1d}'..='\u{fdff}' | '\u{fe70}'..='\u{fefe}'
     | '\u{10800}'..='\u{10fff}' | '\u{1e800}'..='\u{1efff}'
-}
-
-// Only a name that was saved before these were refused can have one.
-fn is_control(character: Char) -> Bool {
-  character is '\u{200f}' | '\u{202a}'..='\u{202e}' | '\u{2066}'..='\u{2069}'
 }
