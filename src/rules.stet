@@ -36,8 +36,9 @@ pub fn Change.members_keep_names(self, members: Members) -> Bool {
   })
 }
 
-// Two people who already share a name keep it, until either changes theirs.
-pub fn Change.names_are_distinct(self) -> Bool {
+// A new name has a letter or a digit, doesn't force the direction of text, and doesn't read like a
+// colleague's. One that's already saved stays, even if it would be refused now.
+pub fn Change.new_names_identify_people(self) -> Bool {
   @after.names.all_changes(@before.names, (id, was, new) => {
     name = new else return true
     was == name

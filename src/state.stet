@@ -111,8 +111,8 @@ pub State is saved_state.Stored {
     // This one is only checked, since a proof can't follow what the library does to the accounts.
     tx.guard_rule("only a member changes their name", change.members_keep_names(tx.members))
 
-    distinct_names = tx.keeps_rule("a name says who someone is", change.names_are_distinct())
-    proved require distinct_names
+    clear_names = tx.keeps_rule("a name says who someone is", change.new_names_identify_people())
+    proved require clear_names
 
     only_leads =
       tx.keeps_rule("only a lead poses or changes a question", change.questions_are_leads())
