@@ -87,6 +87,15 @@ export mutation revise(
 
   claim if fails { identical(db.paths, old db.paths) }
 
+  // Their earlier numbers stay as they were.
+  claim if succeeds {
+    rows.path(old db, question_id, tx.user_id) is some(earlier)
+      and rows.path(db, question_id, tx.user_id) is some(later)
+      and (later.first, later.began_at) == (earlier.first, earlier.began_at)
+      and later.revisions
+        == earlier.revisions + [Revision { percent, post_number, second_post_number, at: tx.now }]
+  }
+
   // Whatever the weather does, one person can't make or cost any post more than 100 points, or add
   // to more than that.
   claim if rows.path(old db, question_id, tx.user_id) is some(earlier)

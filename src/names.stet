@@ -6,6 +6,12 @@ import ./state { State, UserName }
 
 // The library calls this too as it adds an admin, and can only fail with an `error.Error`.
 pub fn set(edit db: State, user_id: Str, name: UserName) {
+  claim db.names.differs_only_at(old db.names, user_id)
+  claim if succeeds { db.names.row(user_id) == name }
+  claim if succeeds and (old db).names.row(user_id) != name {
+    has_letter_or_digit(name) and not forces_direction(name) and not is_taken(db, user_id, name)
+  }
+
   // A name that's already saved stays, even if it would be refused now.
   if db.names.get(user_id) == name { return }
 
@@ -46,9 +52,16 @@ pub fn forces_direction(name: Str) -> Bool {
 
 // Whether anyone but that person has a name that reads like this one.
 pub fn is_taken(db: State, user_id: Str, name: Str) -> Bool {
-  readings = StrayAccent.all.map(stray => (stray, as_read(name, stray)))
+  claim result == any id: Text {
+    id != user_id
+      and db.names.row(id) is some(other)
+      and any stray: StrayAccent { as_read(other, stray) == as_read(name, stray) }
+  }
+
+  (as_sign, as_accent) = (as_read(name, :sign), as_read(name, :on_last_letter))
   db.names.all().to_list().any(((id, other)) => {
-    id != user_id and readings.any(((stray, reading)) => as_read(other, stray) == reading)
+    id != user_id
+      and (as_read(other, :sign) == as_sign or as_read(other, :on_last_letter) == as_accent)
   })
 }
 

@@ -33,6 +33,13 @@ export mutation add(
       and saved.reply_to == reply_to
   }
 
+  // It goes at the end of the thread, in the caller's name, and no other post changes.
+  claim if succeeds {
+    result == (old db).posts.count_in(:under(question_id)) + 1
+      and rows.post(db, question_id, result)?.author_id == tx.user_id
+      and db.posts.differs_only_at(old db.posts, (question_id, result))
+  }
+
   viewer = access.writer_for(db, tx, question_id)
     else fail calls.forbidden("Give your first number before you join the argument.")
   if reply_to is some(earlier) { _ = viewer.post(db, earlier) }
