@@ -77,9 +77,11 @@ class Tab {
     return reply.result.value;
   }
 
+  // A page that's still loading may not have marked itself as busy yet, so it doesn't count.
   async waitFor(selector) {
+    const isThere = (it) => document.readyState === "complete" && !!document.querySelector(it);
     const deadline = Date.now() + 60_000;
-    while (!(await this.evaluate((it) => document.querySelector(it) !== null, selector))) {
+    while (!(await this.evaluate(isThere, selector))) {
       assert.ok(Date.now() < deadline, `${selector} never appeared`);
       await sleep(20);
     }
