@@ -19,6 +19,7 @@ function readText(selector) {
   for (const element of document.querySelectorAll(selector)) {
     const nodes = document.createTreeWalker(element, NodeFilter.SHOW_TEXT);
     for (let node = nodes.nextNode(); node !== null; node = nodes.nextNode()) {
+      if (node.data === "") continue; // The page's script leaves these between a list's items.
       let block = node.parentElement;
       while (isInline(block)) block = block.parentElement;
       if (!paragraphs.has(block)) paragraphs.set(block, []);
